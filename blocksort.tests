@@ -1,0 +1,55 @@
+import random
+
+// The serial number tells apart records with equal keys.
+data Record { key: Int, serial: Int }
+
+fn numbered(keys: [Int]) -> List<Record> {
+  List.filled_by(keys.size, serial => Record { key: keys[serial], serial })
+}
+
+// The plain version: an ordinary merge sort, which uses all the memory that it likes.
+fn plain_sort(records: [Record]) -> List<Record> {
+  if records.size < 2 { return records.list() }
+  left = plain_sort(records[..records.size / 2])
+  right = plain_sort(records[records.size / 2..])
+  var merged = List<Record>(), i = 0, j = 0
+  while i < left.size and j < right.size {
+    if right[j].key < left[i].key {
+      merged.push(right[j])
+      j += 1
+    } else {
+      merged.push(left[i])
+      i += 1
+    }
+  }
+
+  merged + left[i..] + right[j..]
+}
+
+fn sorts_like_plain(keys: [Int]) -> Bool {
+  var records = numbered(keys)
+  expected = plain_sort(records)
+  sort_with(edit records, (a, b) => a.key < b.key)
+  records == expected
+}
+
+fn random_keys(size: Int, key_count: Int, seed: Int) -> List<Int> {
+  var rng = random.new(seed)
+  List.filled_by(size, _ => rng.below(key_count))
+}
+
+test "generated keys sort as they do in the plain version" (keys: List<Int>) {
+  expect sorts_like_plain(keys)
+}
+
+test "every small size sorts, with one key, a few or many" {
+  key_count = each(1, 2, 3, 5, 12, 1000)
+  for size in 0..200 { expect sorts_like_plain(random_keys(size, key_count, size)) }
+}
+
+test "a comparison that answers at random loses no record" (size: u8, seed: Int) {
+  var rng = random.new(seed), serials = List.filled_by(4 * Int(size), serial => serial)
+  original = copy serials
+  sort_with(edit serials, (_, _) => rng.chance(0.5))
+  expect serials.sorted() == original
+}
