@@ -5,6 +5,20 @@ pub module
 import ./src/merges
 import ./src/runs { Runs }
 
+// Sorts the records in place, in ascending order.
+pub fn sort<T: Any + Ordered>(edit records: [T]) { sort_with(edit records, ascending) }
+
+// Sorts the records in place, in ascending order of their keys. Records with equal keys stay in the
+// order that they came in. There's nowhere to keep the keys, so `key` is called at each comparison,
+// and should be cheap.
+pub fn sort_by<T: Any, K: Ordered>(edit records: [T], key: fn(T) -> K) {
+  sort_with(edit records, (a, b) => ascending(key(a), key(b)))
+}
+
+// This is `<`, except that a value that is or contains a NaN goes last, as it does in std's sorts.
+// With `<` alone, one NaN could leave the other records out of order too.
+fn ascending<K: Any + Ordered>(a: K, b: K) -> Bool { a == a and (b != b or a < b) }
+
 // Sorts the records in place. `before(a, b)` returns true if `a` has to come before `b`, so compare
 // with `<` or `>`, and not with `<=` or `>=`. Records that tie stay in the order that they came in.
 //

@@ -53,3 +53,31 @@ test "a comparison that answers at random loses no record" (size: u8, seed: Int)
   sort_with(edit serials, (_, _) => rng.chance(0.5))
   expect serials.sorted() == original
 }
+
+test "sort agrees with std's sort" (numbers: List<Int>) {
+  var records = copy numbers
+  sort(edit records)
+  expect records == numbers.sorted()
+}
+
+test "sort_by takes a key that borrows from its record" {
+  var stock: List<(Text, Int)> = [("nut", 1), ("bolt", 2), ("nut", 3), ("axle", 4), ("bolt", 5)]
+  sort_by(edit stock, line => line.0[..])
+  expect stock.map(line => line.1) == [4, 2, 5, 1, 3]
+}
+
+test "keys with a NaN go last, in their original order, as they do in std's sort" {
+  weights = [2.0, 0.0 / 0.0, -0.0, 0.0, -1.5, F64.infinity()]
+  var records = numbered(random_keys(200, 36, 1))
+  expected = records.sorted_by(record => (weights[record.key / 6], weights[record.key % 6]))
+  sort_by(edit records, record => (weights[record.key / 6], weights[record.key % 6]))
+  expect records == expected
+}
+
+unique type Voucher { number: Int }
+
+test "records that can't be copied can still be sorted" {
+  var vouchers = List.filled_by(100, index => Voucher { number: 99 - index })
+  sort_by(edit vouchers, voucher => voucher.number)
+  for index, voucher in vouchers { expect voucher.number == index }
+}
