@@ -2,7 +2,8 @@
 
 pub module
 
-import ./src/merges
+import ./src/keys
+import ./src/merges { Buffer }
 import ./src/runs { Runs }
 
 // Sorts the records in place, in ascending order.
@@ -31,7 +32,9 @@ pub fn sort_with<T: Any>(edit records: [T], before: fn(T, T) -> Bool) {
 
   claim never allocates
 
-  short_runs = Runs.covering(0, records.size)
+  borrowed = keys.borrow(edit records, 2 * records.size.isqrt(), before)
+  buffer = Buffer { start: 0, size: borrowed }
+  short_runs = Runs.covering(borrowed, records.size)
   for index in 0..short_runs.count {
     runs.insertion_sort(edit records[short_runs.start(index)..short_runs.start(index + 1)], before)
 
@@ -40,8 +43,10 @@ pub fn sort_with<T: Any>(edit records: [T], before: fn(T, T) -> Bool) {
     done = index + 1
     var width = 1
     while done % (2 * width) == 0 {
-      merges.by_rotation(edit records, short_runs.pair(done - 2 * width, width), before)
+      merges.in_place(edit records, short_runs.pair(done - 2 * width, width), buffer, before)
       width *= 2
     }
   }
+
+  keys.give_back(edit records, borrowed, before)
 }
