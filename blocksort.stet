@@ -2,8 +2,8 @@
 
 pub module
 
-import ./src/keys
-import ./src/merges { Buffer }
+import ./src/blocks
+import ./src/keys { Workspace }
 import ./src/runs { Runs }
 
 // Sorts the records in place, in ascending order.
@@ -32,8 +32,8 @@ pub fn sort_with<T: Any>(edit records: [T], before: fn(T, T) -> Bool) {
 
   claim never allocates
 
-  borrowed = keys.borrow(edit records, 2 * records.size.isqrt(), before)
-  buffer = Buffer { start: 0, size: borrowed }
+  borrowed = keys.borrow(edit records, keys.wanted(records.size), before)
+  workspace = Workspace.of(borrowed)
   short_runs = Runs.covering(borrowed, records.size)
   for index in 0..short_runs.count {
     runs.insertion_sort(edit records[short_runs.start(index)..short_runs.start(index + 1)], before)
@@ -43,7 +43,7 @@ pub fn sort_with<T: Any>(edit records: [T], before: fn(T, T) -> Bool) {
     done = index + 1
     var width = 1
     while done % (2 * width) == 0 {
-      merges.in_place(edit records, short_runs.pair(done - 2 * width, width), buffer, before)
+      blocks.merge(edit records, short_runs.pair(done - 2 * width, width), workspace, before)
       width *= 2
     }
   }

@@ -4,17 +4,40 @@
 // them again restores their order. Each is also the first record with its key, so it belongs ahead
 // of all those that it ties with.
 
-import ./merges { Pair }
+import ./merges { Buffer, Pair }
 import ./runs
 
-// Moves up to `wanted` records with distinct keys to the front, in sorted order, and returns how
+// One in this many borrowed records is a tag, and the rest are the buffer.
+const borrowed_per_tag = 5
+
+// How the borrowed records at the front are used. The tags come first, and then the buffer.
+pub data Workspace { tag_count: Int, buffer: Buffer }
+
+pub fn Workspace.of(borrowed: Int) -> Workspace {
+  tag_count = borrowed.ceil_div(borrowed_per_tag)
+  Workspace { tag_count, buffer: Buffer { start: tag_count, size: borrowed - tag_count } }
+}
+
+// Returns the size of the blocks for merging a left run of this size. Two blocks fill the buffer,
+// unless that would take more tags than there are. Larger ones are merged by rotation, which is
+// still fast, since tags only run out when there are so few keys that a block has just a handful.
+pub fn Workspace.block_size(self, left_size: Int) -> Int {
+  max(@buffer.size / 2, left_size.ceil_div(@tag_count))
+}
+
+// Returns how many records to borrow so that tags never run out. With t tags a block has 2t
+// records, so they cover a left run of 2t^2. That's over two thirds of the records, which no left
+// run is.
+pub fn wanted(record_count: Int) -> Int { borrowed_per_tag * ((record_count / 3).isqrt() + 1) }
+
+// Moves up to `limit` records with distinct keys to the front, in sorted order, and returns how
 // many it found. That's fewer only if there are no more keys. The other records keep their order.
-pub fn borrow<T: Any>(edit records: [T], wanted: Int, before: fn(T, T) -> Bool) -> Int {
+pub fn borrow<T: Any>(edit records: [T], limit: Int, before: fn(T, T) -> Bool) -> Int {
   // The borrowed records are at `start..start + count`, and are rolled along to each new one.
   // Bringing each new one to the front instead would move the records in between again and again.
   var start = 0, count = 0
   for next in 0..records.size {
-    if count == wanted { break }
+    if count == limit { break }
     place = records[start..start + count].partition_point(key => before(key, records[next]))
     is_new = place == count or before(records[next], records[start + place])
     if not is_new { continue }
