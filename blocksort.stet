@@ -35,13 +35,14 @@ pub fn sort_with<T: Any>(edit records: [T], before: fn(T, T) -> Bool) {
   borrowed = keys.borrow(edit records, keys.wanted(records.size), before)
   workspace = Workspace.of(borrowed)
   short_runs = Runs.covering(borrowed, records.size)
-  for index in 0..short_runs.count {
-    runs.insertion_sort(edit records[short_runs.start(index)..short_runs.start(index + 1)], before)
+  group_width = short_runs.group_width(workspace.buffer)
+  for first in 0..short_runs.count by group_width {
+    short_runs.sort_group(edit records, first, group_width, workspace.buffer, before)
 
     // Two runs are merged as soon as both are sorted, while they're still in the cache. The bits of
     // `done` say which pairs are ready, so there's no need for recursion or a stack of runs.
-    done = index + 1
-    var width = 1
+    done = first + group_width
+    var width = group_width
     while done % (2 * width) == 0 {
       blocks.merge(edit records, short_runs.pair(done - 2 * width, width), workspace, before)
       width *= 2

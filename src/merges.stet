@@ -8,6 +8,10 @@ pub data Pair { start: Int, middle: Int, end: Int }
 
 pub fn Pair.size(self) -> Int { @end - @start }
 
+pub fn Pair.shifted(self, distance: Int) -> Pair {
+  Pair { start: @start + distance, middle: @middle + distance, end: @end + distance }
+}
+
 // The positions of some borrowed records, whose order doesn't matter.
 pub data Buffer { start: Int, size: Int }
 

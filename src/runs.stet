@@ -1,6 +1,6 @@
-// Divides the records into short runs, and sorts those.
+// Divides the records into short runs, and sorts as many of those together as the buffer can hold.
 
-import ./merges { Pair }
+import ./merges { Buffer, Pair }
 
 // Insertion is faster than merging up to about this many records.
 const max_short_run = 16
@@ -24,6 +24,56 @@ pub fn Runs.start(self, index: Int) -> Int {
 // Returns the `width` short runs from `index` on, paired with the `width` that follow them.
 pub fn Runs.pair(self, index: Int, width: Int) -> Pair {
   Pair { start: @start(index), middle: @start(index + width), end: @start(index + 2 * width) }
+}
+
+// Returns how many short runs make a group, which is the largest power of two that's sure to fit in
+// the buffer. A group of one doesn't use the buffer.
+pub fn Runs.group_width(self, buffer: Buffer) -> Int {
+  var width = 1
+  while width < @count and @start(2 * width) - @first <= buffer.size { width *= 2 }
+  width
+}
+
+// Sorts the `width` short runs from `first` on into one run. Each round of merges carries the group
+// to the buffer or back again, so it swaps each record only once.
+pub fn Runs.sort_group<T: Any>(
+  self,
+  edit records: [T],
+  first: Int,
+  width: Int,
+  buffer: Buffer,
+  before: fn(T, T) -> Bool,
+) {
+  start = @start(first)
+  end = @start(first + width)
+  if is_sorted(records[start..end], before) { return }
+  for index in first..first + width {
+    insertion_sort(edit records[@start(index)..@start(index + 1)], before)
+  }
+
+  // These are how far the group is from its own place, before and after a round.
+  var from = 0, to = buffer.start - start, merged = 1
+  while merged < width {
+    for index in first..first + width by 2 * merged {
+      pair = @pair(index, merged)
+      merges.into(edit records, pair.shifted(from), pair.start + to, before)
+    }
+
+    (from, to) = (to, from)
+    merged *= 2
+  }
+
+  if from != 0 {
+    merges.swap_ranges(edit records, buffer.start, start, end - start)
+  }
+}
+
+fn is_sorted<T: Any>(records: [T], before: fn(T, T) -> Bool) -> Bool {
+  for at in 1..records.size {
+    if before(records[at], records[at - 1]) { return false }
+  }
+
+  true
 }
 
 pub fn insertion_sort<T: Any>(edit records: [T], before: fn(T, T) -> Bool) {

@@ -8,3 +8,16 @@ test "short runs cover their range, and none is too long" {
     }
   }
 }
+
+test "a group ends up sorted in its own place, after an odd or even number of rounds" {
+  size = each(10, 20, 40, 100, 200)
+  buffer = Buffer { start: 0, size }
+  original = List.filled_by(2 * size, serial => (serial * 7 % 11, serial))
+  runs = Runs.covering(size, 2 * size)
+  expect runs.group_width(buffer) == runs.count
+
+  var records = copy original
+  runs.sort_group(edit records, 0, runs.count, buffer, (a, b) => a.0 < b.0)
+  expect records[size..] == original[size..].sorted()
+  expect records[..size].sorted() == original[..size].sorted()
+}
