@@ -81,3 +81,61 @@ test "records that can't be copied can still be sorted" {
   sort_by(edit vouchers, voucher => voucher.number)
   for index, voucher in vouchers { expect voucher.number == index }
 }
+
+type Shape = shuffled | descending | sawtooth | organ_pipe | nearly_sorted | late_keys | one_common
+
+fn shaped_keys(shape: Shape, size: Int, key_count: Int, seed: Int) -> List<Int> {
+  var rng = random.new(seed)
+  List.filled_by(size, at => match shape {
+    :shuffled => rng.below(key_count)
+    :descending => (size - 1 - at) * key_count / size
+    :sawtooth => at % key_count
+    :organ_pipe => 2 * min(at, size - 1 - at) * key_count / size
+    :nearly_sorted => if rng.chance(0.02) { rng.below(key_count) } else { at * key_count / size }
+    :late_keys => max(at - (size - key_count), 0) * 7919 % key_count
+    :one_common => if rng.chance(0.9) { key_count / 2 } else { rng.below(key_count) }
+  })
+}
+
+test "every count of keys sorts, from one to more than are borrowed" {
+  shape = each(Shape.all)
+  size = 1500
+  for key_count in 1..keys.wanted(size) + 5 {
+    expect sorts_like_plain(shaped_keys(shape, size, key_count, key_count))
+  }
+}
+
+test "generated sizes and shapes sort" (shape: Shape, seed: Int) {
+  var rng = random.new(seed)
+  size = rng.between(1, 5000)
+  key_count = rng.between(1, 1 << rng.between(1, 13))
+  expect sorts_like_plain(shaped_keys(shape, size, key_count, seed))
+}
+
+test "no shape takes more than 2 n log2 n comparisons" {
+  shape = each(Shape.all)
+  key_count = each(1, 3, 20, 150, 400, 1 << 14)
+  var records = shaped_keys(shape, 1 << 14, key_count, 1), comparisons = 0
+  sort_with(edit records, (a, b) => {
+    comparisons += 1
+    a < b
+  })
+
+  expect records.is_sorted()
+  expect comparisons <= 2 * records.size * 14
+}
+
+type Mistake = or_equal | always | rock_paper_scissors
+
+test "a comparison that isn't a valid order loses no record" {
+  mistake = each(Mistake.all)
+  original = numbered(random_keys(each(2, 50, 3000), each(1, 3, 1000), 1))
+  var records = copy original
+  sort_with(edit records, (a, b) => match mistake {
+    :or_equal => a.key <= b.key
+    :always => true
+    :rock_paper_scissors => (a.key + 1) % 3 == b.key % 3
+  })
+
+  expect records.sorted_by(record => record.serial) == original
+}
