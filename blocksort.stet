@@ -7,12 +7,18 @@ import ./src/keys { Workspace }
 import ./src/runs { Runs }
 
 // Sorts the records in place, in ascending order.
-pub fn sort<T: Any + Ordered>(edit records: [T]) { sort_with(edit records, ascending) }
+pub fn sort<T: Any + Ordered>(edit records: [T]) {
+  claim never allocates
+
+  sort_with(edit records, ascending)
+}
 
 // Sorts the records in place, in ascending order of their keys. Records with equal keys stay in the
 // order that they came in. There's nowhere to keep the keys, so `key` is called at each comparison,
 // and should be cheap.
 pub fn sort_by<T: Any, K: Ordered>(edit records: [T], key: fn(T) -> K) {
+  claim never allocates
+
   sort_with(edit records, (a, b) => ascending(key(a), key(b)))
 }
 
