@@ -4,6 +4,8 @@ pub module
 
 import ./src/blocks
 import ./src/keys { Workspace }
+import ./src/merges { Pair }
+import ./src/rotations
 import ./src/runs { Runs }
 
 // Sorts the records in place, in ascending order.
@@ -38,6 +40,33 @@ pub fn sort_with<T: Any>(edit records: [T], before: fn(T, T) -> Bool) {
 
   claim never allocates
 
+  if reverse_if_descending(edit records, before) { return }
+
+  // A long start that's sorted already only has to be merged with the rest.
+  sorted_count = runs.sorted_count(records, before)
+  kept = if sorted_count > records.size / 4 { sorted_count } else { 0 }
+  block_sort(edit records[kept..], before)
+  rotations.merge(edit records, Pair { start: 0, middle: kept, end: records.size }, before)
+}
+
+// If each record belongs ahead of the last one, reverses them and returns true. It reverses as it
+// checks, to go over the memory only once, so it has to undo that if it finds one that doesn't.
+fn reverse_if_descending<T: Any>(edit records: [T], before: fn(T, T) -> Bool) -> Bool {
+  last = records.size - 1
+  for at in 0..records.size / 2 {
+    if not (before(records[at + 1], records[at])
+        and before(records[last - at], records[last - at - 1])) {
+      for done in 0..at { records.swap(done, last - done) }
+      return false
+    }
+
+    records.swap(at, last - at)
+  }
+
+  true
+}
+
+fn block_sort<T: Any>(edit records: [T], before: fn(T, T) -> Bool) {
   borrowed = keys.borrow(edit records, keys.wanted(records.size), before)
   workspace = Workspace.of(borrowed)
   short_runs = Runs.covering(borrowed, records.size)

@@ -139,3 +139,23 @@ test "a comparison that isn't a valid order loses no record" {
 
   expect records.sorted_by(record => record.serial) == original
 }
+
+test "keys that descend, apart from one tie or one rise, sort stably" {
+  step = each(0, 1)
+  for size in 2..40 {
+    for flaw in 1..size {
+      expect sorts_like_plain(List.filled_by(size, at => if at == flaw {
+        1 - at + step
+      } else {
+        -at
+      }))
+    }
+  }
+}
+
+test "a sorted start of any length is merged with the rest" {
+  keys = random_keys(120, each(3, 1000), 1)
+  for count in 0..=keys.size {
+    expect sorts_like_plain(keys[..count].sorted() + keys[count..])
+  }
+}

@@ -10,6 +10,7 @@
 
 import ./keys { Workspace }
 import ./merges { Buffer, Pair }
+import ./moves
 
 type Side = left | right
 
@@ -109,7 +110,7 @@ fn Waiting.next_side<T: Any>(self, records: [T], before: fn(T, T) -> Bool) -> Si
 // Places the earliest waiting block. Its tag is placed too, which is how the tags end up sorted.
 fn Waiting.place_earliest<T: Any>(edit self, edit records: [T], before: fn(T, T) -> Bool) {
   if @earliest > 0 {
-    merges.swap_ranges(edit records, @start, @earliest_start(), @block_size)
+    moves.swap_ranges(edit records, @start, @earliest_start(), @block_size)
     records.swap(@first_tag, @first_tag + @earliest)
   }
 
@@ -129,7 +130,7 @@ fn Waiting.place_earliest<T: Any>(edit self, edit records: [T], before: fn(T, T)
 fn Waiting.let_pass<T: Any>(edit self, edit records: [T], size: Int) {
   if @count > 0 and size == @block_size {
     // The first waiting block becomes the last.
-    merges.swap_ranges(edit records, @start, @end(), size)
+    moves.swap_ranges(edit records, @start, @end(), size)
     records[@first_tag..@first_tag + @count].rotate_left(1)
     @earliest = (@earliest + @count - 1) % @count
   } else if @count > 0 {

@@ -5,6 +5,7 @@
 // of all those that it ties with.
 
 import ./merges { Buffer, Pair }
+import ./rotations
 import ./runs
 
 // One in this many borrowed records is a tag, and the rest are the buffer.
@@ -56,5 +57,5 @@ pub fn borrow<T: Any>(edit records: [T], limit: Int, before: fn(T, T) -> Bool) -
 // About the square root of the records are borrowed, so these quadratic steps take linear time.
 pub fn give_back<T: Any>(edit records: [T], count: Int, before: fn(T, T) -> Bool) {
   runs.insertion_sort(edit records[..count], before)
-  merges.by_rotation(edit records, Pair { start: 0, middle: count, end: records.size }, before)
+  rotations.merge(edit records, Pair { start: 0, middle: count, end: records.size }, before)
 }

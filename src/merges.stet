@@ -3,10 +3,17 @@
 // Each only asks whether a record of the right run comes before one of the left, so ties go to the
 // left run.
 
+import ./moves
+import ./rotations
+
 // The positions of two runs, which are `start..middle` and `middle..end`.
 pub data Pair { start: Int, middle: Int, end: Int }
 
 pub fn Pair.size(self) -> Int { @end - @start }
+
+pub fn Pair.left_size(self) -> Int { @middle - @start }
+
+pub fn Pair.right_size(self) -> Int { @end - @middle }
 
 pub fn Pair.shifted(self, distance: Int) -> Pair {
   Pair { start: @start + distance, middle: @middle + distance, end: @end + distance }
@@ -19,9 +26,9 @@ pub data Buffer { start: Int, size: Int }
 pub fn in_place<T: Any>(edit records: [T], pair: Pair, buffer: Buffer, before: fn(T, T) -> Bool) {
   if pair.size() <= buffer.size {
     into(edit records, pair, buffer.start, before)
-    swap_ranges(edit records, buffer.start, pair.start, pair.size())
+    moves.swap_ranges(edit records, buffer.start, pair.start, pair.size())
   } else {
-    by_rotation(edit records, pair, before)
+    rotations.merge(edit records, pair, before)
   }
 }
 
@@ -57,26 +64,18 @@ pub fn into<T: Any>(edit records: [T], pair: Pair, target: Int, before: fn(T, T)
   }
 
   rest = if left <= left_last { left } else { right }
-  swap_ranges(edit records, front, rest, back + 1 - front)
+  moves.swap_ranges(edit records, front, rest, back + 1 - front)
 }
 
-pub fn swap_ranges<T: Any>(edit records: [T], first: Int, second: Int, size: Int) {
-  for offset in 0..size { records.swap(first + offset, second + offset) }
-}
-
-// Merges with no working space. It moves what remains of the left run once for each distinct key in
-// that run, so it's only fast if the left run is short or has few keys.
-pub fn by_rotation<T: Any>(edit records: [T], pair: Pair, before: fn(T, T) -> Bool) {
-  var left = pair.start, right = pair.middle
-  while right < pair.end {
-    left += records[left..right].partition_point(record => not before(records[right], record))
-    if left == right { return }
-
-    // The first record on the right is now known to overtake the first on the left.
-    overtaking =
-      1 + records[right + 1..pair.end].partition_point(record => before(record, records[left]))
-    records[left..right + overtaking].rotate_right(overtaking)
-    left += overtaking + 1
-    right += overtaking
+// Returns how many of the numbers from 0 up to `count` pass a test, which has to pass for the first
+// few and then for no more. No branch depends on the test, so none is mispredicted.
+pub inline fn leading_count(count: Int, passes: fn(Int) -> Bool) -> Int {
+  var low = 0, choices = count + 1
+  while choices > 1 {
+    half = choices >> 1
+    low = if passes(low + half - 1) { low + half } else { low }
+    choices -= half
   }
+
+  low
 }

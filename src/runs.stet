@@ -1,6 +1,7 @@
 // Divides the records into short runs, and sorts as many of those together as the buffer can hold.
 
 import ./merges { Buffer, Pair }
+import ./moves
 
 // Insertion is faster than merging up to about this many records.
 const max_short_run = 16
@@ -46,7 +47,7 @@ pub fn Runs.sort_group<T: Any>(
 ) {
   start = @start(first)
   end = @start(first + width)
-  if is_sorted(records[start..end], before) { return }
+  if sorted_count(records[start..end], before) == end - start { return }
   for index in first..first + width {
     insertion_sort(edit records[@start(index)..@start(index + 1)], before)
   }
@@ -64,16 +65,17 @@ pub fn Runs.sort_group<T: Any>(
   }
 
   if from != 0 {
-    merges.swap_ranges(edit records, buffer.start, start, end - start)
+    moves.swap_ranges(edit records, buffer.start, start, end - start)
   }
 }
 
-fn is_sorted<T: Any>(records: [T], before: fn(T, T) -> Bool) -> Bool {
+// Returns how many records are in order, from the first one on.
+pub fn sorted_count<T: Any>(records: [T], before: fn(T, T) -> Bool) -> Size {
   for at in 1..records.size {
-    if before(records[at], records[at - 1]) { return false }
+    if before(records[at], records[at - 1]) { return at }
   }
 
-  true
+  records.size
 }
 
 pub fn insertion_sort<T: Any>(edit records: [T], before: fn(T, T) -> Bool) {
