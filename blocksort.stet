@@ -7,6 +7,7 @@ import ./src/keys { Workspace }
 import ./src/merges { Pair }
 import ./src/rotations
 import ./src/runs { Runs }
+import ./src/short { Scratch }
 
 // Sorts the records in place, in ascending order.
 pub fn sort<T: Any + Ordered>(edit records: [T]) {
@@ -40,12 +41,19 @@ pub fn sort_with<T: Any>(edit records: [T], before: fn(T, T) -> Bool) {
 
   claim never allocates
 
+  sort_in_runs(edit records, short.max_run, before)
+}
+
+// Tests pass a small `run_size`, so that a few records take the paths that millions do.
+fn sort_in_runs<T: Any>(edit records: [T], run_size: Int, before: fn(T, T) -> Bool) {
+  if records.size <= short.max_inserted { return short.insertion_sort(edit records, before) }
   if reverse_if_descending(edit records, before) { return }
 
   // A long start that's sorted already only has to be merged with the rest.
   sorted_count = runs.sorted_count(records, before)
+  if sorted_count == records.size { return }
   kept = if sorted_count > records.size / 4 { sorted_count } else { 0 }
-  block_sort(edit records[kept..], before)
+  block_sort(edit records[kept..], run_size, before)
   rotations.merge(edit records, Pair { start: 0, middle: kept, end: records.size }, before)
 }
 
@@ -66,23 +74,22 @@ fn reverse_if_descending<T: Any>(edit records: [T], before: fn(T, T) -> Bool) ->
   true
 }
 
-fn block_sort<T: Any>(edit records: [T], before: fn(T, T) -> Bool) {
-  borrowed = keys.borrow(edit records, keys.wanted(records.size), before)
-  workspace = Workspace.of(borrowed)
-  short_runs = Runs.covering(borrowed, records.size)
-  group_width = short_runs.group_width(workspace.buffer)
-  for first in 0..short_runs.count by group_width {
-    short_runs.sort_group(edit records, first, group_width, workspace.buffer, before)
-
-    // Two runs are merged as soon as both are sorted, while they're still in the cache. The bits of
-    // `done` say which pairs are ready, so there's no need for recursion or a stack of runs.
-    done = first + group_width
-    var width = group_width
-    while done % (2 * width) == 0 {
-      blocks.merge(edit records, short_runs.pair(done - 2 * width, width), workspace, before)
-      width *= 2
-    }
+// Sorts short runs of `run_size` records, and merges them with the help of borrowed records.
+fn block_sort<T: Any>(edit records: [T], run_size: Int, before: fn(T, T) -> Bool) {
+  var scratch = Scratch {}
+  if records.size <= 2 * run_size {
+    return runs.sort_without_keys(edit records, run_size, edit scratch, before)
   }
 
-  keys.give_back(edit records, borrowed, before)
+  // The head holds the borrowed records, and those that are left over from whole runs.
+  borrowed = keys.borrow(edit records, keys.wanted(records.size), before)
+  head = borrowed + (records.size - borrowed) % run_size
+  for start in head..records.size by run_size {
+    short.sort(edit records[start..start + run_size], edit scratch, before)
+  }
+
+  workspace = Workspace.of(borrowed)
+  body = Runs { start: head, end: records.size, width: run_size }
+  body.each_pair(pair => blocks.merge(edit records, pair, workspace, before))
+  keys.give_back(edit records, head, edit scratch, before)
 }

@@ -26,11 +26,15 @@ fn plain_sort(records: [Record]) -> List<Record> {
   merged + left[i..] + right[j..]
 }
 
+// With runs this short, a few hundred records are enough to borrow keys and merge blocks.
+const small_run = 16
+
 fn sorts_like_plain(keys: [Int]) -> Bool {
-  var records = numbered(keys)
+  var records = numbered(keys), in_small_runs = numbered(keys)
   expected = plain_sort(records)
   sort_with(edit records, (a, b) => a.key < b.key)
-  records == expected
+  sort_in_runs(edit in_small_runs, small_run, (a, b) => a.key < b.key)
+  records == expected and in_small_runs == expected
 }
 
 fn random_keys(size: Int, key_count: Int, seed: Int) -> List<Int> {
@@ -51,6 +55,9 @@ test "a comparison that answers at random loses no record" (size: u8, seed: Int)
   var rng = random.new(seed), serials = List.filled_by(4 * Int(size), serial => serial)
   original = copy serials
   sort_with(edit serials, (_, _) => rng.chance(0.5))
+  expect serials.sorted() == original
+
+  sort_in_runs(edit serials, small_run, (_, _) => rng.chance(0.5))
   expect serials.sorted() == original
 }
 
@@ -131,7 +138,7 @@ test "a comparison that isn't a valid order loses no record" {
   mistake = each(Mistake.all)
   original = numbered(random_keys(each(2, 50, 3000), each(1, 3, 1000), 1))
   var records = copy original
-  sort_with(edit records, (a, b) => match mistake {
+  sort_in_runs(edit records, each(small_run, short.max_run), (a, b) => match mistake {
     :or_equal => a.key <= b.key
     :always => true
     :rock_paper_scissors => (a.key + 1) % 3 == b.key % 3

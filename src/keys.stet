@@ -7,6 +7,7 @@
 import ./merges { Buffer, Pair }
 import ./rotations
 import ./runs
+import ./short { Scratch }
 
 // One in this many borrowed records is a tag, and the rest are the buffer.
 const borrowed_per_tag = 5
@@ -53,9 +54,14 @@ pub fn borrow<T: Any>(edit records: [T], limit: Int, before: fn(T, T) -> Bool) -
   count
 }
 
-// Merges the first `count` records, which were borrowed, into the rest, which are sorted by now.
-// About the square root of the records are borrowed, so these quadratic steps take linear time.
-pub fn give_back<T: Any>(edit records: [T], count: Int, before: fn(T, T) -> Bool) {
-  runs.insertion_sort(edit records[..count], before)
+// Merges the first `count` records, which start with the borrowed ones, into the rest, which are
+// sorted by now. There are about as many as the square root of the rest, so this takes linear time.
+pub fn give_back<T: Any>(
+  edit records: [T],
+  count: Int,
+  edit scratch: Scratch,
+  before: fn(T, T) -> Bool,
+) {
+  runs.sort_without_keys(edit records[..count], short.max_run, edit scratch, before)
   rotations.merge(edit records, Pair { start: 0, middle: count, end: records.size }, before)
 }

@@ -1,5 +1,3 @@
-import ./runs { Runs }
-
 fn by_letter(a: Str, b: Str) -> Bool { a[0] < b[0] }
 
 test "the first record of each key is borrowed, and the others keep their order" {
@@ -15,8 +13,8 @@ test "when keys are scarce, even one in the last record is found" {
 }
 
 test "shuffled borrowed records go back ahead of those that they tie with" {
-  var words = ["c1", "a1", "b1", "a2", "b2", "c2", "c3", "d1"]
-  give_back(edit words, 3, by_letter)
+  var words = ["c1", "a1", "b1", "a2", "b2", "c2", "c3", "d1"], scratch = Scratch {}
+  give_back(edit words, 3, edit scratch, by_letter)
   expect words == ["a1", "a2", "b1", "b2", "c1", "c2", "c3", "d1"]
 }
 
@@ -25,8 +23,7 @@ test "with all the keys that are wanted, two blocks always fit in the buffer" {
   sizes = List.filled_by(3000, size => size) + List.filled_by(5000, step => step * step * step * 7)
   for size in sizes.filter(size => size > wanted(size)) {
     workspace = Workspace.of(wanted(size))
-    short_runs = Runs.covering(wanted(size), size)
-    longest_left = short_runs.start(short_runs.count / 2) - short_runs.start(0)
+    longest_left = (size - wanted(size)) / 2
     expect 2 * workspace.block_size(longest_left) <= workspace.buffer.size
   }
 }

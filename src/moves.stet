@@ -54,3 +54,46 @@ pub fn rotate_left<T: Any>(edit records: [T], count: Size) {
 
   if min(left, right) > 0 { records[start..start + left + right].rotate_left(left) }
 }
+
+// How many cycles of a permutation are followed at once. Each step along one waits for the last.
+const carriers = 4
+
+// Moves each record to its place. `places` has to hold each position once, and ends up ascending.
+pub fn permute<T: Any>(edit records: [T], edit places: [u16]) {
+  require places.size == records.size
+
+  // A carrier is a position that sends the record that it holds to that record's place, and takes
+  // what was there. When it holds its own record, it moves on to one that's still misplaced.
+  var next = 0
+  if records.size >= 16 * carriers {
+    var held = [0, 1, 2, 3]
+    next = carriers
+    while next < places.size {
+      for k in 0..carriers {
+        if not send(edit records, edit places, held[k]) {
+          while next < places.size and places[next] == next { next += 1 }
+          if next < places.size { held[k] = next }
+          next += 1
+        }
+      }
+    }
+
+    for at in held {
+      while send(edit records, edit places, at) {}
+    }
+  }
+
+  for at in next..places.size {
+    while send(edit records, edit places, at) {}
+  }
+}
+
+// Swaps the record at `at` into its place. Returns false if it's there already.
+inline fn send<T: Any>(edit records: [T], edit places: [u16], at: Int) -> Bool {
+  place = Int(places[at])
+  if place == at { return false }
+
+  records.swap(at, place)
+  places.swap(place, at)
+  true
+}

@@ -1,72 +1,59 @@
-// Divides the records into short runs, and sorts as many of those together as the buffer can hold.
+// Divides a range into runs, and says in what order to merge them.
 
-import ./merges { Buffer, Pair }
-import ./moves
+import ./merges { Pair }
+import ./rotations
+import ./short { Scratch }
 
-// Insertion is faster than merging up to about this many records.
-const max_short_run = 16
+// The runs of `width` records that cover `start..end`. The last may be shorter.
+pub data Runs { start: Int, end: Int, width: Int }
 
-// A division of a range into short runs. Their count is a power of two and their sizes differ by at
-// most one, so that every merge is of two nearly equal halves.
-pub type Runs { first: Int, pub readonly count: Int, base_size: Int, longer_count: Int }
-
-pub fn Runs.covering(start: Int, end: Int) -> Runs {
-  size = end - start
-  var count = 1
-  while count * max_short_run < size { count *= 2 }
-  Runs { first: start, count, base_size: size / count, longer_count: size % count }
-}
+pub fn Runs.count(self) -> Int { (@end - @start).ceil_div(@width) }
 
 // Returns the position where a run starts. For an index of `count`, that's the end of the last run.
-pub fn Runs.start(self, index: Int) -> Int {
-  @first + index * @base_size + min(index, @longer_count)
+pub fn Runs.boundary(self, index: Int) -> Int { min(@start + index * @width, @end) }
+
+// Calls `merge` with each pair of neighbors in turn, until the whole range is one run. The two of
+// each pair are nearly equal in length, and are merged as soon as both are ready, while they're
+// still in the cache.
+pub inline fn Runs.each_pair(self, merge: fn(Pair)) {
+  // The runs are spread over the leaves of a full binary tree, so some leaves are empty. The bits
+  // of `done` say which of its nodes are ready, so there's no need for recursion or a stack.
+  count = @count()
+  var leaves = 1
+  while leaves < count { leaves *= 2 }
+  for done in 2..=leaves by 2 {
+    var half = 1
+    while done & (2 * half - 1) == 0 {
+      pair = Pair {
+        start: @leaf_boundary(done - 2 * half, leaves, count),
+        middle: @leaf_boundary(done - half, leaves, count),
+        end: @leaf_boundary(done, leaves, count),
+      }
+
+      if pair.start < pair.middle < pair.end { merge(pair) }
+      half *= 2
+    }
+  }
 }
 
-// Returns the `width` short runs from `index` on, paired with the `width` that follow them.
-pub fn Runs.pair(self, index: Int, width: Int) -> Pair {
-  Pair { start: @start(index), middle: @start(index + width), end: @start(index + 2 * width) }
+fn Runs.leaf_boundary(self, leaf: Int, leaves: Int, count: Int) -> Int {
+  @boundary(Int((i128(leaf) * count) >> leaves.trailing_zeros()))
 }
 
-// Returns how many short runs make a group, which is the largest power of two that's sure to fit in
-// the buffer. A group of one doesn't use the buffer.
-pub fn Runs.group_width(self, buffer: Buffer) -> Int {
-  var width = 1
-  while width < @count and @start(2 * width) - @first <= buffer.size { width *= 2 }
-  width
-}
-
-// Sorts the `width` short runs from `first` on into one run. Each round of merges carries the group
-// to the buffer or back again, so it swaps each record only once.
-pub fn Runs.sort_group<T: Any>(
-  self,
+// Sorts short runs of `width` records, and merges them by rotation. That needs no borrowed records,
+// and suits a few thousand.
+pub fn sort_without_keys<T: Any>(
   edit records: [T],
-  first: Int,
   width: Int,
-  buffer: Buffer,
+  edit scratch: Scratch,
   before: fn(T, T) -> Bool,
 ) {
-  start = @start(first)
-  end = @start(first + width)
-  if sorted_count(records[start..end], before) == end - start { return }
-  for index in first..first + width {
-    insertion_sort(edit records[@start(index)..@start(index + 1)], before)
+  runs = Runs { start: 0, end: records.size, width }
+  for index in 0..runs.count() {
+    short.sort(edit records[runs.boundary(index)..runs.boundary(index + 1)], edit scratch, before)
   }
 
-  // These are how far the group is from its own place, before and after a round.
-  var from = 0, to = buffer.start - start, merged = 1
-  while merged < width {
-    for index in first..first + width by 2 * merged {
-      pair = @pair(index, merged)
-      merges.into(edit records, pair.shifted(from), pair.start + to, before)
-    }
-
-    (from, to) = (to, from)
-    merged *= 2
-  }
-
-  if from != 0 {
-    moves.swap_ranges(edit records, buffer.start, start, end - start)
-  }
+  runs.each_pair(pair => rotations.merge(edit records, pair, before))
 }
 
 // Returns how many records are in order, from the first one on.
@@ -76,14 +63,4 @@ pub fn sorted_count<T: Any>(records: [T], before: fn(T, T) -> Bool) -> Size {
   }
 
   records.size
-}
-
-pub fn insertion_sort<T: Any>(edit records: [T], before: fn(T, T) -> Bool) {
-  for next in 1..records.size {
-    var at = next
-    while at > 0 and before(records[at], records[at - 1]) {
-      records.swap(at - 1, at)
-      at -= 1
-    }
-  }
 }

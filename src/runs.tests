@@ -1,23 +1,22 @@
-test "short runs cover their range, and none is too long" {
+test "pairs of neighbors, of nearly equal length, join all the runs into one" {
   for size in 0..300 {
-    runs = Runs.covering(5, 5 + size)
-    expect runs.count.is_power_of_two()
-    expect runs.start(0) == 5 and runs.start(runs.count) == 5 + size
-    for index in 0..runs.count {
-      expect 0 <= runs.start(index + 1) - runs.start(index) <= max_short_run
-    }
+    runs = Runs { start: 5, end: 5 + size, width: 4 }
+    var boundaries = List.filled_by(runs.count() + 1, index => runs.boundary(index))
+    runs.each_pair(pair => {
+      at = boundaries.find(pair.middle) else panic("a pair's middle isn't between two runs")
+      expect boundaries[at - 1] == pair.start and boundaries[at + 1] == pair.end
+      expect (pair.left_size() - pair.right_size()).abs() < 2 * runs.width
+      boundaries.remove(at)
+    })
+
+    expect boundaries == if size == 0 { [5].list() } else { [5, 5 + size].list() }
   }
 }
 
-test "a group ends up sorted in its own place, after an odd or even number of rounds" {
-  size = each(10, 20, 40, 100, 200)
-  buffer = Buffer { start: 0, size }
-  original = List.filled_by(2 * size, serial => (serial * 7 % 11, serial))
-  runs = Runs.covering(size, 2 * size)
-  expect runs.group_width(buffer) == runs.count
-
-  var records = copy original
-  runs.sort_group(edit records, 0, runs.count, buffer, (a, b) => a.0 < b.0)
-  expect records[size..] == original[size..].sorted()
-  expect records[..size].sorted() == original[..size].sorted()
+test "records sort without keys, in one run or in many" {
+  size = each(0, 10, 20, 40, 100, 200)
+  original = List.filled_by(size, serial => (serial * 7 % 11, serial))
+  var records = copy original, scratch = Scratch {}
+  sort_without_keys(edit records, 16, edit scratch, (a, b) => a.0 < b.0)
+  expect records == original.sorted()
 }
