@@ -82,7 +82,7 @@ fn block_sort<T: Any>(edit records: [T], run_size: Int, before: fn(T, T) -> Bool
   }
 
   // The head holds the borrowed records, and those that are left over from whole runs.
-  borrowed = keys.borrow(edit records, keys.wanted(records.size), before)
+  borrowed = keys.borrow(edit records, keys.wanted(records.size), edit scratch, before)
   head = borrowed + (records.size - borrowed) % run_size
   for start in head..records.size by run_size {
     short.sort(edit records[start..start + run_size], edit scratch, before)

@@ -4,7 +4,9 @@
 // them again restores their order. Each is also the first record with its key, so it belongs ahead
 // of all those that it ties with.
 
+import ./buckets
 import ./merges { Buffer, Pair }
+import ./moves
 import ./rotations
 import ./runs
 import ./short { Scratch }
@@ -34,24 +36,73 @@ pub fn wanted(record_count: Int) -> Int { borrowed_per_tag * ((record_count / 3)
 
 // Moves up to `limit` records with distinct keys to the front, in sorted order, and returns how
 // many it found. That's fewer only if there are no more keys. The other records keep their order.
-pub fn borrow<T: Any>(edit records: [T], limit: Int, before: fn(T, T) -> Bool) -> Int {
-  // The borrowed records are at `start..start + count`, and are rolled along to each new one.
-  // Bringing each new one to the front instead would move the records in between again and again.
-  var start = 0, count = 0
-  for next in 0..records.size {
-    if count == limit { break }
-    place = records[start..start + count].partition_point(key => before(key, records[next]))
-    is_new = place == count or before(records[next], records[start + place])
-    if not is_new { continue }
+pub fn borrow<T: Any>(
+  edit records: [T],
+  limit: Int,
+  edit scratch: Scratch,
+  before: fn(T, T) -> Bool,
+) -> Int {
+  // The borrowed records are at `start..start + count`, and are rolled along to each batch that has
+  // new ones. Bringing those to the front instead would move the records between again and again.
+  var start = 0, count = 0, next = 0
+  while count < limit and next < records.size {
+    end = min(next + min(limit, short.max_run), records.size)
+    found = find_new(records[start..start + count], records[next..end], edit scratch, before)
+    if found > 0 {
+      taken = min(found, limit - count)
+      bring_forward(edit records[next..end], taken, edit scratch)
+      moves.rotate_left(edit records[start..next], count)
+      start = next - count
+      rotations.merge(edit records, Pair { start, middle: next, end: next + taken }, before)
+      count += taken
+    }
 
-    records[start..next].rotate_left(count)
-    start = next - count
-    records[start + place..next + 1].rotate_right(1)
-    count += 1
+    next = end
   }
 
-  records[..start + count].rotate_right(count)
+  moves.rotate_left(edit records[..start + count], start)
   count
+}
+
+// Finds the batch's first record of each key that isn't among `keys`, and returns how many there
+// are. It leaves their positions in `scratch.spare`, in the order of their keys.
+fn find_new<T: Any>(keys: [T], batch: [T], edit scratch: Scratch, before: fn(T, T) -> Bool) -> Int {
+  require batch.size <= short.max_run
+
+  edit positions = scratch.spare
+  count = if keys.is_empty() {
+    for at in 0..batch.size { positions[at] = u16(at) }
+    batch.size
+  } else {
+    buckets.list_strangers(keys, batch, edit positions, before)
+  }
+
+  short.sort_positions(batch, edit positions[..count], edit scratch.places[..count], before)
+  var distinct = min(count, 1)
+  for index in 1..count {
+    is_distinct = before(batch[positions[index - 1]], batch[positions[index]])
+    positions[distinct] = positions[index]
+    distinct += Int(is_distinct)
+  }
+
+  distinct
+}
+
+// Moves the records at the first `count` positions in `scratch.spare` to the front, in that order.
+// The others keep theirs.
+fn bring_forward<T: Any>(edit batch: [T], count: Int, edit scratch: Scratch) {
+  edit places = scratch.places[..batch.size]
+  places.fill(u16(count))
+  for place, position in scratch.spare[..count] { places[position] = u16(place) }
+
+  var next = count
+  for edit place in places {
+    is_other = place == count
+    place = if is_other { u16(next) } else { place }
+    next += Int(is_other)
+  }
+
+  moves.permute(edit batch, edit places)
 }
 
 // Merges the first `count` records, which start with the borrowed ones, into the rest, which are

@@ -1,14 +1,14 @@
 fn by_letter(a: Str, b: Str) -> Bool { a[0] < b[0] }
 
 test "the first record of each key is borrowed, and the others keep their order" {
-  var words = ["c1", "c2", "a1", "c3", "a2", "b1", "d1", "b2"]
-  expect borrow(edit words, 3, by_letter) == 3
+  var words = ["c1", "c2", "a1", "c3", "a2", "b1", "d1", "b2"], scratch = Scratch {}
+  expect borrow(edit words, 3, edit scratch, by_letter) == 3
   expect words == ["a1", "b1", "c1", "c2", "c3", "a2", "d1", "b2"]
 }
 
 test "when keys are scarce, even one in the last record is found" {
-  var words = ["b1", "b2", "b3", "a1"]
-  expect borrow(edit words, 3, by_letter) == 2
+  var words = ["b1", "b2", "b3", "a1"], scratch = Scratch {}
+  expect borrow(edit words, 3, edit scratch, by_letter) == 2
   expect words == ["a1", "b1", "b2", "b3"]
 }
 
