@@ -3,8 +3,9 @@
 pub module
 
 import ./src/blocks
-import ./src/keys { Workspace }
+import ./src/keys
 import ./src/merges { Pair }
+import ./src/pages
 import ./src/rotations
 import ./src/runs { Runs }
 import ./src/short { Scratch }
@@ -81,15 +82,29 @@ fn block_sort<T: Any>(edit records: [T], run_size: Int, before: fn(T, T) -> Bool
     return runs.sort_without_keys(edit records, run_size, edit scratch, before)
   }
 
-  // The head holds the borrowed records, and those that are left over from whole runs.
-  borrowed = keys.borrow(edit records, keys.wanted(records.size), edit scratch, before)
-  head = borrowed + (records.size - borrowed) % run_size
+  block_size = pages.ideal_block_size(records.size, run_size)
+  wanted = pages.keys_needed(records.size, block_size)
+  borrowed = keys.borrow(edit records, wanted, edit scratch, before)
+
+  // The head holds the borrowed records, and those that are left over from whole runs and blocks.
+  head = borrowed + (records.size - borrowed) % max(run_size, block_size)
   for start in head..records.size by run_size {
     short.sort(edit records[start..start + run_size], edit scratch, before)
   }
 
-  workspace = Workspace.of(borrowed)
-  body = Runs { start: head, end: records.size, width: run_size }
-  body.each_pair(pair => blocks.merge(edit records, pair, workspace, before))
+  var body = Runs { start: head, end: records.size, width: run_size }
+  while body.count() > 1 and pages.plan(body, borrowed, block_size) is some(plan) {
+    for start in body.start..body.end by plan.width {
+      section = Runs { ..body, start, end: min(start + plan.width, body.end) }
+      pages.merge_all(edit records, section, plan.block_size, edit scratch, before)
+    }
+
+    body.width = plan.width
+  }
+
+  body.each_pair(pair => {
+    blocks.merge(edit records, pair, blocks.fitting_size(pair.left_size(), borrowed), before)
+  })
+
   keys.give_back(edit records, head, edit scratch, before)
 }

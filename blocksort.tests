@@ -107,7 +107,8 @@ fn shaped_keys(shape: Shape, size: Int, key_count: Int, seed: Int) -> List<Int> 
 test "every count of keys sorts, from one to more than are borrowed" {
   shape = each(Shape.all)
   size = 1500
-  for key_count in 1..keys.wanted(size) + 5 {
+  wanted = pages.keys_needed(size, pages.ideal_block_size(size, small_run))
+  for key_count in 1..wanted + 5 {
     expect sorts_like_plain(shaped_keys(shape, size, key_count, key_count))
   }
 }

@@ -1,16 +1,17 @@
-// Merges two runs of any length in linear time, a block at a time.
+// Merges two runs a block at a time, when keys are too scarce for a buffer.
 //
 // Both runs are cut into blocks, which are placed in the order of their first records. Each record
-// is then near its final position, and gets there by a small merge with the records just before it.
+// is then near its final position, and gets there by a rotation merge with the records just before
+// it. That's fast, since with so few keys a block has only a handful.
 //
 //     | finished | pending | waiting blocks of the left run | rest of the right run |
 //
 // The waiting blocks are shuffled as the right run's blocks pass them. Their own keys may tie, so
 // each has a tag, which is a borrowed record that moves in step with it and says where it belongs.
 
-import ./keys { Workspace }
-import ./merges { Buffer, Pair }
+import ./merges { Pair }
 import ./moves
+import ./rotations
 
 type Side = left | right
 
@@ -22,20 +23,19 @@ type Pending { start: Int, side: Side }
 // `first_tag + i`, and `earliest` is the index of the one with the least tag.
 type Waiting { start: Int, count: Int, block_size: Int, first_tag: Int, earliest: Int }
 
-// The tags have to be sorted, and are sorted again afterward.
-pub fn merge<T: Any>(
-  edit records: [T],
-  pair: Pair,
-  workspace: Workspace,
-  before: fn(T, T) -> Bool,
-) {
+// Returns the size of the blocks for a left run. There's a search of the tags for each block, so
+// more of them than about the square root of its records wouldn't pay.
+pub fn fitting_size(left_size: Int, tag_count: Int) -> Int {
+  max(2 * left_size.isqrt(), left_size.ceil_div(tag_count))
+}
+
+// The records have to start with a tag for each block of the left run. The tags have to be sorted,
+// and are sorted again afterward.
+pub fn merge<T: Any>(edit records: [T], pair: Pair, block_size: Int, before: fn(T, T) -> Bool) {
   if not before(records[pair.middle], records[pair.middle - 1]) { return }
 
   left_size = pair.middle - pair.start
-  block_size = workspace.block_size(left_size)
-  if left_size <= block_size {
-    return merges.in_place(edit records, pair, workspace.buffer, before)
-  }
+  if left_size <= block_size { return rotations.merge(edit records, pair, before) }
 
   // What's left over from whole blocks is at the start of the left run, and the end of the right.
   var pending = Pending { start: pair.start, side: :left }
@@ -60,10 +60,10 @@ pub fn merge<T: Any>(
     pending = if side == pending.side or placed.start == placed.middle {
       Pending { start: block_start, side }
     } else if side == :right {
-      settle(edit records, placed, side, workspace.buffer, before)
+      settle(edit records, placed, side, before)
     } else {
       // This block was ahead of the pending records at first, so it wins their ties.
-      settle(edit records, placed, side, workspace.buffer, (a, b) => not before(b, a))
+      settle(edit records, placed, side, (a, b) => not before(b, a))
     }
   }
 }
@@ -74,18 +74,17 @@ fn settle<T: Any>(
   edit records: [T],
   pair: Pair,
   block_side: Side,
-  buffer: Buffer,
   before: fn(T, T) -> Bool,
 ) -> Pending {
   Pair { start, middle, end } = pair
   if before(records[end - 1], records[middle - 1]) {
     passed = records[start..middle].partition_point(record => not before(records[end - 1], record))
-    merges.in_place(edit records, pair, buffer, before)
+    rotations.merge(edit records, pair, before)
     Pending { start: end - (middle - start - passed), side: block_side.other() }
   } else {
     passing = records[middle..end].partition_point(record => before(record, records[middle - 1]))
     if passing > 0 {
-      merges.in_place(edit records, Pair { ..pair, end: middle + passing }, buffer, before)
+      rotations.merge(edit records, Pair { ..pair, end: middle + passing }, before)
     }
 
     Pending { start: middle + passing, side: block_side }

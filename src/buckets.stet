@@ -62,6 +62,6 @@ pub fn list_strangers<T: Any>(
   count
 }
 
-inline fn differ<T: Any>(a: T, b: T, before: fn(T, T) -> Bool) -> Bool {
+pub inline fn differ<T: Any>(a: T, b: T, before: fn(T, T) -> Bool) -> Bool {
   before(a, b) | before(b, a)
 }

@@ -5,34 +5,11 @@
 // of all those that it ties with.
 
 import ./buckets
-import ./merges { Buffer, Pair }
+import ./merges { Pair }
 import ./moves
 import ./rotations
 import ./runs
 import ./short { Scratch }
-
-// One in this many borrowed records is a tag, and the rest are the buffer.
-const borrowed_per_tag = 5
-
-// How the borrowed records at the front are used. The tags come first, and then the buffer.
-pub data Workspace { tag_count: Int, buffer: Buffer }
-
-pub fn Workspace.of(borrowed: Int) -> Workspace {
-  tag_count = borrowed.ceil_div(borrowed_per_tag)
-  Workspace { tag_count, buffer: Buffer { start: tag_count, size: borrowed - tag_count } }
-}
-
-// Returns the size of the blocks for merging a left run of this size. Two blocks fill the buffer,
-// unless that would take more tags than there are. Larger ones are merged by rotation, which is
-// still fast, since tags only run out when there are so few keys that a block has just a handful.
-pub fn Workspace.block_size(self, left_size: Int) -> Int {
-  max(@buffer.size / 2, left_size.ceil_div(@tag_count))
-}
-
-// Returns how many records to borrow so that tags never run out. With t tags a block has 2t
-// records, so they cover a left run of 2t^2. That's over two thirds of the records, which no left
-// run is.
-pub fn wanted(record_count: Int) -> Int { borrowed_per_tag * ((record_count / 3).isqrt() + 1) }
 
 // Moves up to `limit` records with distinct keys to the front, in sorted order, and returns how
 // many it found. That's fewer only if there are no more keys. The other records keep their order.
@@ -70,22 +47,29 @@ fn find_new<T: Any>(keys: [T], batch: [T], edit scratch: Scratch, before: fn(T, 
   require batch.size <= short.max_run
 
   edit positions = scratch.spare
-  count = if keys.is_empty() {
+  stranger_count = if keys.is_empty() {
     for at in 0..batch.size { positions[at] = u16(at) }
     batch.size
   } else {
     buckets.list_strangers(keys, batch, edit positions, before)
   }
 
+  // A key often comes several times in a row, and there's no need to sort those.
+  count = drop_repeats(batch, edit positions[..stranger_count], before)
   short.sort_positions(batch, edit positions[..count], edit scratch.places[..count], before)
-  var distinct = min(count, 1)
-  for index in 1..count {
-    is_distinct = before(batch[positions[index - 1]], batch[positions[index]])
-    positions[distinct] = positions[index]
-    distinct += Int(is_distinct)
+  drop_repeats(batch, edit positions[..count], before)
+}
+
+// Keeps only the first of each streak of positions whose records tie, and returns how many it kept.
+fn drop_repeats<T: Any>(batch: [T], edit positions: [u16], before: fn(T, T) -> Bool) -> Int {
+  var kept = min(positions.size, 1)
+  for index in 1..positions.size {
+    is_new = buckets.differ(batch[positions[index - 1]], batch[positions[index]], before)
+    positions[kept] = positions[index]
+    kept += Int(is_new)
   }
 
-  distinct
+  kept
 }
 
 // Moves the records at the first `count` positions in `scratch.spare` to the front, in that order.

@@ -17,13 +17,3 @@ test "shuffled borrowed records go back ahead of those that they tie with" {
   give_back(edit words, 3, edit scratch, by_letter)
   expect words == ["a1", "a2", "b1", "b2", "c1", "c2", "c3", "d1"]
 }
-
-// Merging blocks of distinct keys by rotation would give the right answer, but very slowly.
-test "with all the keys that are wanted, two blocks always fit in the buffer" {
-  sizes = List.filled_by(3000, size => size) + List.filled_by(5000, step => step * step * step * 7)
-  for size in sizes.filter(size => size > wanted(size)) {
-    workspace = Workspace.of(wanted(size))
-    longest_left = (size - wanted(size)) / 2
-    expect 2 * workspace.block_size(longest_left) <= workspace.buffer.size
-  }
-}

@@ -1,12 +1,12 @@
-// Ways to merge two sorted runs that lie side by side.
+// Merges two sorted runs into some other place, by swapping their records with the ones there.
 //
-// Each only asks whether a record of the right run comes before one of the left, so ties go to the
+// It only asks whether a record of the right run comes before one of the left, so ties go to the
 // left run.
 
+import hint
 import ./moves
-import ./rotations
 
-// The positions of two runs, which are `start..middle` and `middle..end`.
+// The positions of two runs that lie side by side, which are `start..middle` and `middle..end`.
 pub data Pair { start: Int, middle: Int, end: Int }
 
 pub fn Pair.size(self) -> Int { @end - @start }
@@ -15,56 +15,197 @@ pub fn Pair.left_size(self) -> Int { @middle - @start }
 
 pub fn Pair.right_size(self) -> Int { @end - @middle }
 
-pub fn Pair.shifted(self, distance: Int) -> Pair {
-  Pair { start: @start + distance, middle: @middle + distance, end: @end + distance }
+// The positions `start..end`.
+pub data Span { start: Int, end: Int }
+
+pub fn Span.size(self) -> Int { @end - @start }
+
+// Removes the first `count` positions, and returns them.
+pub fn Span.split_off(edit self, count: Int) -> Span {
+  @start += count
+  Span { start: @start - count, end: @start }
 }
 
-// The positions of some borrowed records, whose order doesn't matter.
-pub data Buffer { start: Int, size: Int }
+// How many parts of a merge run side by side. Each step of one has to wait for the last.
+const lane_count = 4
 
-// Merges through the buffer if the pair fits there, and otherwise by rotation.
-pub fn in_place<T: Any>(edit records: [T], pair: Pair, buffer: Buffer, before: fn(T, T) -> Bool) {
-  if pair.size() <= buffer.size {
-    into(edit records, pair, buffer.start, before)
-    moves.swap_ranges(edit records, buffer.start, pair.start, pair.size())
-  } else {
-    rotations.merge(edit records, pair, before)
+// If one run is this many times as long as the other, it's faster to move it in streaks.
+const lopsided = 32
+
+// Merges the runs into the range that starts at `target`, which mustn't overlap them. The records
+// that were there end up where the runs were, in some other order.
+pub fn into<T: Any>(
+  edit records: [T],
+  left: Span,
+  right: Span,
+  target: Int,
+  before: fn(T, T) -> Bool,
+) {
+  size = left.size() + right.size()
+  steps = size / lane_count
+
+  // Lanes don't check their positions, so they need room to stray, if `before` isn't a valid order.
+  has_room = max(left.end, right.end) + steps < records.size
+  shorter = min(left.size(), right.size())
+  if shorter < lane_count or shorter * lopsided < size or not has_room {
+    return in_streaks(edit records, left, right, target, before)
+  }
+
+  var left_rest = left, right_rest = right
+  odd = size % lane_count
+  for at in target..target + odd {
+    is_right = before(records[right_rest.start], records[left_rest.start])
+    records.swap(at, if is_right { right_rest.start } else { left_rest.start })
+    right_rest.start += Int(is_right)
+    left_rest.start += Int(not is_right)
+  }
+
+  lanes = divide(records, left_rest, right_rest, steps, before)
+  run_lanes(edit records, lanes, target + odd, steps, before)
+}
+
+// Returns how many of the first `count` records of a merge come from its left run.
+pub inline fn left_share<T: Any>(
+  records: [T],
+  left: Span,
+  right: Span,
+  count: Int,
+  before: fn(T, T) -> Bool,
+) -> Int {
+  least = max(count - right.size(), 0)
+  least + leading_count(min(count, left.size()) - least, extra => {
+    not before(
+      records[right.start + count - least - extra - 1],
+      records[left.start + least + extra],
+    )
+  })
+}
+
+// A part of a merge, which is at `left` and `right`. It mustn't look beyond its own records, which
+// other lanes are swapping away. So when it takes `first_end`, the last record of the run that ends
+// first, it merges the rest of the other run with that run's own last record, `last_end`.
+data Lane { left: Int, right: Int, first_end: Int, last_end: Int }
+
+inline fn Lane.of<T: Any>(records: [T], left: Span, right: Span, before: fn(T, T) -> Bool) -> Lane {
+  if left.size() <= 0 or right.size() <= 0 {
+    only = if left.size() > 0 { left } else { right }
+    return Lane { left: only.start, right: only.end - 1, first_end: -1, last_end: only.end - 1 }
+  }
+
+  is_left_last = before(records[right.end - 1], records[left.end - 1])
+  Lane {
+    left: left.start,
+    right: right.start,
+    first_end: if is_left_last { right.end - 1 } else { left.end - 1 },
+    last_end: if is_left_last { left.end - 1 } else { right.end - 1 },
   }
 }
 
-// Merges the pair into the range that starts at `target`, which mustn't overlap it. The records
-// that were there end up where the pair was, in some other order.
-pub fn into<T: Any>(edit records: [T], pair: Pair, target: Int, before: fn(T, T) -> Bool) {
-  var left = pair.start, left_last = pair.middle - 1
-  var right = pair.middle, right_last = pair.end - 1
-  var front = target, back = target + pair.size() - 1
-
-  // No branch depends on a comparison, so none is mispredicted. Each step has to wait for the one
-  // before it, though, so working from both ends at once is nearly twice as fast.
-  while left < left_last and right < right_last {
-    is_right_first = before(records[right], records[left])
-    records.swap(front, if is_right_first { right } else { left })
-    right += Int(is_right_first)
-    left += Int(not is_right_first)
-    front += 1
-
-    is_left_last = before(records[right_last], records[left_last])
-    records.swap(back, if is_left_last { left_last } else { right_last })
-    left_last -= Int(is_left_last)
-    right_last -= Int(not is_left_last)
-    back -= 1
+// Divides a merge into lanes of `steps` records each.
+inline fn divide<T: Any>(
+  records: [T],
+  left: Span,
+  right: Span,
+  steps: Int,
+  before: fn(T, T) -> Bool,
+) -> [Lane; lane_count] {
+  var shares = [0; lane_count + 1]
+  for k in 1..lane_count {
+    shares[k] = left_share(records, left, right, k * steps, before)
   }
 
-  while left <= left_last and right <= right_last {
-    is_right_first = before(records[right], records[left])
-    records.swap(front, if is_right_first { right } else { left })
-    right += Int(is_right_first)
-    left += Int(not is_right_first)
-    front += 1
+  shares[lane_count] = left.size()
+
+  var lanes = [Lane { left: 0, right: 0, first_end: 0, last_end: 0 }; lane_count]
+  for k in 0..lane_count {
+    lanes[k] = Lane.of(
+      records,
+      Span { start: left.start + shares[k], end: left.start + shares[k + 1] },
+      Span {
+        start: right.start + k * steps - shares[k],
+        end: right.start + (k + 1) * steps - shares[k + 1],
+      },
+      before,
+    )
   }
 
-  rest = if left <= left_last { left } else { right }
-  moves.swap_ranges(edit records, front, rest, back + 1 - front)
+  lanes
+}
+
+fn Lane.is_within(self, limit: Int) -> Bool {
+  0 <= @left <= limit and 0 <= @right <= limit and 0 <= @last_end <= limit
+}
+
+fn run_lanes<T: Any>(
+  edit records: [T],
+  lanes: [Lane; lane_count],
+  target: Size,
+  steps: Size,
+  before: fn(T, T) -> Bool,
+) {
+  require target + lane_count * steps <= records.size
+  require lanes[0].is_within(records.size - steps), lanes[1].is_within(records.size - steps)
+  require lanes[2].is_within(records.size - steps), lanes[3].is_within(records.size - steps)
+
+  hint.no_inline()
+  var a = lanes[0], b = lanes[1], c = lanes[2], d = lanes[3]
+  for step in 0..steps {
+    invariant a.is_within(records.size - steps + step) and b.is_within(records.size - steps + step)
+    invariant c.is_within(records.size - steps + step) and d.is_within(records.size - steps + step)
+
+    a.step(edit records, target + step, before)
+    b.step(edit records, target + steps + step, before)
+    c.step(edit records, target + 2 * steps + step, before)
+    d.step(edit records, target + 3 * steps + step, before)
+  }
+}
+
+// Swaps the lane's next record to `target`. No branch depends on the comparison.
+inline fn Lane.step<T: Any>(edit self, edit records: [T], target: Int, before: fn(T, T) -> Bool) {
+  is_right = before(records[@right], records[@left])
+  taken = if is_right { @right } else { @left }
+  @right = if is_right { taken + 1 } else { @right }
+  @left = if is_right { @left } else { taken + 1 }
+  records.swap(target, taken)
+  if taken == @first_end {
+    hint.cold_path()
+    @left = if is_right { @left } else { @right }
+    @right = @last_end
+  }
+}
+
+// Merges by searching for the end of each streak of records from one run, and moving it all at
+// once.
+fn in_streaks<T: Any>(
+  edit records: [T],
+  left: Span,
+  right: Span,
+  target: Int,
+  before: fn(T, T) -> Bool,
+) {
+  var left_rest = left, right_rest = right, next = target
+  while left_rest.size() > 0 and right_rest.size() > 0 {
+    from_left = leading_count(left_rest.size(), at => {
+      not before(records[right_rest.start], records[left_rest.start + at])
+    })
+
+    move(edit records, left_rest.split_off(from_left), edit next)
+    if left_rest.size() == 0 { break }
+
+    from_right = 1 + leading_count(right_rest.size() - 1, at => {
+      before(records[right_rest.start + 1 + at], records[left_rest.start])
+    })
+
+    move(edit records, right_rest.split_off(from_right), edit next)
+  }
+
+  move(edit records, left_rest, edit next)
+  move(edit records, right_rest, edit next)
+}
+
+inline fn move<T: Any>(edit records: [T], streak: Span, edit target: Int) {
+  moves.swap_ranges(edit records, target, streak.start, streak.size())
+  target += streak.size()
 }
 
 // Returns how many of the numbers from 0 up to `count` pass a test, which has to pass for the first
