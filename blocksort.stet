@@ -3,6 +3,7 @@
 pub module
 
 import ./src/blocks
+import ./src/first_runs
 import ./src/keys
 import ./src/merges { Pair }
 import ./src/pages
@@ -84,15 +85,11 @@ fn block_sort<T: Any>(edit records: [T], run_size: Int, before: fn(T, T) -> Bool
 
   block_size = pages.ideal_block_size(records.size, run_size)
   wanted = pages.keys_needed(records.size, block_size)
-  borrowed = keys.borrow(edit records, wanted, edit scratch, before)
 
-  // The head holds the borrowed records, and those that are left over from whole runs and blocks.
-  head = borrowed + (records.size - borrowed) % max(run_size, block_size)
-  for start in head..records.size by run_size {
-    short.sort(edit records[start..start + run_size], edit scratch, before)
-  }
-
+  // The head has room for the borrowed records, and those left over from whole runs and blocks.
+  head = wanted + (records.size - wanted) % max(run_size, block_size)
   var body = Runs { start: head, end: records.size, width: run_size }
+  borrowed = start_runs(edit records, body, wanted, edit scratch, before)
   while body.count() > 1 and pages.plan(body, borrowed, block_size) is some(plan) {
     for start in body.start..body.end by plan.width {
       section = Runs { ..body, start, end: min(start + plan.width, body.end) }
@@ -107,4 +104,28 @@ fn block_sort<T: Any>(edit records: [T], run_size: Int, before: fn(T, T) -> Bool
   })
 
   keys.give_back(edit records, head, edit scratch, before)
+}
+
+// Sorts each of the runs, and borrows `wanted` keys, or else all that the runs have. Returns how
+// many.
+fn start_runs<T: Any>(
+  edit records: [T],
+  body: Runs,
+  wanted: Int,
+  edit scratch: Scratch,
+  before: fn(T, T) -> Bool,
+) -> Int {
+  // The first keys to turn up include the commonest, so they make the best buckets. Sorting into
+  // those also shows if there are no others, which saves searching all the records for more.
+  first = keys.borrow(edit records, 0, min(wanted, short.max_run), :quick, edit scratch, before)
+  if first_runs.sort_each(edit records, body, first.count, edit scratch, before) {
+    return first.count
+  }
+
+  // Borrowing shifts the records that it passes, which leaves each run there in two sorted parts.
+  all = keys.borrow(edit records, first.count, wanted, :thorough, edit scratch, before)
+  shifted_count = Runs { ..body, end: max(all.moved_end, body.start) }.count()
+  shifted = Runs { ..body, end: body.boundary(shifted_count) }
+  _ = first_runs.sort_each(edit records, shifted, all.count, edit scratch, before)
+  all.count
 }

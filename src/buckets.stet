@@ -2,6 +2,9 @@
 //
 // A record's bucket is the index of the last key that doesn't come after it, or 0 if they all do.
 
+import ./moves
+import ./short { Scratch }
+
 // How many searches run side by side. Each step of one has to wait for the last.
 const lanes = 8
 
@@ -64,4 +67,107 @@ pub fn list_strangers<T: Any>(
 
 pub inline fn differ<T: Any>(a: T, b: T, before: fn(T, T) -> Bool) -> Bool {
   before(a, b) | before(b, a)
+}
+
+// Sorts a short run. It's fastest if the keys are like the run's own, so that few share a bucket.
+// It leaves where each bucket ends in `scratch.spare`, unless it returns false, which means that
+// the keys were of little help.
+pub fn sort<T: Any>(
+  keys: [T],
+  edit run: [T],
+  edit scratch: Scratch,
+  before: fn(T, T) -> Bool,
+) -> Bool {
+  require 1 <= keys.size <= short.max_run, run.size <= short.max_run
+
+  edit places = scratch.places[..run.size]
+  edit ends = scratch.spare[..keys.size]
+  count_buckets(keys, run, edit places, edit ends, before)
+  assign_places(edit places, edit ends)
+  moves.permute(edit run, edit places)
+  if mend(edit run, edit scratch.places, before) { return true }
+
+  short.sort(edit run, edit scratch, before)
+  false
+}
+
+// Returns true if a sorted run has no keys but these, given where each of its buckets ends.
+pub fn hold_only<T: Any>(keys: [T], run: [T], ends: [u16], before: fn(T, T) -> Bool) -> Bool {
+  require ends.size == keys.size, run.size >= 1
+
+  // An empty bucket has no last record, so it's given the one before it, which passes.
+  var has_stranger = before(run[0], keys[0])
+  for bucket, end in ends {
+    if end > 0 { has_stranger |= before(keys[bucket], run[end - 1]) }
+  }
+
+  not has_stranger
+}
+
+// Notes each record's bucket, and counts the records in each.
+fn count_buckets<T: Any>(
+  keys: [T],
+  run: [T],
+  edit buckets: [u16],
+  edit counts: [u16],
+  before: fn(T, T) -> Bool,
+) {
+  require 1 <= keys.size <= short.max_run, counts.size == keys.size, buckets.size == run.size
+
+  counts.fill(0)
+  for first in 0..run.size - lanes + 1 by lanes {
+    found = search<T, lanes>(keys, run, first, before)
+    for k in 0..lanes {
+      buckets[first + k] = u16(found[k])
+      counts[found[k]] += 1
+    }
+  }
+
+  for at in run.size - run.size % lanes..run.size {
+    bucket = search<T, 1>(keys, run, at, before)[0]
+    buckets[at] = u16(bucket)
+    counts[bucket] += 1
+  }
+}
+
+// Turns each record's bucket into its place, and each bucket's count into its end.
+fn assign_places(edit buckets: [u16], edit counts: [u16]) {
+  var start: u16 = 0
+  for edit count in counts { (start, count) = (start + count, start) }
+  for edit bucket in buckets {
+    place = counts[bucket]
+    counts[bucket] = place + 1
+    bucket = place
+  }
+}
+
+// How many pairs of neighbors are worth swapping, for each record, before it's faster to merge.
+const mending_limit = 4
+
+// Sorts a run whose records are all near their places, by swapping neighbors that are out of order.
+// Returns false if that takes too long. It keeps a queue of the pairs to look at, so that no branch
+// depends on a comparison.
+fn mend<T: Any>(edit run: [T], edit queue: [u16; short.max_run], before: fn(T, T) -> Bool) -> Bool {
+  require run.size <= short.max_run
+
+  var head: Size = 0, tail: Size = 0
+  for at in 1..run.size {
+    queue[tail] = u16(at)
+    tail += Int(before(run[at], run[at - 1]))
+  }
+
+  while head < tail {
+    if tail - head >= queue.size - 1 or head > mending_limit * run.size { return false }
+    at = Int(queue[head % queue.size])
+    head += 1
+    if not before(run[at], run[at - 1]) { continue }
+
+    run.swap(at, at - 1)
+    queue[tail % queue.size] = u16(at - 1)
+    if at >= 2 { tail += Int(before(run[at - 1], run[at - 2])) }
+    queue[tail % queue.size] = u16(at + 1)
+    if at + 1 < run.size { tail += Int(before(run[at + 1], run[at])) }
+  }
+
+  true
 }

@@ -11,17 +11,25 @@ import ./rotations
 import ./runs
 import ./short { Scratch }
 
-// Moves up to `limit` records with distinct keys to the front, in sorted order, and returns how
-// many it found. That's fewer only if there are no more keys. The other records keep their order.
+// How far to look for keys. A quick search stops at the first batch of records with no new one.
+pub type Search = quick | thorough
+
+// There are `count` borrowed records, and no record from `moved_end` on was moved to get them.
+pub data Borrowed { count: Int, moved_end: Int }
+
+// Moves records with distinct keys to the front, in sorted order, until there are `limit` of them.
+// The first `held` records have been borrowed already. The other records keep their order.
 pub fn borrow<T: Any>(
   edit records: [T],
+  held: Int,
   limit: Int,
+  search: Search,
   edit scratch: Scratch,
   before: fn(T, T) -> Bool,
-) -> Int {
+) -> Borrowed {
   // The borrowed records are at `start..start + count`, and are rolled along to each batch that has
   // new ones. Bringing those to the front instead would move the records between again and again.
-  var start = 0, count = 0, next = 0
+  var start = 0, count = held, next = held, moved_end = 0
   while count < limit and next < records.size {
     end = min(next + min(limit, short.max_run), records.size)
     found = find_new(records[start..start + count], records[next..end], edit scratch, before)
@@ -32,13 +40,16 @@ pub fn borrow<T: Any>(
       start = next - count
       rotations.merge(edit records, Pair { start, middle: next, end: next + taken }, before)
       count += taken
+      moved_end = end
+    } else if search == :quick {
+      break
     }
 
     next = end
   }
 
   moves.rotate_left(edit records[..start + count], start)
-  count
+  Borrowed { count, moved_end }
 }
 
 // Finds the batch's first record of each key that isn't among `keys`, and returns how many there
