@@ -26,6 +26,10 @@ pub fn Span.split_off(edit self, count: Int) -> Span {
   Span { start: @start - count, end: @start }
 }
 
+// The records that the next merges will read, which are fetched from memory during this one. It
+// fetches as many from each of these positions on as it takes from that run.
+pub data Fetch { left: Size, right: Size }
+
 // How many parts of a merge run side by side. Each step of one has to wait for the last.
 const lane_count = 4
 
@@ -39,6 +43,7 @@ pub fn into<T: Any>(
   left: Span,
   right: Span,
   target: Int,
+  fetch: Fetch,
   before: fn(T, T) -> Bool,
 ) {
   size = left.size() + right.size()
@@ -61,7 +66,7 @@ pub fn into<T: Any>(
   }
 
   lanes = divide(records, left_rest, right_rest, steps, before)
-  run_lanes(edit records, lanes, target + odd, steps, before)
+  run_lanes(edit records, lanes, target + odd, steps, fetch, left.size(), before)
 }
 
 // Returns how many of the first `count` records of a merge come from its left run.
@@ -84,7 +89,7 @@ pub inline fn left_share<T: Any>(
 // A part of a merge, which is at `left` and `right`. It mustn't look beyond its own records, which
 // other lanes are swapping away. So when it takes `first_end`, the last record of the run that ends
 // first, it merges the rest of the other run with that run's own last record, `last_end`.
-data Lane { left: Int, right: Int, first_end: Int, last_end: Int }
+data Lane { left: Int, right: Int, first_end: Int, last_end: Int, left_ends_first: Bool = false }
 
 inline fn Lane.of<T: Any>(records: [T], left: Span, right: Span, before: fn(T, T) -> Bool) -> Lane {
   if left.size() <= 0 or right.size() <= 0 {
@@ -98,6 +103,7 @@ inline fn Lane.of<T: Any>(records: [T], left: Span, right: Span, before: fn(T, T
     right: right.start,
     first_end: if is_left_last { right.end - 1 } else { left.end - 1 },
     last_end: if is_left_last { left.end - 1 } else { right.end - 1 },
+    left_ends_first: not is_left_last,
   }
 }
 
@@ -109,13 +115,30 @@ inline fn divide<T: Any>(
   steps: Int,
   before: fn(T, T) -> Bool,
 ) -> [Lane; lane_count] {
-  var shares = [0; lane_count + 1]
+  // This is `left_share` for each lane's start. The searches take turns, so that their waits
+  // overlap.
+  var shares = [0; lane_count + 1], choices = [0; lane_count], most_choices = 0
   for k in 1..lane_count {
-    shares[k] = left_share(records, left, right, k * steps, before)
+    shares[k] = max(k * steps - right.size(), 0)
+    choices[k] = min(k * steps, left.size()) - shares[k] + 1
+    most_choices = max(most_choices, choices[k])
+  }
+
+  while most_choices > 1 {
+    for k in 1..lane_count {
+      half = choices[k] >> 1
+      if half == 0 { continue }
+      share = shares[k] + half
+      is_too_many =
+        before(records[right.start + k * steps - share], records[left.start + share - 1])
+      shares[k] = if is_too_many { shares[k] } else { share }
+      choices[k] -= half
+    }
+
+    most_choices -= most_choices >> 1
   }
 
   shares[lane_count] = left.size()
-
   var lanes = [Lane { left: 0, right: 0, first_end: 0, last_end: 0 }; lane_count]
   for k in 0..lane_count {
     lanes[k] = Lane.of(
@@ -141,6 +164,8 @@ fn run_lanes<T: Any>(
   lanes: [Lane; lane_count],
   target: Size,
   steps: Size,
+  fetch: Fetch,
+  left_size: Size,
   before: fn(T, T) -> Bool,
 ) {
   require target + lane_count * steps <= records.size
@@ -148,11 +173,14 @@ fn run_lanes<T: Any>(
   require lanes[2].is_within(records.size - steps), lanes[3].is_within(records.size - steps)
 
   hint.no_inline()
+  left_steps = left_size / lane_count
   var a = lanes[0], b = lanes[1], c = lanes[2], d = lanes[3]
   for step in 0..steps {
     invariant a.is_within(records.size - steps + step) and b.is_within(records.size - steps + step)
     invariant c.is_within(records.size - steps + step) and d.is_within(records.size - steps + step)
 
+    fetched = if step < left_steps { fetch.left } else { fetch.right - left_size }
+    records.prefetch(fetched + lane_count * step)
     a.step(edit records, target + step, before)
     b.step(edit records, target + steps + step, before)
     c.step(edit records, target + 2 * steps + step, before)
@@ -169,13 +197,13 @@ inline fn Lane.step<T: Any>(edit self, edit records: [T], target: Int, before: f
   records.swap(target, taken)
   if taken == @first_end {
     hint.cold_path()
-    @left = if is_right { @left } else { @right }
+    @left = if @left_ends_first { @right } else { @left }
     @right = @last_end
   }
 }
 
-// Merges by searching for the end of each streak of records from one run, and moving it all at
-// once.
+// Merges a streak of records from one run, then a streak from the other, and so on. The end of each
+// is mispredicted, so this is only fast if they're long.
 fn in_streaks<T: Any>(
   edit records: [T],
   left: Span,
@@ -185,27 +213,48 @@ fn in_streaks<T: Any>(
 ) {
   var left_rest = left, right_rest = right, next = target
   while left_rest.size() > 0 and right_rest.size() > 0 {
-    from_left = leading_count(left_rest.size(), at => {
-      not before(records[right_rest.start], records[left_rest.start + at])
-    })
-
-    move(edit records, left_rest.split_off(from_left), edit next)
+    move_streak(
+      edit records,
+      edit left_rest,
+      right_rest.start,
+      edit next,
+      (a, b) => not before(b, a),
+    )
     if left_rest.size() == 0 { break }
 
-    from_right = 1 + leading_count(right_rest.size() - 1, at => {
-      before(records[right_rest.start + 1 + at], records[left_rest.start])
-    })
-
-    move(edit records, right_rest.split_off(from_right), edit next)
+    // This record ended the left run's streak, so it's next.
+    records.swap(next, right_rest.start)
+    right_rest.start += 1
+    next += 1
+    move_streak(edit records, edit right_rest, left_rest.start, edit next, before)
   }
 
-  move(edit records, left_rest, edit next)
-  move(edit records, right_rest, edit next)
+  rest = if left_rest.size() > 0 { left_rest } else { right_rest }
+  moves.swap_ranges(edit records, next, rest.start, rest.size())
 }
 
-inline fn move<T: Any>(edit records: [T], streak: Span, edit target: Int) {
-  moves.swap_ranges(edit records, target, streak.start, streak.size())
-  target += streak.size()
+// How many records of a streak are moved for each comparison.
+const stride = 8
+
+// Moves records from the start of `run` to `target`, for as long as they go ahead of the rival.
+inline fn move_streak<T: Any>(
+  edit records: [T],
+  edit run: Span,
+  rival: Int,
+  edit target: Int,
+  goes_ahead: fn(T, T) -> Bool,
+) {
+  while run.size() >= stride and goes_ahead(records[run.start + stride - 1], records[rival]) {
+    moves.swap_few<T, stride>(edit records, target, run.start)
+    run.start += stride
+    target += stride
+  }
+
+  while run.size() > 0 and goes_ahead(records[run.start], records[rival]) {
+    records.swap(target, run.start)
+    run.start += 1
+    target += 1
+  }
 }
 
 // Returns how many of the numbers from 0 up to `count` pass a test, which has to pass for the first

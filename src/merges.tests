@@ -15,7 +15,7 @@ fn merges_stably(left_keys: [Int], right_keys: [Int], is_left_first: Bool, room:
   right_start = if is_left_first { size + left_run.size } else { size }
   left = Span { start: left_start, end: left_start + left_run.size }
   right = Span { start: right_start, end: right_start + right_run.size }
-  into(edit records, left, right, 0, (a, b) => a.0 < b.0)
+  into(edit records, left, right, 0, Fetch { left: 0, right: 0 }, (a, b) => a.0 < b.0)
 
   records[..size] == (left_run + right_run).sorted()
     and records[size..2 * size].sorted() == buffer.sorted()

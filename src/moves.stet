@@ -4,16 +4,23 @@
 pub fn swap_ranges<T: Any>(edit records: [T], first: Size, second: Size, size: Size) {
   require first + size <= records.size, second + size <= records.size
 
-  // A processor commits two stores at once if they're to one cache line. Naming the two ranges in
-  // alternate order pairs the stores up, which is 1.6 times as fast.
   for offset in 0..size - 3 by 4 {
-    records.swap(first + offset, second + offset)
-    records.swap(second + offset + 1, first + offset + 1)
-    records.swap(first + offset + 2, second + offset + 2)
-    records.swap(second + offset + 3, first + offset + 3)
+    swap_few<T, 4>(edit records, first + offset, second + offset)
   }
 
   for offset in size - size % 4..size { records.swap(first + offset, second + offset) }
+}
+
+// This is `swap_ranges` for a small, even size.
+pub inline fn swap_few<T: Any, size>(edit records: [T], first: Size, second: Size) {
+  require first + size <= records.size, second + size <= records.size
+
+  // A processor commits two stores at once if they're to one cache line. Naming the two ranges in
+  // alternate order pairs the stores up, which is 1.6 times as fast.
+  for pair in 0..size / 2 {
+    records.swap(first + 2 * pair, second + 2 * pair)
+    records.swap(second + 2 * pair + 1, first + 2 * pair + 1)
+  }
 }
 
 // This is `swap_ranges`, starting with the last records.

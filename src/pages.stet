@@ -9,7 +9,7 @@
 // Until then the tags say where each block is. The ruler's keys alternate with the tags' keys, and
 // stay sorted, so a search of the ruler turns a tag into a number, which is that of a block.
 
-import ./merges { Pair, Span }
+import ./merges { Fetch, Pair, Span }
 import ./moves
 import ./runs { Runs }
 import ./short { Scratch }
@@ -17,10 +17,10 @@ import ./short { Scratch }
 // A merge has up to a block's worth of gaps in the two that it's reading, and needs one to write.
 const free_count = 2
 
-// Returns the power of two that needs the fewest keys, which is about the square root of the count.
-// Each block has a cost of its own, though, so they're never much shorter than the first runs.
+// Returns a power of two. The square root of the count would need the fewest keys, but each block
+// costs some searches, so larger ones are faster.
 pub fn ideal_block_size(record_count: Int, run_size: Int) -> Int {
-  max(1 << u64(record_count.isqrt()).bit_width(), run_size / 8)
+  max(2 << u64(record_count.isqrt()).bit_width(), run_size / 8)
 }
 
 // Returns how many keys it takes to merge this many records in blocks of this size.
@@ -138,36 +138,47 @@ inline fn Table.merge_forward<T: Any>(
   before: fn(T, T) -> Bool,
 ) -> Int {
   var rest = slots, next_free = slots.start - free_count
-  var left = @block_in(records, rest.start, before), right = @block_in(records, rest.middle, before)
+  var left = @reader(records, rest.start, before), right = @reader(records, rest.middle, before)
   while rest.left_size() > 0 and rest.right_size() > 0 {
     var target = @block_in(records, next_free, before)
     next_free += 1
     while target.size() > 0 {
-      (from_left, from_right) = next_shares(records, left, right, target.size(), before)
-      part = target.split_off(from_left + from_right)
-      merges.into(
-        edit records,
-        left.split_off(from_left),
-        right.split_off(from_right),
-        part.start,
-        before,
-      )
-
-      if from_left > 0 and left.size() == 0 {
-        rest.start += 1
-        if rest.left_size() > 0 { left = @block_in(records, rest.start, before) }
+      (from_left, from_right) =
+        next_shares(records, left.unread, right.unread, target.size(), before)
+      fetch = Fetch {
+        left: left.unread.start + left.to_next,
+        right: right.unread.start + right.to_next,
       }
 
-      if from_right > 0 and right.size() == 0 {
+      left_part = left.unread.split_off(from_left)
+      right_part = right.unread.split_off(from_right)
+      merges.into(edit records, left_part, right_part, target.start, fetch, before)
+      target.start += from_left + from_right
+
+      if from_left > 0 and left.unread.size() == 0 {
+        rest.start += 1
+        if rest.left_size() > 0 { left = @reader(records, rest.start, before) }
+      }
+
+      if from_right > 0 and right.unread.size() == 0 {
         records[@count + rest.start..@count + rest.middle + 1].rotate_right(1)
         rest.start += 1
         rest.middle += 1
-        if rest.right_size() > 0 { right = @block_in(records, rest.middle, before) }
+        if rest.right_size() > 0 { right = @reader(records, rest.middle, before) }
       }
     }
   }
 
   rest.start
+}
+
+// What's left of the block that a run has reached, and how far it is to the next slot's block.
+data Reader { unread: Span, to_next: Int }
+
+fn Table.reader<T: Any>(self, records: [T], slot: Int, before: fn(T, T) -> Bool) -> Reader {
+  unread = @block_in(records, slot, before)
+  next = if slot + 1 < @count { @block_in(records, slot + 1, before) } else { unread }
+  Reader { unread, to_next: next.start - unread.start }
 }
 
 // Returns how many records of each block are merged before one of them ends, or the room does.

@@ -30,8 +30,8 @@ fn check(name: Str, key_at: fn(Int) -> Int) {
 }
 
 fn main() {
-  // At this size, the sort would like to borrow 8,008 keys.
-  for key_count in [1, 2, 50, 2000, 8007, 8008, 1 << 40] {
+  // At this size, the sort would like to borrow 10,150 keys.
+  for key_count in [1, 2, 50, 2000, 8007, 10_149, 10_150, 1 << 40] {
     check("{key_count} keys", serial => scrambled(serial) % key_count)
   }
 
