@@ -3,6 +3,7 @@
 pub module
 
 import ./src/blocks
+import ./src/buckets
 import ./src/first_runs
 import ./src/keys
 import ./src/merges { Pair }
@@ -117,7 +118,7 @@ fn start_runs<T: Any>(
 ) -> Int {
   // The first keys to turn up include the commonest, so they make the best buckets. Sorting into
   // those also shows if there are no others, which saves searching all the records for more.
-  first = keys.borrow(edit records, 0, min(wanted, short.max_run), :quick, edit scratch, before)
+  first = keys.borrow(edit records, 0, min(wanted, buckets.max_keys), :quick, edit scratch, before)
   if first_runs.sort_each(edit records, body, first.count, edit scratch, before) {
     return first.count
   }

@@ -2,11 +2,17 @@
 //
 // A record's bucket is the index of the last key that doesn't come after it, or 0 if they all do.
 
+import hint
+import ./mending
 import ./moves
 import ./short { Scratch }
 
 // How many searches run side by side. Each step of one has to wait for the last.
-const lanes = 8
+const lanes = 12
+
+// How many keys a run is sorted among. With 4,096, the first keys that a search looks at would all
+// fall in one set of the cache, and crowd each other out.
+pub const max_keys = 4000
 
 // How far ahead of the searches the records are fetched from memory.
 const fetched_ahead = 64
@@ -18,8 +24,7 @@ inline fn search<T: Any, count>(
   first: Int,
   before: fn(T, T) -> Bool,
 ) -> [Int; count] {
-  records.prefetch(first + fetched_ahead)
-  records.prefetch(first + fetched_ahead + count / 2)
+  for k in 0..count by 4 { records.prefetch(first + fetched_ahead + k) }
   var buckets = [0; count], choices = keys.size
   while choices > 1 {
     invariant every k in 0..count { 0 <= buckets[k] and buckets[k] + choices <= keys.size }
@@ -85,7 +90,7 @@ pub fn sort<T: Any>(
   count_buckets(keys, run, edit places, edit ends, before)
   assign_places(edit places, edit ends)
   moves.permute(edit run, edit places)
-  if mend(edit run, edit scratch.places, before) { return true }
+  if mending.mend(edit run, edit scratch.places, before) { return true }
 
   short.sort(edit run, edit scratch, before)
   false
@@ -112,10 +117,14 @@ fn count_buckets<T: Any>(
   edit counts: [u16],
   before: fn(T, T) -> Bool,
 ) {
-  require 1 <= keys.size <= short.max_run, counts.size == keys.size, buckets.size == run.size
+  require 1 <= keys.size <= short.max_run, counts.size == keys.size
+  require buckets.size == run.size <= short.max_run
 
+  hint.no_inline()
   counts.fill(0)
   for first in 0..run.size - lanes + 1 by lanes {
+    invariant every bucket in 0..counts.size { counts[bucket] <= first }
+
     found = search<T, lanes>(keys, run, first, before)
     for k in 0..lanes {
       buckets[first + k] = u16(found[k])
@@ -132,6 +141,7 @@ fn count_buckets<T: Any>(
 
 // Turns each record's bucket into its place, and each bucket's count into its end.
 fn assign_places(edit buckets: [u16], edit counts: [u16]) {
+  hint.no_inline()
   var start: u16 = 0
   for edit count in counts { (start, count) = (start + count, start) }
   for edit bucket in buckets {
@@ -139,35 +149,4 @@ fn assign_places(edit buckets: [u16], edit counts: [u16]) {
     counts[bucket] = place + 1
     bucket = place
   }
-}
-
-// How many pairs of neighbors are worth swapping, for each record, before it's faster to merge.
-const mending_limit = 4
-
-// Sorts a run whose records are all near their places, by swapping neighbors that are out of order.
-// Returns false if that takes too long. It keeps a queue of the pairs to look at, so that no branch
-// depends on a comparison.
-fn mend<T: Any>(edit run: [T], edit queue: [u16; short.max_run], before: fn(T, T) -> Bool) -> Bool {
-  require run.size <= short.max_run
-
-  var head: Size = 0, tail: Size = 0
-  for at in 1..run.size {
-    queue[tail] = u16(at)
-    tail += Int(before(run[at], run[at - 1]))
-  }
-
-  while head < tail {
-    if tail - head >= queue.size - 1 or head > mending_limit * run.size { return false }
-    at = Int(queue[head % queue.size])
-    head += 1
-    if not before(run[at], run[at - 1]) { continue }
-
-    run.swap(at, at - 1)
-    queue[tail % queue.size] = u16(at - 1)
-    if at >= 2 { tail += Int(before(run[at - 1], run[at - 2])) }
-    queue[tail % queue.size] = u16(at + 1)
-    if at + 1 < run.size { tail += Int(before(run[at + 1], run[at])) }
-  }
-
-  true
 }

@@ -23,7 +23,7 @@ pub fn sort_each<T: Any>(
 ) -> Bool {
   var has_no_other_keys = true
   records.edit_split(all.start, (edit head, edit body) => {
-    keys = head[..min(key_count, short.max_run)]
+    keys = head[..min(key_count, buckets.max_keys)]
     for index in 0..all.count() {
       edit run = body[all.boundary(index) - all.start..all.boundary(index + 1) - all.start]
       is_in_buckets = not sort_if_nearly_sorted(edit run, edit scratch, before)

@@ -1,5 +1,7 @@
 // Ways to move records in bulk. They only ever swap, so no record can be lost or duplicated.
 
+import arrays
+
 // Swaps each record from `first` on with its counterpart from `second` on. The ranges may overlap.
 pub fn swap_ranges<T: Any>(edit records: [T], first: Size, second: Size, size: Size) {
   require first + size <= records.size, second + size <= records.size
@@ -69,30 +71,63 @@ const carriers = 4
 pub fn permute<T: Any>(edit records: [T], edit places: [u16]) {
   require places.size == records.size
 
+  if places.is_empty() { return }
+
   // A carrier is a position that sends the record that it holds to that record's place, and takes
-  // what was there. When it holds its own record, it moves on to one that's still misplaced.
-  var next = 0
-  if records.size >= 16 * carriers {
-    var held = [0, 1, 2, 3]
-    next = carriers
-    while next < places.size {
-      for k in 0..carriers {
-        if not send(edit records, edit places, held[k]) {
-          while next < places.size and places[next] == next { next += 1 }
-          if next < places.size { held[k] = next }
-          next += 1
-        }
+  // what was there. Each position below `next` is a carrier, or has the record that belongs there.
+  var held = [0; carriers], next = 0
+  for k in 0..carriers {
+    next = first_misplaced(places, next)
+    held[k] = min(next, places.size - 1)
+    next += 1
+  }
+
+  while next <= places.size {
+    carry_forward(edit records, edit places, held, next)
+    for edit at in held {
+      while Int(places[at]) < next and send(edit records, edit places, at) {}
+      if places[at] == at {
+        next = first_misplaced(places, next)
+        if next < places.size { at = next }
+        next += 1
       }
     }
+  }
 
-    for at in held {
-      while send(edit records, edit places, at) {}
+  for at in held {
+    while send(edit records, edit places, at) {}
+  }
+}
+
+inline fn first_misplaced(places: [u16], from: Int) -> Int {
+  var at = from
+  while at < places.size and places[at] == at { at += 1 }
+  at
+}
+
+// Has the carriers send records in turn, until one has a record that belongs below `next`. Until
+// then no carrier affects another, so the places of the records that they hold stay in registers.
+inline fn carry_forward<T: Any>(
+  edit records: [T],
+  edit places: [u16],
+  held: [Int; carriers],
+  next: Int,
+) {
+  var bound = arrays.map(held, at => Int(places[at]))
+  loop {
+    var least = bound[0]
+    for k in 1..carriers { least = min(least, bound[k]) }
+    if least < next { break }
+
+    for k in 0..carriers {
+      place = bound[k]
+      records.swap(held[k], place)
+      bound[k] = places[place]
+      places[place] = u16(place)
     }
   }
 
-  for at in next..places.size {
-    while send(edit records, edit places, at) {}
-  }
+  for k in 0..carriers { places[held[k]] = u16(bound[k]) }
 }
 
 // Swaps the record at `at` into its place. Returns false if it's there already.
