@@ -47,17 +47,17 @@ pub fn into<T: Any>(
   before: fn(T, T) -> Bool,
 ) {
   size = left.size() + right.size()
-  steps = size / lane_count
+  steps = size / (2 * lane_count) * 2
 
   // Lanes don't check their positions, so they need room to stray, if `before` isn't a valid order.
   has_room = max(left.end, right.end) + steps < records.size
   shorter = min(left.size(), right.size())
-  if shorter < lane_count or shorter * lopsided < size or not has_room {
+  if shorter < 2 * lane_count or shorter * lopsided < size or not has_room {
     return in_streaks(edit records, left, right, target, before)
   }
 
   var left_rest = left, right_rest = right
-  odd = size % lane_count
+  odd = size - steps * lane_count
   for at in target..target + odd {
     is_right = before(records[right_rest.start], records[left_rest.start])
     records.swap(at, if is_right { right_rest.start } else { left_rest.start })
@@ -175,16 +175,25 @@ fn run_lanes<T: Any>(
   hint.no_inline()
   left_steps = left_size / lane_count
   var a = lanes[0], b = lanes[1], c = lanes[2], d = lanes[3]
-  for step in 0..steps {
+  for step in 0..steps - 1 by 2 {
     invariant a.is_within(records.size - steps + step) and b.is_within(records.size - steps + step)
     invariant c.is_within(records.size - steps + step) and d.is_within(records.size - steps + step)
 
-    fetched = if step < left_steps { fetch.left } else { fetch.right - left_size }
-    records.prefetch(fetched + lane_count * step)
-    a.step(edit records, target + step, before)
-    b.step(edit records, target + steps + step, before)
-    c.step(edit records, target + 2 * steps + step, before)
-    d.step(edit records, target + 3 * steps + step, before)
+    fetched =
+      lane_count * step + (if step < left_steps { fetch.left } else { fetch.right - left_size })
+    records.prefetch(fetched)
+    records.prefetch(fetched + lane_count)
+    for extra in 0..2 {
+      invariant a.is_within(records.size - steps + step + extra)
+        and b.is_within(records.size - steps + step + extra)
+      invariant c.is_within(records.size - steps + step + extra)
+        and d.is_within(records.size - steps + step + extra)
+
+      a.step(edit records, target + step + extra, before)
+      b.step(edit records, target + steps + step + extra, before)
+      c.step(edit records, target + 2 * steps + step + extra, before)
+      d.step(edit records, target + 3 * steps + step + extra, before)
+    }
   }
 }
 
