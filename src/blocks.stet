@@ -13,6 +13,9 @@ import ./merges { Pair }
 import ./moves
 import ./rotations
 
+// With fewer keys than this, one rotation merge of the whole runs moves fewer records.
+const min_tags = 24
+
 type Side = left | right
 
 // The placed records from `start` on, which a later block may still overtake. They're sorted, and
@@ -26,6 +29,7 @@ type Waiting { start: Int, count: Int, block_size: Int, first_tag: Int, earliest
 // Returns the size of the blocks for a left run. There's a search of the tags for each block, so
 // more of them than about the square root of its records wouldn't pay.
 pub fn fitting_size(left_size: Int, tag_count: Int) -> Int {
+  if tag_count < min_tags { return left_size }
   max(2 * left_size.isqrt(), left_size.ceil_div(tag_count))
 }
 

@@ -51,6 +51,7 @@ fn sort_if_nearly_sorted<T: Any>(
   for first in 1..run.size by stretch {
     end = min(first + stretch, run.size)
     for at in first..end {
+      run.prefetch(at + stretch)
       starts[count] = u16(at)
       count += Int(before(run[at], run[at - 1]))
     }

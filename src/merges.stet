@@ -254,6 +254,7 @@ inline fn move_streak<T: Any>(
   goes_ahead: fn(T, T) -> Bool,
 ) {
   while run.size() >= stride and goes_ahead(records[run.start + stride - 1], records[rival]) {
+    for k in 0..stride by 4 { records.prefetch(run.start + moves.fetched_ahead + k) }
     moves.swap_few<T, stride>(edit records, target, run.start)
     run.start += stride
     target += stride

@@ -2,11 +2,17 @@
 
 import arrays
 
+// How far ahead of a long move the records are fetched. The processor does that by itself, but has
+// to start again at each page of memory.
+pub const fetched_ahead = 256
+
 // Swaps each record from `first` on with its counterpart from `second` on. The ranges may overlap.
 pub fn swap_ranges<T: Any>(edit records: [T], first: Size, second: Size, size: Size) {
   require first + size <= records.size, second + size <= records.size
 
   for offset in 0..size - 3 by 4 {
+    records.prefetch(first + offset + fetched_ahead)
+    records.prefetch(second + offset + fetched_ahead)
     swap_few<T, 4>(edit records, first + offset, second + offset)
   }
 
@@ -32,6 +38,8 @@ pub fn swap_ranges_backward<T: Any>(edit records: [T], first: Size, second: Size
   var offset: Int = size
   while offset >= 4 {
     offset -= 4
+    records.prefetch(first + offset - fetched_ahead)
+    records.prefetch(second + offset - fetched_ahead)
     records.swap(first + offset + 3, second + offset + 3)
     records.swap(second + offset + 2, first + offset + 2)
     records.swap(first + offset + 1, second + offset + 1)
@@ -41,8 +49,9 @@ pub fn swap_ranges_backward<T: Any>(edit records: [T], first: Size, second: Size
   for at in reverse 0..offset { records.swap(first + at, second + at) }
 }
 
-// Rolling fewer records than this is slow, since each swap has to wait for the last one's store.
-const min_rolled = 4
+// Rolling fewer records than this is slower than three reversals, since each swap has to wait for
+// an earlier one's store.
+const min_rolled = 32
 
 // Moves the first `count` records to the end. It rolls the shorter part through the longer, so it
 // goes over the memory once, where std's rotation does twice.
@@ -61,7 +70,23 @@ pub fn rotate_left<T: Any>(edit records: [T], count: Size) {
     }
   }
 
-  if min(left, right) > 0 { records[start..start + left + right].rotate_left(left) }
+  if min(left, right) > 0 {
+    turn_around(edit records[start..start + left])
+    turn_around(edit records[start + left..start + left + right])
+    turn_around(edit records[start..start + left + right])
+  }
+}
+
+// This pairs up its stores as `swap_few` does, which std's doesn't.
+inline fn turn_around<T: Any>(edit records: [T]) {
+  last = records.size - 1
+  half = records.size / 2
+  for at in 0..half - 1 by 2 {
+    records.swap(at, last - at)
+    records.swap(last - at - 1, at + 1)
+  }
+
+  if half % 2 == 1 { records.swap(half - 1, last - half + 1) }
 }
 
 // How many cycles of a permutation are followed at once. Each step along one waits for the last.

@@ -9,6 +9,9 @@ import ./moves
 // The shorter half of a merge is always done first, so one waits for each bit of a size at most.
 const max_waiting = 56
 
+// A run of this many records, or of the square root of the merge, is carried through the other.
+const few = 16
+
 // Merges the pair where it is. Ties go to the left run.
 pub fn merge<T: Any>(edit records: [T], pair: Pair, before: fn(T, T) -> Bool) {
   var waiting = [pair; max_waiting], waiting_count = 0, current = pair
@@ -35,6 +38,17 @@ inline fn split<T: Any>(edit records: [T], pair: Pair, before: fn(T, T) -> Bool)
   overlap = try unsettled(records, pair, before)
   if before(records[overlap.end - 1], records[overlap.start]) {
     moves.rotate_left(edit records[overlap.start..overlap.end], overlap.left_size())
+    return none
+  }
+
+  shorter = min(overlap.left_size(), overlap.right_size())
+  if shorter <= max(few, overlap.size() / shorter) {
+    if shorter == overlap.left_size() {
+      drop_off_left(edit records, overlap, before)
+    } else {
+      drop_off_right(edit records, overlap, before)
+    }
+
     return none
   }
 
@@ -104,5 +118,41 @@ inline fn roll_shorter_run<T: Any>(
     Pair { start, middle: middle - distance, end: end - distance }
   } else {
     pair
+  }
+}
+
+// Carries a short left run through the right one, and leaves each of its records where it belongs.
+fn drop_off_left<T: Any>(edit records: [T], pair: Pair, before: fn(T, T) -> Bool) {
+  var start = pair.start, middle = pair.middle
+  while start < middle < pair.end {
+    if before(records[middle], records[start]) {
+      passing = 1 + merges.leading_count(pair.end - middle - 1, at => {
+        before(records[middle + 1 + at], records[start])
+      })
+
+      moves.rotate_left(edit records[start..middle + passing], middle - start)
+      start += passing
+      middle += passing
+    }
+
+    start += 1
+  }
+}
+
+// Carries a short right run back through the left one, in the same way.
+fn drop_off_right<T: Any>(edit records: [T], pair: Pair, before: fn(T, T) -> Bool) {
+  var middle = pair.middle, end = pair.end
+  while pair.start < middle < end {
+    if before(records[end - 1], records[middle - 1]) {
+      passed = 1 + merges.leading_count(middle - pair.start - 1, back => {
+        before(records[end - 1], records[middle - 2 - back])
+      })
+
+      moves.rotate_left(edit records[middle - passed..end], passed)
+      middle -= passed
+      end -= passed
+    }
+
+    end -= 1
   }
 }

@@ -1,6 +1,7 @@
 // Divides a range into runs, and says in what order to merge them.
 
 import ./merges { Pair }
+import ./moves
 import ./rotations
 import ./short { Scratch }
 
@@ -59,6 +60,7 @@ pub fn sort_without_keys<T: Any>(
 // Returns how many records are in order, from the first one on.
 pub fn sorted_count<T: Any>(records: [T], before: fn(T, T) -> Bool) -> Size {
   for at in 1..records.size {
+    records.prefetch(at + moves.fetched_ahead)
     if before(records[at], records[at - 1]) { return at }
   }
 
