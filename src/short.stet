@@ -5,8 +5,8 @@ import ./moves
 // The longest run that's sorted here. The sort's stack takes four bytes for each of these records.
 pub const max_run = 4096
 
-// Insertion is faster than merging up to about this many records.
-pub const max_inserted = 16
+// Up to about this many records, insertion is faster than clearing a Scratch and merging.
+pub const max_inserted = 32
 
 // Room for positions within a short run. One is made for each sort, and every step shares it.
 pub data Scratch { places: [u16; max_run] = [0; max_run], spare: [u16; max_run] = [0; max_run] }
