@@ -4,10 +4,10 @@ pub module
 
 import ./src/blocks
 import ./src/buckets
+import ./src/buffered
 import ./src/first_runs
 import ./src/keys
 import ./src/merges { Pair }
-import ./src/pages
 import ./src/rotations
 import ./src/runs { Runs }
 import ./src/short { Scratch }
@@ -60,13 +60,14 @@ fn sort_in_runs<T: Any>(edit records: [T], run_size: Int, before: fn(T, T) -> Bo
   rotations.merge(edit records, Pair { start: 0, middle: kept, end: records.size }, before)
 }
 
-// If each record belongs ahead of the last one, reverses them and returns true. It reverses as it
+// If each record comes before the previous one, reverses them and returns true. It reverses as it
 // checks, to go over the memory only once, so it has to undo that if it finds one that doesn't.
 fn reverse_if_descending<T: Any>(edit records: [T], before: fn(T, T) -> Bool) -> Bool {
   last = records.size - 1
   for at in 0..records.size / 2 {
-    if not (before(records[at + 1], records[at])
-        and before(records[last - at], records[last - at - 1])) {
+    both_descend =
+      before(records[at + 1], records[at]) and before(records[last - at], records[last - at - 1])
+    if not both_descend {
       for done in 0..at { records.swap(done, last - done) }
       return false
     }
@@ -84,17 +85,21 @@ fn block_sort<T: Any>(edit records: [T], run_size: Int, before: fn(T, T) -> Bool
     return runs.sort_without_keys(edit records, run_size, edit scratch, before)
   }
 
-  block_size = pages.ideal_block_size(records.size, run_size)
-  wanted = pages.keys_needed(records.size, block_size)
+  block_size = buffered.ideal_block_size(records.size, run_size)
+  wanted = buffered.keys_needed(records.size, block_size)
 
   // The head has room for the borrowed records, and those left over from whole runs and blocks.
-  head = wanted + (records.size - wanted) % max(run_size, block_size)
+  unit = max(run_size, block_size)
+  head = records.size - max(records.size - wanted, 0) / unit * unit
   var body = Runs { start: head, end: records.size, width: run_size }
   borrowed = start_runs(edit records, body, wanted, edit scratch, before)
-  while body.count() > 1 and pages.plan(body, borrowed, block_size) is some(plan) {
+
+  // The buffer takes the merges as far as there are keys for, which is all the way unless they're
+  // scarce. Rotation merges do the rest.
+  while body.count() > 1 and buffered.plan(body, borrowed, block_size) is some(plan) {
     for start in body.start..body.end by plan.width {
       section = Runs { ..body, start, end: min(start + plan.width, body.end) }
-      pages.merge_all(edit records, section, plan.block_size, edit scratch, before)
+      buffered.merge_all(edit records, section, plan.block_size, edit scratch, before)
     }
 
     body.width = plan.width

@@ -107,7 +107,7 @@ fn shaped_keys(shape: Shape, size: Int, key_count: Int, seed: Int) -> List<Int> 
 test "every count of keys sorts, from one to more than are borrowed" {
   shape = each(Shape.all)
   size = 1500
-  wanted = pages.keys_needed(size, pages.ideal_block_size(size, small_run))
+  wanted = buffered.keys_needed(size, buffered.ideal_block_size(size, small_run))
   for key_count in 1..wanted + 5 {
     expect sorts_like_plain(shaped_keys(shape, size, key_count, key_count))
   }
@@ -118,6 +118,12 @@ test "generated sizes and shapes sort" (shape: Shape, seed: Int) {
   size = rng.between(1, 5000)
   key_count = rng.between(1, 1 << rng.between(1, 13))
   expect sorts_like_plain(shaped_keys(shape, size, key_count, seed))
+}
+
+test "each shape sorts at a size that borrows keys with runs of the usual length" {
+  set_time_limit(120s)
+  shape = each(Shape.all)
+  expect sorts_like_plain(shaped_keys(shape, 3 * short.max_run + 1500, each(12, 700, 100_000), 1))
 }
 
 test "no shape takes more than 2 n log2 n comparisons" {

@@ -6,7 +6,7 @@ import ./rotations
 import ./runs { Runs }
 import ./short { Scratch }
 
-// A run is nearly sorted if at most one record in this many comes before the last one.
+// A run is nearly sorted if at most one record in this many comes before the previous one.
 const records_per_descent = 32
 
 // How many records are looked at between checks that a run is still nearly sorted.

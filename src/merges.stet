@@ -47,15 +47,16 @@ pub fn into<T: Any>(
   before: fn(T, T) -> Bool,
 ) {
   size = left.size() + right.size()
-  steps = size / (2 * lane_count) * 2
+  steps = size / (2 * lane_count) * 2  // Lanes take their steps in twos.
 
-  // Lanes don't check their positions, so they need room to stray, if `before` isn't a valid order.
+  // Lanes can stray if `before` isn't a valid order. This checks once that they'd stay in range.
   has_room = max(left.end, right.end) + steps < records.size
   shorter = min(left.size(), right.size())
   if shorter < 2 * lane_count or shorter * lopsided < size or not has_room {
     return in_streaks(edit records, left, right, target, before)
   }
 
+  // These few don't divide among the lanes.
   var left_rest = left, right_rest = right
   odd = size - steps * lane_count
   for at in target..target + odd {
@@ -159,6 +160,7 @@ fn Lane.is_within(self, limit: Int) -> Bool {
   0 <= @left <= limit and 0 <= @right <= limit and 0 <= @last_end <= limit
 }
 
+// Takes an even number of steps in each lane. The invariants remove the loop's guards.
 fn run_lanes<T: Any>(
   edit records: [T],
   lanes: [Lane; lane_count],

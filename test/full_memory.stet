@@ -35,6 +35,18 @@ fn main() {
     check("{key_count} keys", serial => scrambled(serial) % key_count)
   }
 
+  check("popular keys", serial => scrambled(50_000 / (1 + scrambled(serial / 2) % 50_000)))
+  check("eight walks", serial => {
+    if scrambled(serial) % 100 == 0 { scrambled(serial) % 50_001 } else { serial % 500_000 / 10 }
+  })
+
+  check("appended", serial => if serial < size - 40_000 {
+    serial
+  } else {
+    scrambled(serial) % size
+  })
+
+  check("descending with ties", serial => -serial / 3)
   check("descending", serial => -serial)
   check("late keys", serial => if serial < size - 5000 { scrambled(serial) % 3 } else { -serial })
 }
