@@ -2,7 +2,6 @@
 //
 // A record's bucket is the index of the last key that doesn't come after it, or 0 if they all do.
 
-import hint
 import ./mending
 import ./moves
 import ./short { Scratch }
@@ -120,9 +119,9 @@ fn count_buckets<T: Any>(
   require 1 <= keys.size <= short.max_run, counts.size == keys.size
   require buckets.size == run.size <= short.max_run
 
-  hint.no_inline()
   counts.fill(0)
   for first in 0..run.size - lanes + 1 by lanes {
+    // This removes the guard on each count.
     invariant every bucket in 0..counts.size { counts[bucket] <= first }
 
     found = search<T, lanes>(keys, run, first, before)
@@ -141,7 +140,6 @@ fn count_buckets<T: Any>(
 
 // Turns each record's bucket into its place, and each bucket's count into its end.
 fn assign_places(edit buckets: [u16], edit counts: [u16]) {
-  hint.no_inline()
   var start: u16 = 0
   for edit count in counts { (start, count) = (start + count, start) }
   for edit bucket in buckets {

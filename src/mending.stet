@@ -14,8 +14,6 @@ pub fn mend<T: Any>(edit run: [T], edit descents: [u16], before: fn(T, T) -> Boo
 
   var count = 0
   for at in 1..run.size {
-    invariant 0 <= count < at
-
     descents[count] = u16(at)
     count += Int(before(run[at], run[at - 1]))
   }

@@ -3,7 +3,6 @@
 // It only asks whether a record of the right run comes before one of the left, so ties go to the
 // left run.
 
-import hint
 import ./moves
 
 // The positions of two runs that lie side by side, which are `start..middle` and `middle..end`.
@@ -156,9 +155,7 @@ inline fn divide<T: Any>(
   lanes
 }
 
-fn Lane.is_within(self, limit: Int) -> Bool {
-  0 <= @left <= limit and 0 <= @right <= limit and 0 <= @last_end <= limit
-}
+fn Lane.is_within(self, limit: Int) -> Bool { 0 <= @left <= limit and 0 <= @right <= limit }
 
 // Takes an even number of steps in each lane. The invariants remove the loop's guards.
 fn run_lanes<T: Any>(
@@ -174,40 +171,46 @@ fn run_lanes<T: Any>(
   require lanes[0].is_within(records.size - steps), lanes[1].is_within(records.size - steps)
   require lanes[2].is_within(records.size - steps), lanes[3].is_within(records.size - steps)
 
-  hint.no_inline()
+  limit = records.size - steps
   left_steps = left_size / lane_count
   var a = lanes[0], b = lanes[1], c = lanes[2], d = lanes[3]
   for step in 0..steps - 1 by 2 {
-    invariant a.is_within(records.size - steps + step) and b.is_within(records.size - steps + step)
-    invariant c.is_within(records.size - steps + step) and d.is_within(records.size - steps + step)
+    invariant a.is_within(limit + step) and b.is_within(limit + step)
+    invariant c.is_within(limit + step) and d.is_within(limit + step)
 
     fetched =
       lane_count * step + (if step < left_steps { fetch.left } else { fetch.right - left_size })
     records.prefetch(fetched)
     records.prefetch(fetched + lane_count)
     for extra in 0..2 {
-      invariant a.is_within(records.size - steps + step + extra)
-        and b.is_within(records.size - steps + step + extra)
-      invariant c.is_within(records.size - steps + step + extra)
-        and d.is_within(records.size - steps + step + extra)
+      invariant a.is_within(limit + step + extra) and b.is_within(limit + step + extra)
+      invariant c.is_within(limit + step + extra) and d.is_within(limit + step + extra)
 
-      a.step(edit records, target + step + extra, before)
-      b.step(edit records, target + steps + step + extra, before)
-      c.step(edit records, target + 2 * steps + step + extra, before)
-      d.step(edit records, target + 3 * steps + step + extra, before)
+      a.step(edit records, target + step + extra, limit, before)
+      b.step(edit records, target + steps + step + extra, limit, before)
+      c.step(edit records, target + 2 * steps + step + extra, limit, before)
+      d.step(edit records, target + 3 * steps + step + extra, limit, before)
     }
   }
 }
 
 // Swaps the lane's next record to `target`. No branch depends on the comparison.
-inline fn Lane.step<T: Any>(edit self, edit records: [T], target: Int, before: fn(T, T) -> Bool) {
+inline fn Lane.step<T: Any>(
+  edit self,
+  edit records: [T],
+  target: Int,
+  limit: Int,
+  before: fn(T, T) -> Bool,
+) {
   is_right = before(records[@right], records[@left])
   taken = if is_right { @right } else { @left }
   @right = if is_right { taken + 1 } else { @right }
   @left = if is_right { @left } else { taken + 1 }
   records.swap(target, taken)
   if taken == @first_end {
-    hint.cold_path()
+    // Checking this here, and not before the loop, keeps this rare case a branch. Otherwise the
+    // compiler works it out at every step.
+    if not (0 <= @last_end <= limit) { panic("a lane has no room to stray") }
     @left = if @left_ends_first { @right } else { @left }
     @right = @last_end
   }

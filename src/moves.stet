@@ -1,7 +1,5 @@
 // Ways to move records in bulk. They only ever swap, so no record can be lost or duplicated.
 
-import arrays
-
 // How far ahead of a long move the records are fetched. The processor does that by itself, but has
 // to start again at each page of memory.
 pub const fetched_ahead = 256
@@ -138,7 +136,8 @@ inline fn carry_forward<T: Any>(
   held: [Int; carriers],
   next: Int,
 ) {
-  var bound = arrays.map(held, at => Int(places[at]))
+  var bound = [0; carriers]
+  for k in 0..carriers { bound[k] = places[held[k]] }
   loop {
     var least = bound[0]
     for k in 1..carriers { least = min(least, bound[k]) }

@@ -84,9 +84,6 @@ inline fn merge_halves<T: Any>(
   half = pair.size / 2
   var left = 0, right = half, left_last = half - 1, right_last = 2 * half - 1
   for step in 0..half {
-    invariant 0 <= left <= step and right == half + step - left
-    invariant half - step <= left_last + 1 <= half and right_last == 3 * half - 2 - step - left_last
-
     is_right_first = before(records[pair[right]], records[pair[left]])
     merged[step] = pair[if is_right_first { right } else { left }]
     right += Int(is_right_first)
