@@ -1,7 +1,9 @@
 # Notes
 
 ## Open questions
-None.
+Is 20 KB a small enough stack? I've assumed so, since the tuning ticket puts time before memory.
+Halving `max_run` in src/short.stet, and `max_keys` in src/buckets.stet, would save 8 KB for some
+speed.
 
 ## Rules that must always hold
 1. No record is lost, duplicated or altered, even if my comparison isn't a valid order.

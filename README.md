@@ -44,33 +44,41 @@ reports the stock.
 
 ## How it works
 
-1. It borrows the first record of each of about 3√n distinct keys. A fifth of them are tags, and the
-   rest are a buffer (src/keys.stet).
-2. It sorts runs of up to 16 records by insertion, and merges those by swapping them to the buffer
-   and back, until a run fills the buffer (src/runs.stet, src/merges.stet).
-3. It merges longer runs a block at a time. The tags keep blocks with equal keys in order
-   (src/blocks.stet).
+1. It borrows the first record of each of 5√n to 9√n distinct keys, and more than that below
+   16,384 records (src/keys.stet).
+2. It sorts short runs of 4,096 records. A binary search among the borrowed keys finds roughly where
+   each record belongs, and a few swaps finish the job (src/first_runs.stet, src/buckets.stet).
+3. It merges the runs a block at a time, by swapping their records into a buffer of two blocks. Each
+   block that's emptied becomes part of the buffer, and the tags say where the blocks are until one
+   last pass puts them in order (src/buffered.stet, src/merges.stet).
 4. It sorts the borrowed records, and merges them back.
 
-With fewer keys than it wants, it uses larger blocks, and merges those by rotation.
+With fewer keys than it wants, the buffer takes the merges as far as it can, and the rest are by
+rotation (src/blocks.stet, src/rotations.stet). It borrows nothing for 8,192 records or fewer, or
+for records that are sorted or strictly descend. A long start that's sorted is only merged with the
+rest.
 
 ## Speed and memory
 
-These are times for 4,000,000 records of 16 bytes, on one core of a 2 GHz Xeon. std's `sort_with` is
-faster, so use that if you have memory to spare. To measure your own machine, build and run
-bench/main.stet.
+bench/day.stet sorts a day of ten full wands, each with 4,000,000 scans of 16 bytes. These are its
+times on one core of a 2 GHz Xeon, on a busy host. On a quiet one they're about a quarter less.
 
-| Keys | blocksort | std |
-|-|-:|-:|
-| Random, nearly all distinct | 500 ms | 240 ms |
-| Random, 1,000 distinct | 500 ms | 220 ms |
-| Random, 16 distinct | 470 ms | 70 ms |
-| Descending | 430 ms | 13 ms |
-| Already sorted, or all the same | 25 ms | 7 ms |
+| Shift | Time |
+|-|-:|
+| 50,000 items, some far commoner than others (four shifts) | 150 ms each |
+| Random, nearly all distinct | 160 ms |
+| Random, 1,000 items | 190 ms |
+| Random, 12 items | 105 ms |
+| Eight walks in order, with 1% out of place | 105 ms |
+| Descending | 6 ms |
+| Sorted, apart from 1% at the end | 22 ms |
 
-The demo sorted 300,000,000 scans in 45 s. At that size, as at 4,000,000, the whole process took
-less than 200 KB beyond the scans themselves. For 8-byte records, the compiler puts the sort's stack
-at about 720 bytes.
+bench/main.stet times it beside std's `sort_with`, which allocates. That's slower than this sort on
+distinct keys and nearly sorted records, and up to twice as fast when there are few keys.
+
+The demo sorted 300,000,000 scans in 28 s. At that size, as at 4,000,000, the whole process took
+less than 300 KB beyond the scans themselves. For 8-byte records, the compiler puts the sort's stack
+at about 20 KB. Of that, 16 KB holds positions within a short run, and never any records.
 
 ## What's proved, and what's tested
 
@@ -78,8 +86,9 @@ at about 720 bytes.
   for Int records, and the code is the same for other types.
 - **Only tested:** the result is exactly a stable sort's, and no record is lost, duplicated or
   altered. The tests compare it with a plain merge sort, for every small size and for every count of
-  keys up to more than it borrows, and check it on 4,000,000 records. They also try comparisons that
-  aren't valid orders, where it still has to finish and keep every record, and they limit its time
-  and its number of comparisons.
+  keys up to more than it borrows. They do that with short runs of 16 too, so that small inputs reach
+  the block merges, and they check it on 4,000,000 records. They also try comparisons that aren't
+  valid orders, where it still has to finish and keep every record, and they limit its time and its
+  number of comparisons.
 - **Only measured:** the size of the stack. It's constant because nothing is recursive.
 - **Checked at run time:** indexes and arithmetic. No test has made one of those checks fail.
