@@ -139,19 +139,72 @@ test "no shape takes more than 2 n log2 n comparisons" {
   expect comparisons <= 2 * records.size * 14
 }
 
-type Mistake = or_equal | always | rock_paper_scissors
+// The first three are wrong all the time. The others are nearly always right, so the sort borrows
+// keys and takes its usual paths, and only then is misled.
+type Mistake =
+  | or_equal
+  | always
+  | rock_paper_scissors
+  | rare_slips
+  | rare_bad_pairs
+  | one_key_ties_with_all
+  | turns_round
 
-test "a comparison that isn't a valid order loses no record" {
-  mistake = each(Mistake.all)
-  original = numbered(random_keys(each(2, 50, 3000), each(1, 3, 1000), 1))
-  var records = copy original
-  sort_in_runs(edit records, each(small_run, short.max_run), (a, b) => match mistake {
+// `calls` is how many comparisons came before this one, and the rare mistakes come once in
+// `rarity`.
+fn Mistake.compare(self, a: Record, b: Record, calls: Int, rarity: Int) -> Bool {
+  is_less = a.key < b.key
+  match self {
     :or_equal => a.key <= b.key
     :always => true
     :rock_paper_scissors => (a.key + 1) % 3 == b.key % 3
+    :rare_slips => is_less != (calls % rarity == rarity - 1)
+    :rare_bad_pairs => is_less != ((a.serial * 7919 + b.serial * 104_729) % rarity == 0)
+    :one_key_ties_with_all => is_less and a.key % rarity != 1 and b.key % rarity != 1
+    :turns_round => if calls < 50 * rarity { is_less } else { b.key < a.key }
+  }
+}
+
+fn keeps_every_record(keys: [Int], run_size: Int, mistake: Mistake, rarity: Int) -> Bool {
+  var records = numbered(keys), calls = 0
+  sort_in_runs(edit records, run_size, (a, b) => {
+    calls += 1
+    mistake.compare(a, b, calls - 1, rarity)
   })
 
-  expect records.sorted_by(record => record.serial) == original
+  records.sort_by_int(record => record.serial)
+  records == numbered(keys)
+}
+
+test "a comparison that isn't a valid order loses no record" {
+  keys = random_keys(each(2, 50, 3000), each(1, 3, 1000), 1)
+  expect keeps_every_record(keys, each(small_run, short.max_run), each(Mistake.all), 101)
+}
+
+test "an invalid order loses no record at a size that borrows keys with the usual runs" {
+  set_time_limit(120s)
+  keys = random_keys(3 * short.max_run + 1500, each(12, 700, 100_000), 1)
+  expect keeps_every_record(keys, short.max_run, each(Mistake.all), 4001)
+}
+
+test "generated mistakes lose no record" (shape: Shape, mistake: Mistake, seed: Int) {
+  var rng = random.new(seed)
+  keys = shaped_keys(shape, rng.between(1, 3000), rng.between(1, 1 << rng.between(1, 12)), seed)
+  expect keeps_every_record(keys, small_run, mistake, rng.between(2, 2 << rng.between(1, 12)))
+}
+
+test "one wrong answer loses no record, whenever it comes" {
+  set_time_limit(120s)
+  original = numbered(random_keys(300, each(30, 1000), 1))
+  for wrong in 0..4000 by 3 {
+    var records = copy original, calls = 0
+    sort_in_runs(edit records, small_run, (a, b) => {
+      calls += 1
+      (a.key < b.key) != (calls == wrong)
+    })
+
+    expect records.sorted_by(record => record.serial) == original
+  }
 }
 
 test "keys that descend, apart from one tie or one rise, sort stably" {
