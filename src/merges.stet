@@ -4,6 +4,10 @@
 // left run.
 
 import ./moves
+import ./proofs/merging { can_merge, is_cut, merged, share }
+import ./proofs/order { is_order }
+
+part proofs/merges
 
 // The positions of two runs that lie side by side, which are `start..middle` and `middle..end`.
 pub data Pair { start: Int, middle: Int, end: Int }
@@ -18,6 +22,15 @@ pub fn Pair.right_size(self) -> Int { @end - @middle }
 pub data Span { start: Int, end: Int }
 
 pub fn Span.size(self) -> Int { @end - @start }
+
+pub fn Span.is_within(self, size: Int) -> Bool { 0 <= @start <= @end <= size }
+
+pub spec fn Span.has(self, at: Int) -> Bool { @start <= at < @end }
+
+// The records at these positions.
+pub inline spec fn Span.of<T: Exact>(self, records: [T]) -> [T] {
+  if 0 <= @start <= @end <= records.size { records[@start..@end] } else { [] }
+}
 
 // Removes the first `count` positions, and returns them.
 pub fn Span.split_off(edit self, count: Int) -> Span {
@@ -35,6 +48,59 @@ const lane_count = 4
 // If one run is this many times as long as the other, it's faster to move it in streaks.
 const lopsided = 32
 
+// The runs and the target are among `size` records, and none overlaps another.
+pub spec fn fit(size: Int, left: Span, right: Span, target: Int) -> Bool {
+  end = target + left.end - left.start + right.end - right.start
+  0 <= left.start <= left.end <= size <= 1 << 56
+    and 0 <= right.start <= right.end <= size
+    and 0 <= target <= end <= size
+    and (min(left.end, right.end) <= max(left.start, right.start))
+    and (min(left.end, end) <= max(left.start, target))
+    and (min(right.end, end) <= max(right.start, target))
+}
+
+pub spec fn is_ready<T: Any>(
+  records: [T],
+  left: Span,
+  right: Span,
+  target: Int,
+  before: fn(T, T) -> Bool,
+) -> Bool {
+  is_order(before)
+    and fit(records.size, left, right, target)
+    and left.of(records).sorted(before)
+    and right.of(records).sorted(before)
+}
+
+// Nothing has changed but the runs and the target.
+pub spec fn is_same_elsewhere<T: Exact>(
+  now: [T],
+  was: [T],
+  left: Span,
+  right: Span,
+  target: Int,
+) -> Bool {
+  end = target + left.end - left.start + right.end - right.start
+  now.size == was.size and every at in 0..was.size {
+    left.has(at) or right.has(at) or target <= at < end or identical(now[at], was[at])
+  }
+}
+
+// The target has the merge of what the runs had.
+pub spec fn is_merged_into<T: Any>(
+  now: [T],
+  was: [T],
+  left: Span,
+  right: Span,
+  target: Int,
+  before: fn(T, T) -> Bool,
+) -> Bool {
+  goal = merged(left.of(was), right.of(was), before)
+  is_same_elsewhere(now, was, left, right, target)
+    and 0 <= target <= now.size - goal.size
+    and identical(now[target..target + goal.size], goal)
+}
+
 // Merges the runs into the range that starts at `target`, which mustn't overlap them. The records
 // that were there end up where the runs were, in some other order.
 pub fn into<T: Any>(
@@ -45,6 +111,14 @@ pub fn into<T: Any>(
   fetch: Fetch,
   before: fn(T, T) -> Bool,
 ) {
+  require left.is_within(records.size), right.is_within(records.size)
+  require 0 <= target <= records.size - left.size() - right.size()
+  spec ready = is_ready(old records, left, right, target, before)
+  claim is_permutation(records, old records)
+  claim if ready {
+    is_merged_into(records, old records, left, right, target, before)
+  }
+
   size = left.size() + right.size()
   steps = size / (2 * lane_count) * 2  // Lanes take their steps in twos.
 
@@ -58,15 +132,41 @@ pub fn into<T: Any>(
   // These few don't divide among the lanes.
   var left_rest = left, right_rest = right
   odd = size - steps * lane_count
+  spec (left_run, right_run) = (left.of(records), right.of(records))
+  proof if ready { merging.sorted_can_merge(left_run, right_run, before) }
   for at in target..target + odd {
+    invariant is_permutation(records, old records)
+    invariant left_rest.is_end_of(left) and right_rest.is_end_of(right)
+    invariant left_rest.size() + right_rest.size() == target + size - at
+    invariant if ready {
+      is_under_way(records, old records, left, right, target, left_rest, right_rest, before)
+    }
+
+    proof streak(
+      left_run,
+      right_run,
+      left_rest.start - left.start,
+      right_rest.start - right.start,
+      1,
+      before,
+    )
     is_right = before(records[right_rest.start], records[left_rest.start])
     records.swap(at, if is_right { right_rest.start } else { left_rest.start })
     right_rest.start += Int(is_right)
     left_rest.start += Int(not is_right)
   }
 
-  lanes = divide(records, left_rest, right_rest, steps, before)
-  run_lanes(edit records, lanes, target + odd, steps, fetch, left.size(), before)
+  proof if ready {
+    (i, j) = (left_rest.start - left.start, right_rest.start - right.start)
+    merging.cutting(left_run, right_run, i, j, before)
+    prove identical(left_rest.of(records), left_run[i..])
+    prove identical(right_rest.of(records), right_run[j..])
+    prove is_ready(records, left_rest, right_rest, target + odd, before)
+  }
+
+  lanes = divide(records, left_rest, right_rest, steps, proof_only(target + odd), before)
+  spec runs = (left_rest, right_rest)
+  run_lanes(edit records, lanes, target + odd, steps, fetch, left.size(), proof_only(runs), before)
 }
 
 // Returns how many of the first `count` records of a merge come from its left run.
@@ -77,6 +177,14 @@ pub inline fn left_share<T: Any>(
   count: Int,
   before: fn(T, T) -> Bool,
 ) -> Int {
+  require left.is_within(records.size), right.is_within(records.size)
+  require 0 <= count <= left.size() + right.size()
+  claim 0 <= result <= left.size(), 0 <= count - result <= right.size()
+  claim if can_merge(left.of(records), right.of(records), before) {
+    is_cut(left.of(records), right.of(records), result, count - result, before)
+  }
+
+  proof in_positions(records, left, right, before)
   least = max(count - right.size(), 0)
   least + leading_count(min(count, left.size()) - least, extra => {
     not before(
@@ -92,6 +200,14 @@ pub inline fn left_share<T: Any>(
 data Lane { left: Int, right: Int, first_end: Int, last_end: Int, left_ends_first: Bool = false }
 
 inline fn Lane.of<T: Any>(records: [T], left: Span, right: Span, before: fn(T, T) -> Bool) -> Lane {
+  proved require 0 <= left.start <= records.size, 0 <= left.end <= records.size
+  proved require 0 <= right.start <= records.size, 0 <= right.end <= records.size
+  proved require left.size() > 0 or right.size() > 0
+  claim result.stays_below(max(left.end, right.end))
+  claim if left.size() >= 0 and right.size() >= 0 {
+    result.is_at(records, left.start, left.end, right.start, right.end, before)
+  }
+
   if left.size() <= 0 or right.size() <= 0 {
     only = if left.size() > 0 { left } else { right }
     return Lane { left: only.start, right: only.end - 1, first_end: -1, last_end: only.end - 1 }
@@ -113,8 +229,21 @@ inline fn divide<T: Any>(
   left: Span,
   right: Span,
   steps: Int,
+  target: ProofOnly<Int>,
   before: fn(T, T) -> Bool,
 ) -> [Lane; lane_count] {
+  proved require left.is_within(records.size), right.is_within(records.size)
+  proved require steps > 0, left.size() + right.size() == lane_count * steps
+  spec job = Job { was: records, left, right, target }
+  spec valid = job.is_valid(before)
+  claim every k in 0..lane_count { result[k].stays_below(max(left.end, right.end)) }
+  claim if job.is_valid(before) {
+    every k in 0..lane_count { job.is_aimed(result[k], k * steps, (k + 1) * steps, before) }
+  }
+
+  spec (left_run, right_run) = (left.of(records), right.of(records))
+  proof if valid { merging.sorted_can_merge(left_run, right_run, before) }
+
   // This is `left_share` for each lane's start. The searches take turns, so that their waits
   // overlap.
   var shares = [0; lane_count + 1], choices = [0; lane_count], most_choices = 0
@@ -125,13 +254,26 @@ inline fn divide<T: Any>(
   }
 
   while most_choices > 1 {
+    invariant shares[0] == 0
+    invariant every j in 1..lane_count {
+      choices[j] <= most_choices
+        and is_searching(left_run, right_run, j * steps, shares[j], choices[j], valid, before)
+    }
+
     for k in 1..lane_count {
+      invariant shares[0] == 0
+      invariant every j in 1..lane_count {
+        choices[j] <= (if j < k { most_choices - (most_choices >> 1) } else { most_choices })
+          and is_searching(left_run, right_run, j * steps, shares[j], choices[j], valid, before)
+      }
+
       half = choices[k] >> 1
       if half == 0 { continue }
-      share = shares[k] + half
+      tried = shares[k] + half
+      proof if valid { halving(left_run, right_run, k * steps, tried, before) }
       is_too_many =
-        before(records[right.start + k * steps - share], records[left.start + share - 1])
-      shares[k] = if is_too_many { shares[k] } else { share }
+        before(records[right.start + k * steps - tried], records[left.start + tried - 1])
+      shares[k] = if is_too_many { shares[k] } else { tried }
       choices[k] -= half
     }
 
@@ -141,6 +283,17 @@ inline fn divide<T: Any>(
   shares[lane_count] = left.size()
   var lanes = [Lane { left: 0, right: 0, first_end: 0, last_end: 0 }; lane_count]
   for k in 0..lane_count {
+    invariant every j in 0..k { lanes[j].stays_below(max(left.end, right.end)) }
+    invariant if valid {
+      every j in 0..k { job.is_aimed(lanes[j], j * steps, (j + 1) * steps, before) }
+    }
+
+    proof if valid {
+      prove shares[k] == share(left_run, right_run, k * steps, before)
+      prove shares[k + 1] == share(left_run, right_run, (k + 1) * steps, before)
+      shares_rise(job, k * steps, (k + 1) * steps, before)
+    }
+
     lanes[k] = Lane.of(
       records,
       Span { start: left.start + shares[k], end: left.start + shares[k + 1] },
@@ -165,18 +318,33 @@ fn run_lanes<T: Any>(
   steps: Size,
   fetch: Fetch,
   left_size: Size,
+  runs: ProofOnly<(Span, Span)>,
   before: fn(T, T) -> Bool,
 ) {
   require target + lane_count * steps <= records.size
   require lanes[0].is_within(records.size - steps), lanes[1].is_within(records.size - steps)
   require lanes[2].is_within(records.size - steps), lanes[3].is_within(records.size - steps)
+  proved require every k in 0..lane_count { lanes[k].stays_below(records.size - steps) }
+  spec job = Job { was: old records, left: runs.0, right: runs.1, target }
+  proved require steps % 2 == 0, job.size() == lane_count * steps
+  spec valid = job.is_valid(before)
+    and every k in 0..lane_count { job.is_aimed(lanes[k], k * steps, (k + 1) * steps, before) }
+  claim is_permutation(records, old records)
+  claim if valid {
+    is_merged_into(records, old records, job.left, job.right, target, before)
+  }
 
   limit = records.size - steps
   left_steps = left_size / lane_count
   var a = lanes[0], b = lanes[1], c = lanes[2], d = lanes[3]
+  proof if valid { lanes_start(job, a, b, c, d, steps, before) }
   for step in 0..steps - 1 by 2 {
     invariant a.is_within(limit + step) and b.is_within(limit + step)
     invariant c.is_within(limit + step) and d.is_within(limit + step)
+    invariant step % 2 == 0
+    invariant is_permutation(records, old records)
+    invariant every lane in [a, b, c, d] { 0 <= lane.last_end <= limit }
+    invariant if valid { job.is_running(records, a, b, c, d, steps, step, before) }
 
     fetched =
       lane_count * step + (if step < left_steps { fetch.left } else { fetch.right - left_size })
@@ -185,13 +353,34 @@ fn run_lanes<T: Any>(
     for extra in 0..2 {
       invariant a.is_within(limit + step + extra) and b.is_within(limit + step + extra)
       invariant c.is_within(limit + step + extra) and d.is_within(limit + step + extra)
+      invariant is_permutation(records, old records)
+      invariant every lane in [a, b, c, d] { 0 <= lane.last_end <= limit }
+      invariant if valid {
+        job.is_running(records, a, b, c, d, steps, step + extra, before)
+      }
 
+      spec done = step + extra
+      proof if valid { lane_steps(job, a, records, 0, done, steps, before) }
       a.step(edit records, target + step + extra, limit, before)
+      proof if valid {
+        lane_steps(job, b, records, steps, steps + done, 2 * steps, before)
+      }
+
       b.step(edit records, target + steps + step + extra, limit, before)
+      proof if valid {
+        lane_steps(job, c, records, 2 * steps, 2 * steps + done, 3 * steps, before)
+      }
+
       c.step(edit records, target + 2 * steps + step + extra, limit, before)
+      proof if valid {
+        lane_steps(job, d, records, 3 * steps, 3 * steps + done, 4 * steps, before)
+      }
+
       d.step(edit records, target + 3 * steps + step + extra, limit, before)
     }
   }
+
+  proof if valid { lanes_finish(job, records, a, b, c, d, steps, before) }
 }
 
 // Swaps the lane's next record to `target`. No branch depends on the comparison.
@@ -225,8 +414,28 @@ fn in_streaks<T: Any>(
   target: Int,
   before: fn(T, T) -> Bool,
 ) {
+  require left.is_within(records.size), right.is_within(records.size)
+  require 0 <= target <= records.size - left.size() - right.size()
+  spec ready = is_ready(old records, left, right, target, before)
+  claim is_permutation(records, old records)
+  claim if ready {
+    is_merged_into(records, old records, left, right, target, before)
+  }
+
   var left_rest = left, right_rest = right, next = target
+  spec (left_run, right_run) = (left.of(records), right.of(records))
+  proof if ready { merging.sorted_can_merge(left_run, right_run, before) }
   while left_rest.size() > 0 and right_rest.size() > 0 {
+    invariant is_permutation(records, old records)
+    invariant left_rest.is_end_of(left) and right_rest.is_end_of(right)
+    invariant next - target == left_rest.start - left.start + right_rest.start - right.start
+    invariant if ready {
+      is_under_way(records, old records, left, right, target, left_rest, right_rest, before)
+    }
+
+    decreases right_rest.size()
+
+    spec (i, j) = (left_rest.start - left.start, right_rest.start - right.start)
     move_streak(
       edit records,
       edit left_rest,
@@ -234,16 +443,36 @@ fn in_streaks<T: Any>(
       edit next,
       (a, b) => not before(b, a),
     )
+    spec next_i = left_rest.start - left.start
+    proof streak(left_run, right_run, i, j, next_i - i, before)
+    prove if ready {
+      is_under_way(records, old records, left, right, target, left_rest, right_rest, before)
+    }
+
     if left_rest.size() == 0 { break }
 
     // This record ended the left run's streak, so it's next.
     records.swap(next, right_rest.start)
     right_rest.start += 1
     next += 1
+    proof streak(left_run, right_run, next_i, j, 1, before)
+    prove if ready {
+      is_under_way(records, old records, left, right, target, left_rest, right_rest, before)
+    }
+
     move_streak(edit records, edit right_rest, left_rest.start, edit next, before)
+    proof streak(left_run, right_run, next_i, j + 1, right_rest.start - right.start - j - 1, before)
   }
 
   rest = if left_rest.size() > 0 { left_rest } else { right_rest }
+  proof streak(
+    left_run,
+    right_run,
+    left_rest.start - left.start,
+    right_rest.start - right.start,
+    rest.size(),
+    before,
+  )
   moves.swap_ranges(edit records, next, rest.start, rest.size())
 }
 
@@ -258,7 +487,28 @@ inline fn move_streak<T: Any>(
   edit target: Int,
   goes_ahead: fn(T, T) -> Bool,
 ) {
+  proved require run.is_within(records.size), 0 <= rival < records.size
+  proved require 0 <= target <= records.size - run.size()
+  spec from = old run.start
+  spec to = old target
+  spec was = old records
+  spec is_clear = moves.are_apart(to, from, old run.size())
+    and not (old run).has(rival)
+    and not (to <= rival < to + old run.size())
+  claim is_permutation(records, was), run.is_end_of(old run), target - to == run.start - from
+  claim if is_clear {
+    moves.is_exchange(records, was, to, from, target - to)
+      and (run.start == from or goes_ahead(was[run.start - 1], was[rival]))
+      and (run.size() == 0 or not goes_ahead(was[run.start], was[rival]))
+  }
+
   while run.size() >= stride and goes_ahead(records[run.start + stride - 1], records[rival]) {
+    invariant is_permutation(records, was), run.is_end_of(old run), target - to == run.start - from
+    invariant if is_clear {
+      moves.is_exchange(records, was, to, from, target - to)
+        and (run.start == from or goes_ahead(was[run.start - 1], was[rival]))
+    }
+
     for k in 0..stride by 4 { records.prefetch(run.start + moves.fetched_ahead + k) }
     moves.swap_few<T, stride>(edit records, target, run.start)
     run.start += stride
@@ -266,6 +516,12 @@ inline fn move_streak<T: Any>(
   }
 
   while run.size() > 0 and goes_ahead(records[run.start], records[rival]) {
+    invariant is_permutation(records, was), run.is_end_of(old run), target - to == run.start - from
+    invariant if is_clear {
+      moves.is_exchange(records, was, to, from, target - to)
+        and (run.start == from or goes_ahead(was[run.start - 1], was[rival]))
+    }
+
     records.swap(target, run.start)
     run.start += 1
     target += 1
@@ -275,8 +531,20 @@ inline fn move_streak<T: Any>(
 // Returns how many of the numbers from 0 up to `count` pass a test, which has to pass for the first
 // few and then for no more. No branch depends on the test, so none is mispredicted.
 pub inline fn leading_count(count: Int, passes: fn(Int) -> Bool) -> Int {
+  require 0 <= count <= 1 << 56
+  spec is_divided = every j in 0..count, i in 0..j { passes(i) or not passes(j) }
+  claim 0 <= result <= count
+  claim if is_divided {
+    every i in 0..count { passes(i) == (i < result) }
+  }
+
   var low = 0, choices = count + 1
   while choices > 1 {
+    invariant 0 <= low and 1 <= choices and low + choices <= count + 1
+    invariant if is_divided {
+      (every i in 0..low { passes(i) }) and every i in low + choices - 1..count { not passes(i) }
+    }
+
     half = choices >> 1
     low = if passes(low + half - 1) { low + half } else { low }
     choices -= half
