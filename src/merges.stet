@@ -18,6 +18,23 @@ pub fn Pair.left_size(self) -> Int { @middle - @start }
 
 pub fn Pair.right_size(self) -> Int { @end - @middle }
 
+pub fn Pair.is_within(self, size: Int) -> Bool { 0 <= @start <= @middle <= @end <= size }
+
+// This is `is_within` for proofs, whose sizes have no limit.
+pub inline spec fn Pair.fits(self, size: Int) -> Bool { 0 <= @start <= @middle <= @end <= size }
+
+pub inline spec fn Pair.is_inside(self, outer: Pair) -> Bool {
+  outer.start <= @start <= @middle <= @end <= outer.end
+}
+
+pub inline spec fn Pair.left_of<T: Exact>(self, records: [T]) -> [T] {
+  if @fits(records.size) { records[@start..@middle] } else { [] }
+}
+
+pub inline spec fn Pair.right_of<T: Exact>(self, records: [T]) -> [T] {
+  if @fits(records.size) { records[@middle..@end] } else { [] }
+}
+
 // The positions `start..end`.
 pub data Span { start: Int, end: Int }
 
@@ -532,21 +549,20 @@ inline fn move_streak<T: Any>(
 // few and then for no more. No branch depends on the test, so none is mispredicted.
 pub inline fn leading_count(count: Int, passes: fn(Int) -> Bool) -> Int {
   require 0 <= count <= 1 << 56
-  spec is_divided = every j in 0..count, i in 0..j { passes(i) or not passes(j) }
   claim 0 <= result <= count
-  claim if is_divided {
-    every i in 0..count { passes(i) == (i < result) }
-  }
+  claim result == 0 or passes(result - 1)
+  claim result == count or any failure in 0..result + 1 { not passes(failure) }
 
   var low = 0, choices = count + 1
   while choices > 1 {
     invariant 0 <= low and 1 <= choices and low + choices <= count + 1
-    invariant if is_divided {
-      (every i in 0..low { passes(i) }) and every i in low + choices - 1..count { not passes(i) }
-    }
+    invariant low == 0 or passes(low - 1)
+    invariant low + choices == count + 1 or any failure in 0..low + choices { not passes(failure) }
 
     half = choices >> 1
-    low = if passes(low + half - 1) { low + half } else { low }
+    has_passed = passes(low + half - 1)
+    low = if has_passed { low + half } else { low }
+    prove low == 0 or passes(low - 1) by { cases has_passed }
     choices -= half
   }
 
