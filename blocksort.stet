@@ -105,9 +105,10 @@ fn block_sort<T: Any>(edit records: [T], run_size: Int, before: fn(T, T) -> Bool
     body.width = plan.width
   }
 
-  body.each_pair(pair => {
+  var pairs = body.pairs()
+  while pairs.next() is some(pair) {
     blocks.merge(edit records, pair, blocks.fitting_size(pair.left_size(), borrowed), before)
-  })
+  }
 
   keys.give_back(edit records, head, edit scratch, before)
 }

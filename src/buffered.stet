@@ -80,7 +80,8 @@ pub fn merge_all<T: Any>(
   )
 
   slots = Runs { start: free_count, end: table.count, width: all.width / block_size }
-  slots.each_pair(pair => table.merge(edit records, pair, before))
+  var pairs = slots.pairs()
+  while pairs.next() is some(pair) { table.merge(edit records, pair, before) }
   table.put_in_order(edit records, before)
 
   used = keys_needed(all.end - all.start, block_size)

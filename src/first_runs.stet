@@ -60,10 +60,11 @@ fn sort_if_nearly_sorted<T: Any>(
   }
 
   starts[count] = u16(run.size)
-  Runs { start: 0, end: count, width: 1 }.each_pair(parts => {
+  var pairs = Runs { start: 0, end: count, width: 1 }.pairs()
+  while pairs.next() is some(parts) {
     pair = Pair { start: starts[parts.start], middle: starts[parts.middle], end: starts[parts.end] }
     rotations.merge(edit run, pair, before)
-  })
+  }
 
   true
 }

@@ -2,43 +2,174 @@
 
 import ./merges { Pair }
 import ./moves
+import ./proofs/order { ascends, is_order, sort_alike }
 import ./rotations
 import ./short { Scratch }
+
+part proofs/runs
 
 // The runs of `width` records that cover `start..end`. The last may be shorter.
 pub data Runs { start: Int, end: Int, width: Int }
 
-pub fn Runs.count(self) -> Int { (@end - @start).ceil_div(@width) }
-
-// Returns the position where a run starts. For an index of `count`, that's the end of the last run.
-pub fn Runs.boundary(self, index: Int) -> Int { min(@start + index * @width, @end) }
-
-// Calls `merge` with each pair of neighbors in turn, until the whole range is one run. The two of
-// each pair are nearly equal in length, and are merged as soon as both are ready, while they're
-// still in the cache.
-pub inline fn Runs.each_pair(self, merge: fn(Pair)) {
-  // The runs are spread over the leaves of a full binary tree, so some leaves are empty. The bits
-  // of `done` say which of its nodes are ready, so there's no need for recursion or a stack.
-  count = @count()
-  var leaves = 1
-  while leaves < count { leaves *= 2 }
-  for done in 2..=leaves by 2 {
-    var half = 1
-    while done & (2 * half - 1) == 0 {
-      pair = Pair {
-        start: @leaf_boundary(done - 2 * half, leaves, count),
-        middle: @leaf_boundary(done - half, leaves, count),
-        end: @leaf_boundary(done, leaves, count),
-      }
-
-      if pair.start < pair.middle < pair.end { merge(pair) }
-      half *= 2
-    }
-  }
+pub inline spec fn Runs.is_valid(self) -> Bool {
+  0 <= @start <= @end <= 1 << 56 and 1 <= @width <= 1 << 56
 }
 
-fn Runs.leaf_boundary(self, leaf: Int, leaves: Int, count: Int) -> Int {
-  @boundary(Int((i128(leaf) * count) >> leaves.trailing_zeros()))
+pub spec fn Runs.exact_count(self) -> Int {
+  opaque
+
+  claim if @is_valid() {
+    0 <= result <= @end - @start and (result - 1) * @width < @end - @start <= result * @width
+  }
+
+  if @width < 1 { 0 } else { (@end - @start + @width - 1) / @width }
+}
+
+// A run starts here, if it's before the end.
+pub spec fn Runs.is_boundary(self, at: Int) -> Bool { @width >= 1 and (at - @start) % @width == 0 }
+
+// The range lies within one run.
+pub spec fn Runs.has_run(self, start: Int, end: Int) -> Bool {
+  @start <= start < end <= @end and every at in start + 1..end { not @is_boundary(at) }
+}
+
+// Each of the runs is sorted, as far as `start..end` goes.
+pub spec fn Runs.ascend<T: Any>(
+  self,
+  records: [T],
+  start: Int,
+  end: Int,
+  before: fn(T, T) -> Bool,
+) -> Bool {
+  0 <= start
+    and end <= records.size
+    and every at in start + 1..end { @is_boundary(at) or not before(records[at], records[at - 1]) }
+}
+
+pub fn Runs.count(self) -> Int {
+  proved require @is_valid()
+  claim result == @exact_count()
+
+  (@end - @start).ceil_div(@width)
+}
+
+// Returns the position where a run starts. For an index of `count`, that's the end of the last run.
+pub fn Runs.boundary(self, index: Int) -> Int {
+  proved require @is_valid(), 0 <= index <= @exact_count()
+  claim result == min(@start + index * @width, @end), @start <= result
+  claim if index < @exact_count() {
+    result == @start + index * @width and result < @end and @is_boundary(result)
+  } else {
+    result == @end
+  }
+
+  proof scaling_keeps_order(index, @exact_count(), @width)
+  min(@start + index * @width, @end)
+}
+
+// Gives each pair of neighbors in turn, until the whole range is one run. The two of each pair are
+// nearly equal in length, and come as soon as both are ready, while they're still in the cache.
+//
+// The runs are spread over the leaves of a full binary tree, so some leaves are empty. The bits of
+// `done` say which of its nodes are ready, so there's no need for recursion or a stack.
+pub type Pairs { pub readonly runs: Runs, count: Int, depth: Int, done: Int = 2, half: Int = 1 }
+  claim 0 <= @depth <= 57 and is_tree(@runs, 1 << @depth) and @count == @runs.exact_count()
+  claim is_node(@done, @half)
+    and @done <= (1 << @depth) + 2
+    and (@done <= 1 << @depth or @half == 1)
+
+// The range is one run, once the pairs that were given so far have been merged.
+pub spec fn Pairs.has_run(self, start: Int, end: Int) -> Bool {
+  0 <= @depth <= 57 and is_run(@runs, 1 << @depth, @done, @half, start, end)
+}
+
+// Each pair lowers this.
+pub spec fn Pairs.work_left(self) -> Int {
+  claim result >= 0
+
+  max(((1 << 58) - @done) * (1 << 59) + (1 << 58) - @half, 0)
+}
+
+pub fn Runs.pairs(self) -> Pairs {
+  proved require @is_valid()
+  claim result.runs == self
+  claim every start: Int, end: Int {
+    if result.has_run(start, end) { @has_run(start, end) }
+  }
+
+  count = @count()
+  var depth = 0
+  while 1 << depth < count {
+    invariant 0 <= depth <= 56
+
+    depth += 1
+  }
+
+  proof first_runs(self, 1 << depth)
+  Pairs { runs: self, count, depth }
+}
+
+pub fn Pairs.next(edit self) -> Pair? {
+  claim @runs == old @runs
+  claim if result is some(pair) {
+    @runs.start <= pair.start < pair.middle < pair.end <= @runs.end
+      and @work_left() < (old self).work_left()
+      and (old self).has_run(pair.start, pair.middle)
+      and (old self).has_run(pair.middle, pair.end)
+      and every start: Int, end: Int {
+        if @has_run(start, end) {
+          (start == pair.start and end == pair.end)
+            or ((old self).has_run(start, end) and (end <= pair.start or pair.end <= start))
+        }
+      }
+  } else {
+    @runs.start == @runs.end or (old self).has_run(@runs.start, @runs.end)
+  }
+
+  leaves = 1 << @depth
+  var done = @done, half = @half
+  while done <= leaves {
+    invariant is_node(done, half) and done <= leaves + 2 and (done <= leaves or half == 1)
+    invariant @done < done or (@done == done and @half <= half)
+    invariant every start: Int, end: Int {
+      if is_run(@runs, leaves, done, half, start, end) {
+        is_run(@runs, leaves, @done, @half, start, end)
+      }
+    }
+
+    decreases (leaves - done, done - half)
+
+    if done & (2 * half - 1) != 0 {
+      proof passing_runs(@runs, leaves, done, half)
+      (done, half) = (done + 2, 1)
+      continue
+    }
+
+    proof joining_runs(@runs, leaves, done, half)
+    pair = Pair {
+      start: @leaf_boundary(done - 2 * half),
+      middle: @leaf_boundary(done - half),
+      end: @leaf_boundary(done),
+    }
+
+    half *= 2
+    if pair.start < pair.middle < pair.end {
+      (@done, @half) = (done, half)
+      return pair
+    }
+  }
+
+  proof last_run(@runs, leaves, done, half)
+  none
+}
+
+fn Pairs.leaf_boundary(self, leaf: Int) -> Int {
+  proved require 0 <= leaf <= 1 << @depth
+  claim result == leaf_start(@runs, 1 << @depth, leaf)
+
+  proof scaling_keeps_order(leaf, 1 << @depth, @count)
+  prove 0 <= leaf * @count / (1 << @depth) <= @count
+  @runs.boundary(Int((i128(leaf) * @count) >> @depth))
 }
 
 // Sorts short runs of `width` records, and merges them by rotation. That needs no borrowed records,
@@ -54,12 +185,17 @@ pub fn sort_without_keys<T: Any>(
     short.sort(edit records[runs.boundary(index)..runs.boundary(index + 1)], edit scratch, before)
   }
 
-  runs.each_pair(pair => rotations.merge(edit records, pair, before))
+  var pairs = runs.pairs()
+  while pairs.next() is some(pair) { rotations.merge(edit records, pair, before) }
 }
 
 // Returns how many records are in order, from the first one on.
 pub fn sorted_count<T: Any>(records: [T], before: fn(T, T) -> Bool) -> Size {
+  claim result <= records.size, ascends(records, 0, result, before)
+
   for at in 1..records.size {
+    invariant ascends(records, 0, min(at, records.size), before)
+
     records.prefetch(at + moves.fetched_ahead)
     if before(records[at], records[at - 1]) { return at }
   }

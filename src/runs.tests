@@ -2,12 +2,13 @@ test "pairs of neighbors, of nearly equal length, join all the runs into one" {
   for size in 0..300 {
     runs = Runs { start: 5, end: 5 + size, width: 4 }
     var boundaries = List.filled_by(runs.count() + 1, index => runs.boundary(index))
-    runs.each_pair(pair => {
+    var pairs = runs.pairs()
+    while pairs.next() is some(pair) {
       at = boundaries.find(pair.middle) else panic("a pair's middle isn't between two runs")
       expect boundaries[at - 1] == pair.start and boundaries[at + 1] == pair.end
       expect (pair.left_size() - pair.right_size()).abs() < 2 * runs.width
       boundaries.remove(at)
-    })
+    }
 
     expect boundaries == if size == 0 { [5].list() } else { [5, 5 + size].list() }
   }

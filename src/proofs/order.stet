@@ -235,3 +235,24 @@ pub proof fn least_first<T: Any>(least: T, rest: [T], before: fn(T, T) -> Bool) 
   sorting_a_part([least], rest, [], before)
   sorted_is_plain([least] + plain(rest, before), before)
 }
+
+// No record of `start..end` comes before the previous one.
+pub spec fn ascends<T: Any>(items: [T], start: Int, end: Int, before: fn(T, T) -> Bool) -> Bool {
+  0 <= start <= end <= items.size
+    and every at in start + 1..end { not before(items[at], items[at - 1]) }
+}
+
+pub proof fn ascending_is_sorted<T: Any>(
+  items: [T],
+  start: Int,
+  end: Int,
+  before: fn(T, T) -> Bool,
+) {
+  decreases end - start
+  claim if is_order(before) and ascends(items, start, end, before) {
+    items[start..end].sorted(before)
+  }
+
+  unfold is_order(before)
+  if start < end { ascending_is_sorted(items, start, end - 1, before) }
+}
