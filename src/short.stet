@@ -1,6 +1,11 @@
 // Sorts a short run. It works out where each record belongs first, and then moves each only once.
 
 import ./moves
+import ./proofs/multiples { multiples_are_apart }
+import ./proofs/order { is_order, rank, sort_alike }
+import ./proofs/shuffles { are_below, are_rising, is_shuffle }
+
+part proofs/short
 
 // The longest run that's sorted here. The sort's stack takes four bytes for each of these records.
 pub const max_run = 4096
@@ -13,13 +18,28 @@ pub data Scratch { places: [u16; max_run] = [0; max_run], spare: [u16; max_run] 
 
 pub fn sort<T: Any>(edit records: [T], edit scratch: Scratch, before: fn(T, T) -> Bool) {
   require records.size <= max_run
+  claim is_permutation(records, old records)
+  claim if is_order(before) {
+    records.sorted(before) and sort_alike(records, old records, before)
+  }
 
-  edit order = scratch.spare[..records.size]
+  edit sources = scratch.spare[..records.size]
   edit places = scratch.places[..records.size]
-  for at, edit position in order { position = u16(at) }
-  sort_positions(records, edit order, edit places, before)
-  for place, position in order { places[position] = u16(place) }
+  for at, edit position in sources { position = u16(at) }
+  spec unsorted = sources
+  sort_positions(records, edit sources, edit places, before)
+  proof shuffles.still_distinct(sources, unsorted)
+  prove is_shuffle(sources)
+  for place, position in sources {
+    invariant every i in 0..place { places[sources[i]] == i }
+
+    places[position] = u16(place)
+  }
+
+  proof shuffles.inverting(places, sources)
   moves.permute(edit records, edit places)
+  prove every i in 0..records.size { identical(records[i], (old records)[sources[i]]) }
+  proof if is_order(before) { order.stable_move(records, old records, sources, before) }
 }
 
 // Sorts some positions stably, by the records that are at them. It overwrites `spare`.
@@ -30,32 +50,80 @@ pub fn sort_positions<T: Any>(
   before: fn(T, T) -> Bool,
 ) {
   require spare.size == positions.size
+  require positions.size <= max_run
+  proved require are_below(positions, records.size)
+  spec first = old positions
+  spec valid = is_order(before) and are_rising(first)
+  claim is_permutation(positions, first), are_below(positions, records.size)
+  claim if valid { are_in_order(records, positions, before) }
 
   for at in 0..positions.size - 1 by 2 {
+    invariant at % 2 == 0
+      and is_permutation(positions, first)
+      and are_below(positions, records.size)
+    invariant positions[at..] == first[at..]
+    invariant if valid { are_runs(records, positions, first, 2, at, before) }
+
+    spec was = positions
     is_swapped = before(records[positions[at + 1]], records[positions[at]])
     (positions[at], positions[at + 1]) =
       (positions[at + Int(is_swapped)], positions[at + 1 - Int(is_swapped)])
+    prove positions == if is_swapped { was.swapped(at, at + 1) } else { was }
+    proof if valid {
+      unfold is_run(records, positions, first, at, at + 2, before)
+      one_more_run(records, positions, was, first, 2, at, before)
+    }
+  }
+
+  proof if valid and positions.size % 2 == 1 {
+    unfold is_run(records, positions, first, positions.size - 1, positions.size, before)
+    one_more_run(records, positions, positions, first, 2, positions.size - 1, before)
   }
 
   var width = 2
   while width < positions.size {
-    merge_round(records, positions, edit spare, width, before)
-    merge_round(records, spare, edit positions, 2 * width, before)
+    invariant 2 <= width and is_permutation(positions, first) and are_below(positions, records.size)
+    invariant if valid {
+      are_runs(records, positions, first, width, positions.size, before)
+    }
+
+    merge_round(records, positions, edit spare, width, proof_only(first), before)
+    merge_round(records, spare, edit positions, 2 * width, proof_only(first), before)
     width *= 4
+  }
+
+  proof if valid and positions.size > 0 {
+    prove is_run(records, positions, first, 0, positions.size, before)
+    unfold is_run(records, positions, first, 0, positions.size, before)
   }
 }
 
-// Merges each two runs of `width` positions into `target`.
+// Merges each two runs of `width` positions into `target`. They were `first` before the sort.
 fn merge_round<T: Any>(
   records: [T],
   source: [u16],
   edit target: [u16],
   width: Size,
+  first: ProofOnly<List<u16>>,
   before: fn(T, T) -> Bool,
 ) {
   require target.size == source.size, width >= 1
+  proved require are_below(source, records.size)
+  spec valid = is_order(before)
+    and are_rising(first)
+    and are_runs(records, source, first, width, source.size, before)
+  claim is_permutation(target, source), are_below(target, records.size)
+  claim if valid {
+    are_runs(records, target, first, 2 * width, source.size, before)
+  }
 
   for start in 0..source.size by 2 * width {
+    invariant start % (2 * width) == 0
+    invariant is_permutation(target[..min(start, source.size)], source[..min(start, source.size)])
+    invariant if valid { are_runs(records, target, first, 2 * width, start, before) }
+
+    spec was = target
+    proof if valid { two_runs(records, source, first, width, start, before) }
     end = min(start + 2 * width, source.size)
     pair = source[start..end]
     edit merged = target[start..end]
@@ -70,6 +138,16 @@ fn merge_round<T: Any>(
     } else {
       merge_uneven(records, pair, width, edit merged, before)
     }
+
+    prove is_permutation(target[start..end], pair)
+    prove target[..end] == was[..start] + target[start..end],
+      source[..end] == source[..start] + pair
+    proof if valid {
+      prove are_in_order(records, target[start..end], before)
+      permutation_all(target[start..end], pair, at => first[start] <= at <= first[end - 1])
+      unfold is_run(records, target, first, start, end, before)
+      one_more_run(records, target, was, first, 2 * width, start, before)
+    }
   }
 }
 
@@ -81,9 +159,33 @@ inline fn merge_halves<T: Any>(
   edit merged: [u16],
   before: fn(T, T) -> Bool,
 ) {
+  proved require merged.size == pair.size, pair.size % 2 == 0, are_below(pair, records.size)
+  spec valid = is_ready(records, pair, pair.size / 2, before)
+  claim is_permutation(merged, pair)
+  claim if valid { are_in_order(records, merged, before) }
+
   half = pair.size / 2
   var left = 0, right = half, left_last = half - 1, right_last = 2 * half - 1
   for step in 0..half {
+    invariant 0 <= left and half <= right and left + right == half + step
+    invariant left_last < half
+      and right_last < 2 * half
+      and left_last + right_last == 3 * half - 2 - step
+    invariant is_permutation(merged[..step], pair[..left] + pair[half..right])
+    invariant is_permutation(
+      merged[2 * half - step..],
+      pair[left_last + 1..half] + pair[right_last + 1..],
+    )
+    invariant if valid {
+      is_front(records, merged[..step], pair, half, left, right, before)
+        and is_cut(records, pair, half, left, right, before)
+    }
+
+    invariant if valid {
+      is_back(records, merged[2 * half - step..], pair, half, left_last, right_last, before)
+        and is_cut(records, pair, half, left_last + 1, right_last + 1, before)
+    }
+
     is_right_first = before(records[pair[right]], records[pair[left]])
     merged[step] = pair[if is_right_first { right } else { left }]
     right += Int(is_right_first)
@@ -94,6 +196,8 @@ inline fn merge_halves<T: Any>(
     left_last -= Int(is_left_last)
     right_last = right_last - 1 + Int(is_left_last)
   }
+
+  prove if valid { left == left_last + 1 }
 
   // If the ends didn't meet, `before` isn't a valid order, and some positions were taken twice.
   if left != left_last + 1 { merged.copy_from(pair) }
@@ -106,8 +210,20 @@ inline fn merge_uneven<T: Any>(
   edit merged: [u16],
   before: fn(T, T) -> Bool,
 ) {
+  proved require merged.size == pair.size, middle <= pair.size, are_below(pair, records.size)
+  spec valid = is_ready(records, pair, middle, before)
+  claim is_permutation(merged, pair)
+  claim if valid { are_in_order(records, merged, before) }
+
   var left = 0, right: Int = middle
   while left < middle and right < pair.size {
+    spec taken = merged[..left + right - middle]
+
+    invariant 0 <= left <= middle <= right <= pair.size
+    invariant is_permutation(taken, pair[..left] + pair[middle..right])
+    invariant if valid { is_front(records, taken, pair, middle, left, right, before) }
+    decreases middle + pair.size - left - right
+
     is_right_first = before(records[pair[right]], records[pair[left]])
     merged[left + right - middle] = pair[if is_right_first { right } else { left }]
     right += Int(is_right_first)
@@ -119,9 +235,26 @@ inline fn merge_uneven<T: Any>(
 }
 
 pub fn insertion_sort<T: Any>(edit records: [T], before: fn(T, T) -> Bool) {
+  claim is_permutation(records, old records)
+  claim if is_order(before) {
+    records.sorted(before) and sort_alike(records, old records, before)
+  }
+
+  proof unfold is_order(before)
   for next in 1..records.size {
+    invariant is_permutation(records, old records)
+    invariant if is_order(before) {
+      records[..min(next, records.size)].sorted(before) and sort_alike(records, old records, before)
+    }
+
     var at = next
     while at > 0 and before(records[at], records[at - 1]) {
+      invariant 0 <= at <= next and is_permutation(records, old records)
+      invariant if is_order(before) {
+        order.is_inserting(records, at, next, before) and sort_alike(records, old records, before)
+      }
+
+      proof order.swapping_neighbors(records, at, before)
       records.swap(at - 1, at)
       at -= 1
     }

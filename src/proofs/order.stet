@@ -256,3 +256,61 @@ pub proof fn ascending_is_sorted<T: Any>(
   unfold is_order(before)
   if start < end { ascending_is_sorted(items, start, end - 1, before) }
 }
+
+// Where a stable sort would put the item that's at `at`.
+pub spec fn rank<T: Any>(items: [T], at: Int, before: fn(T, T) -> Bool) -> Int {
+  opaque
+  index_of(sources_of(items, before), at)
+}
+
+pub proof fn ranks_compare<T: Any>(items: [T], i: Int, j: Int, before: fn(T, T) -> Bool) {
+  about rank(items, i, before), rank(items, j, before)
+  claim if is_order(before) and 0 <= i < j < items.size {
+    rank(items, i, before) != rank(items, j, before)
+      and before(items[j], items[i]) == (rank(items, j, before) < rank(items, i, before))
+      and not (before(items[i], items[j]) and before(items[j], items[i]))
+  }
+
+  if is_order(before) {
+    plain_is_stable_move(items, before)
+    unfold rank(items, i, before)
+    unfold rank(items, j, before)
+    unfold is_order(before)
+  }
+}
+
+pub proof fn swapping_neighbors<T: Any>(items: [T], at: Int, before: fn(T, T) -> Bool) {
+  require 0 < at < items.size
+  claim if is_order(before) and before(items[at], items[at - 1]) {
+    sort_alike(items.swapped(at - 1, at), items, before)
+  }
+
+  if is_order(before) and before(items[at], items[at - 1]) {
+    stable_move(
+      items.swapped(at - 1, at),
+      items,
+      range_list(0, items.size).swapped(at - 1, at),
+      before,
+    )
+  }
+}
+
+// This is `stable_move`, given where each item went.
+pub proof fn stable_placing<T: Any>(now: [T], was: [T], places: [Int], before: fn(T, T) -> Bool) {
+  require now.size == was.size, places.size == was.size, is_shuffle(places)
+  require every i in 0..was.size { identical(now[places[i]], was[i]) }
+  require is_order(before),
+    every j in 0..was.size, i in 0..j {
+      places[i] < places[j] or not are_tied(was[i], was[j], before)
+    }
+
+  claim sort_alike(now, was, before)
+
+  stable_move(was, now, places, before)
+}
+
+// The items up to `last` are sorted, except that the one at `at` may belong further forward.
+pub spec fn is_inserting<T: Any>(items: [T], at: Int, last: Int, before: fn(T, T) -> Bool) -> Bool {
+  last < items.size
+    and every j in 0..last + 1, i in 0..j { j == at or not before(items[j], items[i]) }
+}

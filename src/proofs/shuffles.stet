@@ -73,3 +73,30 @@ pub proof fn sending<T: Exact>(items: [T], places: [Int], at: Int) {
     identical(arranged(moved, sent)[place], moved[index_of(sent, place)])
   }
 }
+
+pub spec fn are_distinct(numbers: [Int]) -> Bool {
+  every j in 0..numbers.size, i in 0..j { numbers[i] != numbers[j] }
+}
+
+pub spec fn are_below(numbers: [Int], limit: Int) -> Bool {
+  every i in 0..numbers.size { 0 <= numbers[i] < limit }
+}
+
+pub spec fn are_rising(numbers: [Int]) -> Bool {
+  every j in 0..numbers.size, i in 0..j { numbers[i] < numbers[j] }
+}
+
+pub proof fn still_distinct(now: [u16], was: [u16]) {
+  require is_permutation(now, was), are_distinct(was)
+  claim are_distinct(now)
+
+  permutation_distinct(now, was, each => each)
+}
+
+pub proof fn inverting(places: [Int], sources: [Int]) {
+  require is_shuffle(sources), places.size == sources.size
+  require every i in 0..sources.size { places[sources[i]] == i }
+  claim is_shuffle(places)
+
+  prove every at in 0..places.size { places[at] == index_of(sources, at) }
+}
