@@ -4,7 +4,11 @@
 
 import ./mending
 import ./moves
+import ./proofs/order { has_tie, is_order, sort_alike }
+import ./proofs/shuffles { are_below, are_rising, is_shuffle }
 import ./short { Scratch }
+
+part proofs/buckets
 
 // How many searches run side by side. Each step of one has to wait for the last.
 const lanes = 12
@@ -23,15 +27,44 @@ inline fn search<T: Any, count>(
   first: Int,
   before: fn(T, T) -> Bool,
 ) -> [Int; count] {
+  proved require keys.size >= 1, 0 <= first <= records.size - count
+  spec valid = is_order(before) and keys.sorted(before)
+  claim every k in 0..count { 0 <= result[k] < keys.size }
+  claim if valid {
+    every k in 0..count { is_bucket(keys, records[first + k], result[k], before) }
+  }
+
+  proof unfold is_order(before)
   for k in 0..count by 4 { records.prefetch(first + fetched_ahead + k) }
   var buckets = [0; count], choices = keys.size
   while choices > 1 {
     invariant every k in 0..count { 0 <= buckets[k] and buckets[k] + choices <= keys.size }
     invariant choices >= min(keys.size, 1)
+    invariant if valid {
+      every k in 0..count {
+        is_among(keys, records[first + k], buckets[k], choices, before)
+      }
+    }
 
     half = choices >> 1
     upper = keys[half..]
     for k in 0..count {
+      invariant every j in 0..count {
+        0 <= buckets[j] and buckets[j] + choices - (if j < k { half } else { 0 }) <= keys.size
+      }
+
+      invariant if valid {
+        every j in 0..count {
+          is_among(
+            keys,
+            records[first + j],
+            buckets[j],
+            if j < k { choices - half } else { choices },
+            before,
+          )
+        }
+      }
+
       is_lower = before(records[first + k], upper[buckets[k]])
       buckets[k] = if is_lower { buckets[k] } else { buckets[k] + half }
     }
@@ -40,6 +73,22 @@ inline fn search<T: Any, count>(
   }
 
   buckets
+}
+
+// These are the positions before `end` of the records that tie with none of the keys.
+pub spec fn are_strangers<T: Any>(
+  positions: [u16],
+  keys: [T],
+  records: [T],
+  end: Int,
+  before: fn(T, T) -> Bool,
+) -> Bool {
+  end <= records.size
+    and are_below(positions, end)
+    and (every i in 0..positions.size { not has_tie(keys, records[positions[i]], before) })
+    and every at in 0..end {
+      has_tie(keys, records[at], before) or any i in 0..positions.size { positions[i] == at }
+    }
 }
 
 // Lists the positions of the records that tie with none of the keys, and returns how many it
@@ -51,19 +100,58 @@ pub fn list_strangers<T: Any>(
   before: fn(T, T) -> Bool,
 ) -> Int {
   require keys.size >= 1, records.size <= positions.size <= 1 << 16
+  spec valid = is_order(before) and keys.sorted(before)
+  claim 0 <= result <= records.size
+  claim are_below(positions[..result], records.size), are_rising(positions[..result])
+  claim if valid {
+    are_strangers(positions[..result], keys, records, records.size, before)
+  }
 
   var count = 0
   for first in 0..records.size - lanes + 1 by lanes {
+    invariant first % lanes == 0
+    invariant 0 <= count <= first
+      and are_below(positions[..count], first)
+      and are_rising(positions[..count])
+    invariant if valid {
+      are_strangers(positions[..count], keys, records, first, before)
+    }
+
     buckets = search<T, lanes>(keys, records, first, before)
     for k in 0..lanes {
+      invariant 0 <= count <= first + k
+        and are_below(positions[..count], first + k)
+        and are_rising(positions[..count])
+      invariant if valid {
+        are_strangers(positions[..count], keys, records, first + k, before)
+      }
+
+      spec listed = positions[..count]
       positions[count] = u16(first + k)
       count += Int(differ(keys[buckets[k]], records[first + k], before))
+      proof if valid {
+        listing(positions[..count], listed, keys, records, first + k, buckets[k], before)
+      }
+    }
+
+    prove if first + 2 * lanes > records.size {
+      first + lanes == records.size - records.size % lanes
     }
   }
 
   for at in records.size - records.size % lanes..records.size {
+    invariant 0 <= count <= at
+      and are_below(positions[..count], at)
+      and are_rising(positions[..count])
+    invariant if valid { are_strangers(positions[..count], keys, records, at, before) }
+
+    spec listed = positions[..count]
+    bucket = search<T, 1>(keys, records, at, before)[0]
     positions[count] = u16(at)
-    count += Int(differ(keys[search<T, 1>(keys, records, at, before)[0]], records[at], before))
+    count += Int(differ(keys[bucket], records[at], before))
+    proof if valid {
+      listing(positions[..count], listed, keys, records, at, bucket, before)
+    }
   }
 
   count
@@ -83,12 +171,22 @@ pub fn sort<T: Any>(
   before: fn(T, T) -> Bool,
 ) -> Bool {
   require 1 <= keys.size <= short.max_run, run.size <= short.max_run
+  spec valid = is_order(before) and keys.sorted(before)
+  claim is_permutation(run, old run)
+  claim if result {
+    every bucket in 0..keys.size { scratch.spare[bucket] <= run.size }
+  }
+
+  claim if valid { run.sorted(before) and sort_alike(run, old run, before) }
 
   edit places = scratch.places[..run.size]
   edit ends = scratch.spare[..keys.size]
   count_buckets(keys, run, edit places, edit ends, before)
+  proof if valid { ties_share_a_bucket(keys, run, places, before) }
   assign_places(edit places, edit ends)
+  spec assigned = places
   moves.permute(edit run, edit places)
+  proof if valid { order.stable_placing(run, old run, assigned, before) }
   if mending.mend(edit run, edit scratch.places, before) { return true }
 
   short.sort(edit run, edit scratch, before)
@@ -97,7 +195,8 @@ pub fn sort<T: Any>(
 
 // Returns true if a sorted run has no keys but these, given where each of its buckets ends.
 pub fn hold_only<T: Any>(keys: [T], run: [T], ends: [u16], before: fn(T, T) -> Bool) -> Bool {
-  require ends.size == keys.size, run.size >= 1
+  require ends.size == keys.size, keys.size >= 1, run.size >= 1
+  proved require every bucket in 0..ends.size { ends[bucket] <= run.size }
 
   // An empty bucket has no last record, so it's given the one before it, which passes.
   var has_stranger = before(run[0], keys[0])
@@ -118,21 +217,46 @@ fn count_buckets<T: Any>(
 ) {
   require 1 <= keys.size <= short.max_run, counts.size == keys.size
   require buckets.size == run.size <= short.max_run
+  spec valid = is_order(before) and keys.sorted(before)
+  claim are_below(buckets, keys.size), are_counts(counts, buckets, run.size)
+  claim if valid {
+    every i in 0..run.size { is_bucket(keys, run[i], buckets[i], before) }
+  }
 
   counts.fill(0)
   for first in 0..run.size - lanes + 1 by lanes {
     // This removes the guard on each count.
     invariant every bucket in 0..counts.size { counts[bucket] <= first }
+    invariant first % lanes == 0
+    invariant are_below(buckets[..first], keys.size) and are_counts(counts, buckets, first)
+    invariant if valid {
+      every i in 0..first { is_bucket(keys, run[i], buckets[i], before) }
+    }
 
     found = search<T, lanes>(keys, run, first, before)
     for k in 0..lanes {
+      invariant are_below(buckets[..first + k], keys.size)
+        and are_counts(counts, buckets, first + k)
+      invariant if valid {
+        every i in 0..first + k { is_bucket(keys, run[i], buckets[i], before) }
+      }
+
+      proof counting_one(buckets, counts, first + k, u16(found[k]))
       buckets[first + k] = u16(found[k])
       counts[found[k]] += 1
     }
+
+    prove if first + 2 * lanes > run.size { first + lanes == run.size - run.size % lanes }
   }
 
   for at in run.size - run.size % lanes..run.size {
+    invariant are_below(buckets[..at], keys.size) and are_counts(counts, buckets, at)
+    invariant if valid {
+      every i in 0..at { is_bucket(keys, run[i], buckets[i], before) }
+    }
+
     bucket = search<T, 1>(keys, run, at, before)[0]
+    proof counting_one(buckets, counts, at, u16(bucket))
     buckets[at] = u16(bucket)
     counts[bucket] += 1
   }
@@ -140,11 +264,53 @@ fn count_buckets<T: Any>(
 
 // Turns each record's bucket into its place, and each bucket's count into its end.
 fn assign_places(edit buckets: [u16], edit counts: [u16]) {
+  proved require buckets.size <= short.max_run
+  proved require are_below(buckets, counts.size), are_counts(counts, buckets, buckets.size)
+  spec was = old buckets
+  claim is_shuffle(buckets), every bucket in 0..counts.size { counts[bucket] <= buckets.size }
+  claim every j in 0..was.size, i in 0..j { was[i] != was[j] or buckets[i] < buckets[j] }
+
+  proof buckets_are_in_order(was, 0, 1, was.size)
   var start: u16 = 0
-  for edit count in counts { (start, count) = (start + count, start) }
-  for edit bucket in buckets {
+  for bucket, edit count in counts {
+    invariant start == count_below(was, bucket, was.size)
+    invariant every each in 0..counts.size {
+      counts[each]
+        == if each < bucket {
+          count_below(was, each, was.size)
+        } else {
+          count_in(was, each, was.size)
+        }
+    }
+
+    proof buckets_are_in_order(was, bucket, bucket + 1, was.size)
+    (start, count) = (start + count, start)
+  }
+
+  for at, edit bucket in buckets {
+    invariant every i in 0..was.size {
+      buckets[i] == if i < at { place_of(was, i) } else { was[i] }
+    }
+
+    invariant every each in 0..counts.size {
+      counts[each] == count_below(was, each, was.size) + count_in(was, each, at)
+    }
+
+    proof places_are_in_order(was, at, at)
     place = counts[bucket]
     counts[bucket] = place + 1
     bucket = place
+  }
+
+  prove every each in 0..counts.size { counts[each] <= was.size } by {
+    buckets_are_in_order(was, each, each + 1, was.size)
+  }
+
+  prove every i in 0..was.size { buckets[i] < was.size } by { places_are_in_order(was, i, i) }
+  prove every j in 0..was.size, i in 0..j {
+    if was[i] <= was[j] { buckets[i] < buckets[j] } else { buckets[j] < buckets[i] }
+  } by {
+    places_are_in_order(was, i, j)
+    places_are_in_order(was, j, i)
   }
 }

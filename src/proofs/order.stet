@@ -314,3 +314,9 @@ pub spec fn is_inserting<T: Any>(items: [T], at: Int, last: Int, before: fn(T, T
   last < items.size
     and every j in 0..last + 1, i in 0..j { j == at or not before(items[j], items[i]) }
 }
+
+// One of the keys ties with the record.
+pub spec fn has_tie<T: Any>(keys: [T], record: T, before: fn(T, T) -> Bool) -> Bool {
+  opaque
+  any i in 0..keys.size { are_tied(keys[i], record, before) }
+}
