@@ -83,6 +83,13 @@ pub spec fn Pairs.has_run(self, start: Int, end: Int) -> Bool {
   0 <= @depth <= 57 and is_run(@runs, 1 << @depth, @done, @half, start, end)
 }
 
+// Each of the runs that there are now is sorted.
+pub spec fn Pairs.ascend<T: Any>(self, records: [T], before: fn(T, T) -> Bool) -> Bool {
+  every start: Int, end: Int {
+    if @has_run(start, end) { ascends(records, start, end, before) }
+  }
+}
+
 // Each pair lowers this.
 pub spec fn Pairs.work_left(self) -> Int {
   claim result >= 0
@@ -180,13 +187,44 @@ pub fn sort_without_keys<T: Any>(
   edit scratch: Scratch,
   before: fn(T, T) -> Bool,
 ) {
+  require 1 <= width <= short.max_run
+  claim is_permutation(records, old records)
+  claim if is_order(before) {
+    records.sorted(before) and sort_alike(records, old records, before)
+  }
+
   runs = Runs { start: 0, end: records.size, width }
   for index in 0..runs.count() {
-    short.sort(edit records[runs.boundary(index)..runs.boundary(index + 1)], edit scratch, before)
+    invariant is_permutation(records, old records)
+    invariant if is_order(before) {
+      runs.ascend(records, 0, min(index * width, records.size), before)
+        and sort_alike(records, old records, before)
+    }
+
+    spec was = records
+    (start, end) = (runs.boundary(index), runs.boundary(index + 1))
+    short.sort(edit records[start..end], edit scratch, before)
+    proof order.alike_within(records, was, start, end, before)
   }
 
   var pairs = runs.pairs()
-  while pairs.next() is some(pair) { rotations.merge(edit records, pair, before) }
+  while pairs.next() is some(pair) {
+    invariant is_permutation(records, old records) and pairs.runs == runs
+    invariant if is_order(before) {
+      pairs.ascend(records, before) and sort_alike(records, old records, before)
+    }
+
+    decreases pairs.work_left()
+
+    proof {
+      order.ascending_is_sorted(records, pair.start, pair.middle, before)
+      order.ascending_is_sorted(records, pair.middle, pair.end, before)
+    }
+
+    rotations.merge(edit records, pair, before)
+  }
+
+  proof order.ascending_is_sorted(records, 0, records.size, before)
 }
 
 // Returns how many records are in order, from the first one on.
