@@ -320,3 +320,24 @@ pub spec fn has_tie<T: Any>(keys: [T], record: T, before: fn(T, T) -> Bool) -> B
   opaque
   any i in 0..keys.size { are_tied(keys[i], record, before) }
 }
+
+// The items are sorted, and no two of them tie.
+pub spec fn are_keys<T: Any>(items: [T], before: fn(T, T) -> Bool) -> Bool {
+  every j in 0..items.size, i in 0..j { before(items[i], items[j]) }
+}
+
+pub proof fn keys_are_sorted<T: Any>(items: [T], before: fn(T, T) -> Bool) {
+  claim if is_order(before) and are_keys(items, before) {
+    items.sorted(before) and items.strictly_sorted(before)
+  }
+
+  unfold is_order(before)
+}
+
+pub proof fn distinct_keys_sort_strictly<T: Any>(items: [T], before: fn(T, T) -> Bool) {
+  require is_order(before),
+    every j in 0..items.size, i in 0..j { not are_tied(items[i], items[j], before) }
+  claim are_keys(plain(items, before), before)
+
+  plain_is_stable_move(items, before)
+}
