@@ -11,7 +11,12 @@
 
 import ./merges { Pair }
 import ./moves
+import ./proofs/merging { can_merge, is_cut, merged }
+import ./proofs/order { are_keys, is_order, is_same_outside, sort_alike }
+import ./proofs/shuffles { are_distinct }
 import ./rotations
+
+part proofs/blocks
 
 // With fewer keys than this, one rotation merge of the whole runs moves fewer records.
 const min_tags = 24
@@ -26,9 +31,17 @@ type Pending { start: Int, side: Side }
 // `first_tag + i`, and `earliest` is the index of the one with the least tag.
 type Waiting { start: Int, count: Int, block_size: Int, first_tag: Int, earliest: Int }
 
+// A left run needs a tag for each of its blocks, unless it's only one.
+pub spec fn tags_needed(left_size: Int, block_size: Int) -> Int {
+  if left_size <= block_size or block_size < 1 { 0 } else { left_size / block_size }
+}
+
 // Returns the size of the blocks for a left run. There's a search of the tags for each block, so
 // more of them than about the square root of its records wouldn't pay.
 pub fn fitting_size(left_size: Int, tag_count: Int) -> Int {
+  require 1 <= left_size <= 1 << 56, 0 <= tag_count
+  claim 1 <= result <= 1 << 56, 0 <= tags_needed(left_size, result) <= tag_count
+
   if tag_count < min_tags { return left_size }
   max(2 * left_size.isqrt(), left_size.ceil_div(tag_count))
 }
@@ -36,7 +49,31 @@ pub fn fitting_size(left_size: Int, tag_count: Int) -> Int {
 // The records have to start with a tag for each block of the left run. The tags have to be sorted,
 // and are sorted again afterward.
 pub fn merge<T: Any>(edit records: [T], pair: Pair, block_size: Int, before: fn(T, T) -> Bool) {
-  if not before(records[pair.middle], records[pair.middle - 1]) { return }
+  require 0 <= pair.start < pair.middle < pair.end <= records.size, 1 <= block_size <= 1 << 56
+  spec tag_count = tags_needed(pair.middle - pair.start, block_size)
+  proved require 0 <= tag_count <= pair.start
+  spec was = old records
+  spec left = pair.left_of(was)
+  spec right = pair.right_of(was)
+  spec valid = is_order(before)
+    and are_keys(was[..tag_count], before)
+    and left.sorted(before)
+    and right.sorted(before)
+  claim is_permutation(records, was)
+  claim if valid {
+    is_same_outside(records, was, pair.start, pair.end)
+      and records[pair.start..pair.end].sorted(before)
+      and sort_alike(records, was, before)
+  }
+
+  proof if valid { merging.merging_sorts(left, right, before) }
+  if not before(records[pair.middle], records[pair.middle - 1]) {
+    proof if valid {
+      order.ascending_is_sorted(records, pair.start, pair.end, before)
+    }
+
+    return
+  }
 
   left_size = pair.middle - pair.start
   if left_size <= block_size { return rotations.merge(edit records, pair, before) }
@@ -51,25 +88,156 @@ pub fn merge<T: Any>(edit records: [T], pair: Pair, block_size: Int, before: fn(
     earliest: 0,
   }
 
+  spec var numbers = range_list(0, waiting.count)
+  proof all_waiting(waiting, records, pair)
+  proof unfold is_settled(
+    records[pair.start..waiting.start],
+    left,
+    right,
+    left_size % block_size,
+    0,
+    :left,
+    before,
+  )
   while waiting.start < pair.end {
+    spec left_count = left_size - waiting.count * block_size
+
+    invariant is_permutation(records, was) and waiting.fits(pair.start, pair.end)
+    invariant waiting.block_size == block_size and waiting.first_tag + waiting.count == tag_count
+    invariant pair.start <= pending.start <= waiting.start and numbers.size == waiting.count
+    invariant if valid { waiting.holds(records, was, pair, numbers) }
+    invariant if valid {
+      is_settled(
+        records[pair.start..waiting.start],
+        left,
+        right,
+        left_count,
+        pending.start - pair.start,
+        pending.side,
+        before,
+      )
+    }
+
+    decreases pair.end - waiting.start
+
+    spec (unplaced, was_waiting, was_pending, count) = (records, waiting, pending, left_count)
+    proof if valid { next_blocks(waiting, records, was, pair, numbers) }
+    proof scaling_keeps_order(waiting.earliest, waiting.count, block_size)
     block_start = waiting.start
     side = waiting.next_side(records[..pair.end], before)
     match side {
-      :left => waiting.place_earliest(edit records, before)
-      :right => waiting.let_pass(edit records, min(block_size, pair.end - waiting.end()))
+      :left => {
+        waiting.place_earliest(edit records, before)
+        proof if valid {
+          placing(waiting, was_waiting, records, unplaced, was, pair, numbers, before)
+        }
+
+        spec numbers = numbers.swapped(0, was_waiting.earliest)[1..]
+      }
+      :right => {
+        size = min(block_size, pair.end - waiting.end())
+        waiting.let_pass(edit records, size)
+        proof if valid {
+          passing(waiting, was_waiting, size, records, unplaced, was, pair, numbers)
+        }
+
+        spec numbers = was_waiting.numbers_after_passing(numbers, size)
+      }
+    }
+
+    spec (unsettled, so_far, block) =
+      (records, unplaced[pair.start..block_start], records[block_start..waiting.start])
+    prove identical(records[pair.start..waiting.start], so_far + block)
+    prove if valid {
+      is_next_block(block, left, right, count, so_far.size - count, side, before)
     }
 
     // A block settles what's pending from its own side, since no later block starts before it does.
     placed = Pair { start: pending.start, middle: block_start, end: waiting.start }
-    pending = if side == pending.side or placed.start == placed.middle {
-      Pending { start: block_start, side }
-    } else if side == :right {
-      settle(edit records, placed, side, before)
-    } else {
-      // This block was ahead of the pending records at first, so it wins their ties.
-      settle(edit records, placed, side, (a, b) => not before(b, a))
+    if side == pending.side or placed.start == placed.middle {
+      proof if valid {
+        following_on(
+          so_far,
+          block,
+          left,
+          right,
+          count,
+          pending.start - pair.start,
+          pending.side,
+          side,
+          before,
+        )
+      }
+
+      pending = Pending { start: block_start, side }
+      continue
+    }
+
+    pending = settle_either(edit records, placed, side, before)
+    proof if valid {
+      still_waiting(waiting, records, unsettled, was, pair, numbers)
+      (now, from, to) =
+        (records[pair.start..waiting.start], placed.start - pair.start, pending.start - pair.start)
+      prove identical(now[from..], records[placed.start..placed.end]),
+        identical(so_far[from..], placed.left_of(unsettled))
+      settling(
+        now, so_far, block, left, right, count, from, was_pending.side, side, to, pending.side,
+        before,
+      )
     }
   }
+
+  proof if valid {
+    next_blocks(waiting, records, was, pair, numbers)
+    prove waiting.count == 0
+    all_settled(
+      records[pair.start..pair.end],
+      left,
+      right,
+      pending.start - pair.start,
+      pending.side,
+      before,
+    )
+    prove identical(left + right, was[pair.start..pair.end])
+    order.alike_within(records, was, pair.start, pair.end, before)
+  }
+}
+
+// This is `settle`, with the ties going to the left run's records, whichever those are.
+inline fn settle_either<T: Any>(
+  edit records: [T],
+  pair: Pair,
+  block_side: Side,
+  before: fn(T, T) -> Bool,
+) -> Pending {
+  proved require 0 <= pair.start < pair.middle < pair.end <= records.size
+  spec pending = pair.left_of(old records)
+  spec block = pair.right_of(old records)
+  claim is_permutation(records, old records),
+    is_same_outside(records, old records, pair.start, pair.end)
+  claim pair.start <= result.start <= pair.end
+  claim is_merged_with(
+    records[pair.start..pair.end],
+    pending,
+    block,
+    block_side,
+    result.start - pair.start,
+    result.side,
+    before,
+  )
+
+  if block_side == :right { return settle(edit records, pair, block_side, before) }
+
+  // This block was ahead of the pending records at first, so it wins their ties.
+  rest = settle(edit records, pair, block_side, (a, b) => not before(b, a))
+  proof if can_merge(block, pending, before) {
+    unfold can_merge(block, pending, before)
+    result = records[pair.start..pair.end]
+    prove merging.is_flipped_merge(result, block, pending, before)
+    merging.flipping(result, block, pending, before)
+  }
+
+  rest
 }
 
 // Merges the pending records with a new block from the other side, and returns what's now pending.
@@ -80,6 +248,37 @@ fn settle<T: Any>(
   block_side: Side,
   before: fn(T, T) -> Bool,
 ) -> Pending {
+  proved require 0 <= pair.start < pair.middle < pair.end <= records.size
+  spec pending = pair.left_of(old records)
+  spec block = pair.right_of(old records)
+  claim is_permutation(records, old records),
+    is_same_outside(records, old records, pair.start, pair.end)
+  claim pair.start <= result.start <= pair.end
+  claim if can_merge(pending, block, before) {
+    identical(records[pair.start..pair.end], merged(pending, block, before))
+      and leaves_pending(
+        pending,
+        block,
+        result.start - pair.start,
+        if result.side == block_side { :right } else { :left },
+        before,
+      )
+  }
+
+  // This says the same by calling `before` itself, so that it still applies when that's a closure.
+  claim if merging.passes_in_order(pending, block, before) {
+    merging.is_merge(records[pair.start..pair.end], pending, block, before)
+      and leaves_pending(
+        pending,
+        block,
+        result.start - pair.start,
+        if result.side == block_side { :right } else { :left },
+        before,
+      )
+  } by {
+    merging.merged_is_merge(pending, block, before)
+  }
+
   Pair { start, middle, end } = pair
   if before(records[end - 1], records[middle - 1]) {
     passed = records[start..middle].partition_point(record => not before(records[end - 1], record))
@@ -87,6 +286,12 @@ fn settle<T: Any>(
     Pending { start: end - (middle - start - passed), side: block_side.other() }
   } else {
     passing = records[middle..end].partition_point(record => before(record, records[middle - 1]))
+    proof if can_merge(pending, block, before) {
+      merging.cutting(pending, block, pending.size, passing, before)
+      prove identical(pending[..pending.size], pending),
+        identical(block[..passing], records[middle..middle + passing])
+    }
+
     if passing > 0 {
       rotations.merge(edit records, Pair { ..pair, end: middle + passing }, before)
     }
@@ -99,12 +304,24 @@ fn Side.other(self) -> Side {
   if self == :left { :right } else { :left }
 }
 
-fn Waiting.end(self) -> Int { @start + @count * @block_size }
+fn Waiting.end(self) -> Int {
+  proved require @fits(@start, 1 << 56)
 
-fn Waiting.earliest_start(self) -> Int { @start + @earliest * @block_size }
+  @start + @count * @block_size
+}
+
+fn Waiting.earliest_start(self) -> Int {
+  proved require @fits(@start, 1 << 56), @count > 0
+  claim result == @start + @earliest * @block_size, @start <= result <= @stop() - @block_size
+
+  proof scaling_keeps_order(@earliest, @count, @block_size)
+  @start + @earliest * @block_size
+}
 
 // Returns the side whose block goes next. `records` has to stop where the right run does.
 fn Waiting.next_side<T: Any>(self, records: [T], before: fn(T, T) -> Bool) -> Side {
+  proved require @fits(@start, records.size)
+
   if @count == 0 { return :right }
   if @end() == records.size { return :left }
   if before(records[@end()], records[@earliest_start()]) { :right } else { :left }
@@ -112,6 +329,14 @@ fn Waiting.next_side<T: Any>(self, records: [T], before: fn(T, T) -> Bool) -> Si
 
 // Places the earliest waiting block. Its tag is placed too, which is how the tags end up sorted.
 fn Waiting.place_earliest<T: Any>(edit self, edit records: [T], before: fn(T, T) -> Bool) {
+  proved require @fits(@start, records.size), @count > 0
+  claim is_permutation(records, old records), (old self).has_placed(records, old records)
+  claim @follows_placing(old self), 0 <= @earliest < max(@count, 1)
+  claim if is_order(before) { @has_least_tag(records, before) }
+
+  proof unfold is_order(before)
+  proof scaling_keeps_order(0, @earliest, @block_size)
+  proof scaling_keeps_order(@earliest, @count, @block_size)
   if @earliest > 0 {
     moves.swap_ranges(edit records, @start, @earliest_start(), @block_size)
     records.swap(@first_tag, @first_tag + @earliest)
@@ -123,6 +348,13 @@ fn Waiting.place_earliest<T: Any>(edit self, edit records: [T], before: fn(T, T)
 
   var least = 0
   for index in 1..@count {
+    invariant 0 <= least < index and least < max(@count, 1)
+    invariant if is_order(before) {
+      every at in @first_tag..@first_tag + min(index, @count) {
+        not before(records[at], records[@first_tag + least])
+      }
+    }
+
     if before(records[@first_tag + index], records[@first_tag + least]) { least = index }
   }
 
@@ -131,6 +363,11 @@ fn Waiting.place_earliest<T: Any>(edit self, edit records: [T], before: fn(T, T)
 
 // Places the right run's next `size` records ahead of the waiting blocks.
 fn Waiting.let_pass<T: Any>(edit self, edit records: [T], size: Int) {
+  proved require 0 < size <= @block_size, @fits(@start, records.size - size)
+  claim is_permutation(records, old records), (old self).has_let_pass(size, records, old records)
+  claim @follows_passing(old self, size)
+
+  proof scaling_keeps_order(0, @count, @block_size)
   if @count > 0 and size == @block_size {
     // The first waiting block becomes the last.
     moves.swap_ranges(edit records, @start, @end(), size)

@@ -24,6 +24,14 @@ pub spec fn merged<T: Any>(left: [T], right: [T], before: fn(T, T) -> Bool) -> [
 // That holds for sorted runs, whichever of them wins ties, and it's all that a merge needs.
 pub spec fn can_merge<T: Any>(left: [T], right: [T], before: fn(T, T) -> Bool) -> Bool {
   opaque
+  passes_in_order(left, right, before)
+}
+
+pub inline spec fn passes_in_order<T: Any>(
+  left: [T],
+  right: [T],
+  before: fn(T, T) -> Bool,
+) -> Bool {
   every later in 0..left.size, i in 0..later + 1, j in 0..right.size, earlier in 0..j + 1 {
     not before(right[j], left[i]) or before(right[earlier], left[later])
   }
@@ -204,20 +212,57 @@ pub proof fn sorted_can_merge<T: Any>(left: [T], right: [T], before: fn(T, T) ->
   unfold can_merge(left, right, before)
 }
 
-// The runs can lie the other way round, if the right one is given the ties.
-pub proof fn flipping<T: Any>(left: [T], right: [T], before: fn(T, T) -> Bool) {
-  require can_merge(left, right, before)
-  claim can_merge(right, left, (a, b) => not before(b, a))
-  claim identical(merged(right, left, (a, b) => not before(b, a)), merged(left, right, before))
-  decreases left.size + right.size
+// Each cut is followed by the record that a merge would put there.
+pub spec fn is_merge<T: Any>(items: [T], left: [T], right: [T], before: fn(T, T) -> Bool) -> Bool {
+  items.size == left.size + right.size and every i in 0..left.size + 1, j in 0..right.size + 1 {
+    i + j == items.size
+      or not is_cut(left, right, i, j, before)
+      or identical(
+        items[i + j],
+        if is_right_next(left, right, i, j, before) { right[j] } else { left[i] },
+      )
+  }
+}
+
+pub proof fn merged_is_merge<T: Any>(left: [T], right: [T], before: fn(T, T) -> Bool) {
+  claim if passes_in_order(left, right, before) {
+    can_merge(left, right, before) and is_merge(merged(left, right, before), left, right, before)
+  }
 
   unfold can_merge(left, right, before)
-  if left.size > 0 and right.size > 0 {
-    parts_can_merge(left, right, 0, left.size, 1, right.size, before)
-    parts_can_merge(left, right, 1, left.size, 0, right.size, before)
-    flipping(left, right[1..], before)
-    flipping(left[1..], right, before)
-    unfold merged(left, right, before)
+  if can_merge(left, right, before) {
+    items = merged(left, right, before)
+    prove every i in 0..left.size + 1, j in 0..right.size + 1 {
+      i + j == items.size
+        or not is_cut(left, right, i, j, before)
+        or identical(
+          items[i + j],
+          if is_right_next(left, right, i, j, before) { right[j] } else { left[i] },
+        )
+    } by {
+      stepping(left, right, i, j, before)
+    }
+  }
+}
+
+pub spec fn is_flipped_merge<T: Any>(
+  items: [T],
+  left: [T],
+  right: [T],
+  before: fn(T, T) -> Bool,
+) -> Bool {
+  is_merge(items, right, left, (a, b) => not before(b, a))
+}
+
+// The runs can lie the other way round, if the right one is given the ties.
+pub proof fn flipping<T: Any>(items: [T], left: [T], right: [T], before: fn(T, T) -> Bool) {
+  require can_merge(left, right, before), is_flipped_merge(items, left, right, before)
+  claim identical(items, merged(left, right, before))
+
+  prove every n in 0..items.size { identical(items[n], merged(left, right, before)[n]) } by {
+    i = share(left, right, n, before)
+    share_is_cut(left, right, n, before)
+    stepping(left, right, i, n - i, before)
   }
 }
 
