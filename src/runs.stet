@@ -2,6 +2,7 @@
 
 import ./merges { Pair }
 import ./moves
+import ./proofs/multiples { is_power_of_two }
 import ./proofs/order { ascends, is_order, sort_alike }
 import ./rotations
 import ./short { Scratch }

@@ -21,3 +21,23 @@ pub proof fn multiple_of_multiple(a: Int, b: Int, unit: Int) {
 
   if a % b == 0 and b % unit == 0 { prove a == a / b * (b / unit) * unit }
 }
+
+pub spec fn is_power_of_two(n: Int) -> Bool { n > 0 and n & (n - 1) == 0 }
+
+pub proof fn halving(n: Int) {
+  require is_power_of_two(n), n <= 1 << 60
+  claim if n > 1 { is_power_of_two(n / 2) and n == 2 * (n / 2) } by bits
+}
+
+pub proof fn powers_divide(small: Int, large: Int) {
+  require is_power_of_two(small), is_power_of_two(large), small <= large <= 1 << 60
+  decreases large
+  claim large % small == 0
+
+  if small < large {
+    halving(large)
+    prove small <= large / 2 by bits
+    powers_divide(small, large / 2)
+    multiples_add_up(large / 2, large / 2, small)
+  }
+}

@@ -1,7 +1,5 @@
 part of runs
 
-spec fn is_power_of_two(n: Int) -> Bool { n > 0 and n & (n - 1) == 0 }
-
 // The leaf still starts a run, since the merge that joins it to the leaves before it is yet to
 // come. That merge ends as far after it as its lowest bit says.
 spec fn is_open(leaf: Int, done: Int, half: Int) -> Bool {
