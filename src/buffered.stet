@@ -64,17 +64,21 @@ fn reach(key_count: Int, block_size: Int) -> Int {
 // A way to merge runs until they're `width` records long.
 pub data Plan { block_size: Int, width: Int }
 
+// The plan makes the runs longer, its blocks divide them, and there are enough keys for it.
+pub spec fn Plan.suits(self, all: Runs, key_count: Int) -> Bool {
+  1 <= @block_size <= largest_block
+    and 1 <= all.width < @width <= all.end - all.start
+    and all.width % @block_size == 0
+    and (@width == all.end - all.start or @width % all.width == 0)
+    and every size in 1..@width + 1 { keys_for(size, @block_size) <= key_count }
+}
+
 // Returns the plan that gets furthest with this many keys, or none if they can't merge two runs.
 pub fn plan(all: Runs, key_count: Int, max_block_size: Int) -> Plan? {
   proved require all.is_valid(), all.width < all.end - all.start, 0 <= key_count <= 1 << 56
   proved require is_power_of_two(max_block_size), max_block_size <= largest_block
   claim if result is some(found) {
-    1 <= found.block_size <= max_block_size
-      and max_block_size % found.block_size == 0
-      and all.width % found.block_size == 0
-      and all.width < found.width <= all.end - all.start
-      and (found.width == all.end - all.start or found.width % all.width == 0)
-      and every size in 1..found.width + 1 { keys_for(size, found.block_size) <= key_count }
+    found.suits(all, key_count) and max_block_size % found.block_size == 0
   }
 
   size = all.end - all.start

@@ -75,12 +75,14 @@ fn sort_if_nearly_sorted<T: Any>(
   var count = 1
   for first in 1..run.size by stretch {
     invariant 1 <= count <= 2 + first / records_per_descent
-    invariant are_parts(starts[..count], run, min(first, run.size), before)
+    invariant are_starts(starts[..count], min(first, run.size))
+    invariant parts_ascend(starts[..count], run, min(first, run.size), before)
 
     end = min(first + stretch, run.size)
     for at in first..end {
       invariant 1 <= count <= 2 + first / records_per_descent + at - first
-      invariant are_parts(starts[..count], run, at, before)
+      invariant are_starts(starts[..count], at)
+      invariant parts_ascend(starts[..count], run, at, before)
 
       run.prefetch(at + stretch)
       starts[count] = u16(at)
@@ -94,6 +96,12 @@ fn sort_if_nearly_sorted<T: Any>(
   prove every j in 0..count + 1, i in 0..j + 1 { starts[i] <= starts[j] <= run.size }
   prove every i in 0..count { ascends(run, starts[i], starts[i + 1], before) }
   var pairs = Runs { start: 0, end: count, width: 1 }.pairs()
+  prove every from: Int, to: Int {
+    if pairs.has_run(from, to) { 0 <= from < count and to == from + 1 }
+  } by {
+    prove pairs.runs.has_run(from, to), pairs.runs.is_boundary(from + 1)
+  }
+
   while pairs.next() is some(parts) {
     invariant is_permutation(run, old run) and pairs.runs == Runs { start: 0, end: count, width: 1 }
     invariant if is_order(before) {
@@ -120,10 +128,14 @@ fn sort_if_nearly_sorted<T: Any>(
 }
 
 // The run ascends from each of these starts to the next, and from the last one to `end`.
-spec fn are_parts<T: Any>(starts: [u16], run: [T], end: Int, before: fn(T, T) -> Bool) -> Bool {
+spec fn parts_ascend<T: Any>(starts: [u16], run: [T], end: Int, before: fn(T, T) -> Bool) -> Bool {
   starts.size >= 1
-    and starts[0] == 0
-    and (every j in 0..starts.size, i in 0..j + 1 { starts[i] <= starts[j] <= end })
     and (every i in 1..starts.size { ascends(run, starts[i - 1], starts[i], before) })
     and ascends(run, starts[starts.size - 1], end, before)
+}
+
+spec fn are_starts(starts: [u16], end: Int) -> Bool {
+  starts.size >= 1
+    and starts[0] == 0
+    and every j in 0..starts.size, i in 0..j + 1 { starts[i] <= starts[j] <= end }
 }

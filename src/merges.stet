@@ -273,15 +273,26 @@ inline fn divide<T: Any>(
   while most_choices > 1 {
     invariant shares[0] == 0
     invariant every j in 1..lane_count {
-      choices[j] <= most_choices
-        and is_searching(left_run, right_run, j * steps, shares[j], choices[j], valid, before)
+      choices[j] <= most_choices and are_choices(left, right, j * steps, shares[j], choices[j])
+    }
+
+    invariant if valid {
+      every j in 1..lane_count {
+        shares[j] <= share(left_run, right_run, j * steps, before) < shares[j] + choices[j]
+      }
     }
 
     for k in 1..lane_count {
       invariant shares[0] == 0
       invariant every j in 1..lane_count {
         choices[j] <= (if j < k { most_choices - (most_choices >> 1) } else { most_choices })
-          and is_searching(left_run, right_run, j * steps, shares[j], choices[j], valid, before)
+          and are_choices(left, right, j * steps, shares[j], choices[j])
+      }
+
+      invariant if valid {
+        every j in 1..lane_count {
+          shares[j] <= share(left_run, right_run, j * steps, before) < shares[j] + choices[j]
+        }
       }
 
       half = choices[k] >> 1

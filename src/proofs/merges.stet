@@ -355,20 +355,11 @@ proof fn lanes_finish<T: Any>(
   unfold job.has_reached(records, 3 * steps, 4 * steps, 4 * steps, before)
 }
 
-// A search for the left run's share of `count` records has these choices left, from `low` on.
-spec fn is_searching<T: Any>(
-  left: [T],
-  right: [T],
-  count: Int,
-  low: Int,
-  choices: Int,
-  is_valid: Bool,
-  before: fn(T, T) -> Bool,
-) -> Bool {
+// Each of the `choices` from `low` on could be the left run's share of `count` records.
+spec fn are_choices(left: Span, right: Span, count: Int, low: Int, choices: Int) -> Bool {
   1 <= choices
-    and max(count - right.size, 0) <= low
-    and low + choices <= min(count, left.size) + 1
-    and (not is_valid or low <= share(left, right, count, before) < low + choices)
+    and max(count - (right.end - right.start), 0) <= low
+    and low + choices <= min(count, left.end - left.start) + 1
 }
 
 proof fn halving<T: Any>(left: [T], right: [T], count: Int, tried: Int, before: fn(T, T) -> Bool) {

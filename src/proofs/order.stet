@@ -341,3 +341,11 @@ pub proof fn distinct_keys_sort_strictly<T: Any>(items: [T], before: fn(T, T) ->
 
   plain_is_stable_move(items, before)
 }
+
+pub proof fn rising_are_keys<T: Any>(items: [T], before: fn(T, T) -> Bool) {
+  require is_order(before), every at in 1..items.size { before(items[at - 1], items[at]) }
+  claim are_keys(items, before)
+
+  unfold is_order(before)
+  if items.size > 0 { rising_are_keys(items[..items.size - 1], before) }
+}
