@@ -242,7 +242,7 @@ inline fn settle_either<T: Any>(
 
 // Merges the pending records with a new block from the other side, and returns what's now pending.
 // That's the tail of whichever ends later, which lies beyond all of the other.
-fn settle<T: Any>(
+inline fn settle<T: Any>(
   edit records: [T],
   pair: Pair,
   block_side: Side,

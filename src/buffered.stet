@@ -326,8 +326,18 @@ fn Table.merge<T: Any>(self, edit records: [T], slots: Pair, before: fn(T, T) ->
     lending(blocks, rest, before)
   }
 
-  @swap_tags(edit records, 1, first - 1, before)
-  @swap_tags(edit records, 0, first - 2, before)
+  for k in reverse 0..free_count {
+    invariant is_permutation(records, old records)
+    invariant if valid {
+      @is_sound(records, before)
+        and @spares(records, old records)
+        and identical(@view(records, before), lent(blocks, first, k))
+    }
+
+    proof swapping_tags(self, records, k, first - free_count + k, before)
+    records.swap(@count + k, @count + first - free_count + k)
+  }
+
   end = @merge_forward(edit records, rest, before)
   spec filled = records
   records[@count + first - free_count..@count + end].rotate_right(free_count)
@@ -336,29 +346,22 @@ fn Table.merge<T: Any>(self, edit records: [T], slots: Pair, before: fn(T, T) ->
     returning(@view(records, before), @view(filled, before), blocks, rest, end, before)
   }
 
-  @swap_tags(edit records, 0, first - 2, before)
-  @swap_tags(edit records, 1, first - 1, before)
+  spec rotated = records
+  for k in 0..free_count {
+    invariant is_permutation(records, old records)
+    invariant if valid {
+      @is_sound(records, before)
+        and @spares(records, old records)
+        and identical(@view(records, before), returned(@view(rotated, before), first, k))
+    }
+
+    proof swapping_tags(self, records, k, first - free_count + k, before)
+    records.swap(@count + k, @count + first - free_count + k)
+  }
+
   proof if valid {
     merging_after(@view(records, before), blocks, slots, first, before)
   }
-}
-
-inline fn Table.swap_tags<T: Any>(
-  self,
-  edit records: [T],
-  a: Int,
-  b: Int,
-  _before: fn(T, T) -> Bool,
-) {
-  proved require @fits(records.size), 0 <= a < @count, 0 <= b < @count
-  claim is_permutation(records, old records), @spares(records, old records)
-  claim if @is_sound(old records, _before) {
-    @is_sound(records, _before)
-      and identical(@view(records, _before), @view(old records, _before).swapped(a, b))
-  }
-
-  proof swapping_tags(self, records, a, b, _before)
-  records.swap(@count + a, @count + b)
 }
 
 // How far a merge has got. `target` is the room that's left in the block before `next_free`.

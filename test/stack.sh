@@ -17,7 +17,8 @@ check() {
   [ "$bytes" -le "$limit" ]
 }
 
-check numbers $((21 * 1024))
+check small $((21 * 1024))
 
-# The compiler gives many of the swaps a temporary record of their own.
-check wide $((21 * 1024 + 64 * 1024))
+# Each swap of a large record has a temporary one in its function's frame. The deepest call has 60
+# to 80 of those, depending on what the compiler inlines.
+check wide $((21 * 1024 + 80 * 1024))

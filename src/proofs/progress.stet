@@ -505,17 +505,28 @@ proof fn finishing<T: Any>(
   prove identical(done, progress.outcome(table, now, before)[kept.size..])
 }
 
-// The free blocks' slots change places with the two just ahead of `first`, and then change back.
-spec fn lent<T: Any>(blocks: [List<T>], first: Int) -> [List<T>] {
+// The free blocks' slots from `k` on have changed places with those just ahead of `first`.
+spec fn lent<T: Any>(blocks: [List<T>], first: Int, k: Int) -> [List<T>] {
   require free_count <= first <= blocks.size
 
-  blocks.swapped(1, first - 1).swapped(0, first - 2)
+  if k >= 2 { return blocks }
+  if k == 1 {
+    blocks.swapped(1, first - 1)
+  } else {
+    blocks.swapped(1, first - 1).swapped(0, first - 2)
+  }
 }
 
-spec fn returned<T: Any>(blocks: [List<T>], first: Int) -> [List<T>] {
+// The first `k` of them have changed back.
+spec fn returned<T: Any>(blocks: [List<T>], first: Int, k: Int) -> [List<T>] {
   require free_count <= first <= blocks.size
 
-  blocks.swapped(0, first - 2).swapped(1, first - 1)
+  if k <= 0 { return blocks }
+  if k == 1 {
+    blocks.swapped(0, first - 2)
+  } else {
+    blocks.swapped(0, first - 2).swapped(1, first - 1)
+  }
 }
 
 proof fn lending<T: Any>(blocks: [List<T>], slots: Pair, before: fn(T, T) -> Bool) {
@@ -523,7 +534,7 @@ proof fn lending<T: Any>(blocks: [List<T>], slots: Pair, before: fn(T, T) -> Boo
   require is_run(blocks, slots.start, slots.middle, before),
     is_run(blocks, slots.middle, slots.end, before)
 
-  spec now = lent(blocks, slots.start)
+  spec now = lent(blocks, slots.start, 0)
   claim is_run(now, slots.start, slots.middle, before), is_run(now, slots.middle, slots.end, before)
   claim identical(now[slots.start..slots.middle], blocks[slots.start..slots.middle])
   claim identical(now[slots.middle..slots.end], blocks[slots.middle..slots.end])
@@ -543,10 +554,10 @@ proof fn returning<T: Any>(
   require slots.fits(was.size), free_count <= slots.start, rotated.size == was.size
   require is_run(was, slots.start, slots.middle, before),
     is_run(was, slots.middle, slots.end, before)
-  require is_merged_forward(filled, lent(was, slots.start), slots, end, before)
+  require is_merged_forward(filled, lent(was, slots.start, 0), slots, end, before)
   require is_rotation(rotated, filled, slots.start - free_count, end - free_count, end)
 
-  spec now = returned(rotated, slots.start)
+  spec now = returned(rotated, slots.start, free_count)
   claim joining.are_merged(now, was, free_count, slots.start, slots.middle, slots.end, before)
 
   lending(was, slots, before)
