@@ -18,6 +18,9 @@ part src/proofs/whole
 
 // Sorts the records in place, in ascending order.
 pub fn sort<T: Any + Ordered>(edit records: [T]) {
+  claim is_permutation(records, old records)
+  claim every j in 0..records.size, i in 0..j { may_precede(records[i], records[j]) }
+  claim keeps_ties(records, old records, (a, b) => not may_precede(b, a))
   claim never allocates
 
   sort_with(edit records, ascending)
@@ -27,10 +30,17 @@ pub fn sort<T: Any + Ordered>(edit records: [T]) {
 // order that they came in. There's nowhere to keep the keys, so `key` is called at each comparison,
 // and should be cheap.
 pub fn sort_by<T: Any, K: Ordered>(edit records: [T], key: fn(T) -> K) {
+  claim is_permutation(records, old records)
+  claim every j in 0..records.size, i in 0..j { may_precede(key(records[i]), key(records[j])) }
+  claim keeps_ties(records, old records, (a, b) => not may_precede(key(b), key(a)))
   claim never allocates
 
   sort_with(edit records, (a, b) => ascending(key(a), key(b)))
 }
+
+// The order that `sort` and `sort_by` promise: keys ascend, and those that are or contain a NaN go
+// last. Only such a key differs from itself.
+pub spec fn may_precede<K: Any + Ordered>(a: K, b: K) -> Bool { b != b or (a == a and a <= b) }
 
 // This is `<`, except that a value that is or contains a NaN goes last, as it does in std's sorts.
 // With `<` alone, one NaN could leave the other records out of order too.

@@ -1,6 +1,7 @@
 // A generic function is only checked for the types and comparisons that it's given. These calls
 // give the sort the ones that matter, beyond the Ints that it's checked for anyway.
 import ./blocksort
+import ./src/proofs/order { is_order }
 
 // A record that owns memory, so copying or dropping one would use the heap.
 pub data Row { name: Text, tags: List<Text> }
@@ -26,9 +27,54 @@ pub fn sort_rows_by_tags(edit rows: [Row]) {
   blocksort.sort_with(edit rows, (a, b) => a.tags < b.tags)
 }
 
+pub fn sort_numbers(edit numbers: [Int]) {
+  claim never panics
+  claim terminates
+  claim every at in 1..numbers.size { numbers[at - 1] <= numbers[at] }
+
+  blocksort.sort(edit numbers)
+}
+
+pub fn sort_by_any_key(edit records: [Int], key: fn(Int) -> Int) {
+  claim never panics
+  claim terminates
+  claim every at in 1..records.size { key(records[at - 1]) <= key(records[at]) }
+
+  blocksort.sort_by(edit records, key)
+}
+
+// A NaN goes last, and doesn't leave the other records out of order.
+pub fn sort_by_weight(edit records: [Int], weight: fn(Int) -> F64) {
+  claim every j in 0..records.size, i in 0..j {
+    weight(records[j]).is_nan() or weight(records[i]) <= weight(records[j])
+  }
+
+  blocksort.sort_by(edit records, weight)
+}
+
+pub data Scan { item: Int, time: Int }
+
+// This says what the wand needs, without any of the sort's own words.
+pub fn sort_scans(edit scans: [Scan]) {
+  spec was = old scans
+  claim is_permutation(scans, was)
+  claim if every j in 0..was.size, i in 0..j { was[i].time < was[j].time } {
+    every j in 0..scans.size, i in 0..j {
+      scans[i].item < scans[j].item
+        or (scans[i].item == scans[j].item and scans[i].time < scans[j].time)
+    }
+  }
+
+  blocksort.sort_by(edit scans, scan => scan.item)
+}
+
 pub fn sort_by_any_comparison(edit records: [Int], before: fn(Int, Int) -> Bool) {
   claim never panics
   claim terminates
+  claim is_permutation(records, old records)
+  claim if is_order(before) {
+    records.sorted(before) and keeps_ties(records, old records, before)
+  }
 
   blocksort.sort_with(edit records, before)
 }

@@ -47,7 +47,15 @@ fn comparisons_needed(key_count: Int) -> Int {
   calls
 }
 
+// A key that changes from call to call makes an invalid order too.
+fn check_unsteady_key() {
+  var rng = random.new(1), serials = List.filled_by(size, serial => serial)
+  blocksort.sort_by(edit serials, serial => serial % 700 + rng.below(2))
+  if serials.sorted() != List.filled_by(size, serial => serial) { panic("a key lost a record") }
+}
+
 fn main() {
+  check_unsteady_key()
   for key_count in [12, 700, 1 << 40] {
     check("or equal", key_count, (a, b) => a.key <= b.key)
     check("rock, paper, scissors", key_count, (a, b) => (a.key + 1) % 3 == b.key % 3)

@@ -75,7 +75,7 @@ proof fn streak<T: Any>(
 // A merge that lanes share, with the records as they were when it started.
 spec data Job<T: Any> { was: List<T>, left: Span, right: Span, target: Int }
 
-spec fn Job.size(self) -> Int { @left.size() + @right.size() }
+spec fn Job.size(self) -> Int { @left.end - @left.start + @right.end - @right.start }
 
 spec fn Job.is_valid(self, before: fn(T, T) -> Bool) -> Bool {
   is_ready(@was, @left, @right, @target, before)
