@@ -186,6 +186,7 @@ inline fn merge_halves<T: Any>(
         and is_cut(records, pair, half, left_last + 1, right_last + 1, before)
     }
 
+    spec (was, was_left, was_right) = (merged, left, right)
     is_right_first = before(records[pair[right]], records[pair[left]])
     merged[step] = pair[if is_right_first { right } else { left }]
     right += Int(is_right_first)
@@ -195,6 +196,13 @@ inline fn merge_halves<T: Any>(
     merged[2 * half - 1 - step] = pair[if is_left_last { left_last } else { right_last }]
     left_last -= Int(is_left_last)
     right_last = right_last - 1 + Int(is_left_last)
+
+    // These keep the search short.
+    proof {
+      taking_first(merged[..step + 1], was[..step], pair, half, was_left, was_right, is_right_first)
+      (back, was_back) = (merged[2 * half - step - 1..], was[2 * half - step..])
+      taking_last(back, was_back, pair, half, left_last + 1, right_last + 1, is_left_last)
+    }
   }
 
   prove if valid { left == left_last + 1 }

@@ -3,9 +3,12 @@
 # deepest call, which covers every input so long as nothing is recursive.
 set -eu
 
+# Builds the library that's on standard input, and compares its stack with a limit.
 check() {
   name=$1 limit=$2
-  stet build --lib c "test/stack/$name.stet" -o "tmp/stack/$name"
+  mkdir -p tmp/stack
+  cat > "tmp/stack/$name.stet"
+  stet build --lib c "tmp/stack/$name.stet" -o "tmp/stack/$name"
   header="tmp/stack/$name/$name.h"
   if grep 'uses recursion' "$header"; then
     echo "$name: the sort is recursive, so its stack could grow with the input"
@@ -17,8 +20,27 @@ check() {
   [ "$bytes" -le "$limit" ]
 }
 
-check small $((21 * 1024))
+check small $((21 * 1024)) <<'END'
+import blocksort
 
-# Each swap of a large record has a temporary one in its function's frame. The deepest call has 60
-# to 80 of those, depending on what the compiler inlines.
-check wide $((21 * 1024 + 80 * 1024))
+pub data Scan { item: Int, quantity: Int }
+
+export fn by_value(edit numbers: [Int]) { blocksort.sort(edit numbers) }
+
+export fn by_key(edit numbers: [Int]) { blocksort.sort_by(edit numbers, number => number >> 8) }
+
+export fn downward(edit numbers: [Int]) { blocksort.sort_with(edit numbers, (a, b) => a > b) }
+
+export fn by_item(edit scans: [Scan]) { blocksort.sort_by(edit scans, scan => scan.item) }
+END
+
+# A buffer of records would hardly show with small ones, so these are a kilobyte each. Each swap of
+# one has a temporary in its function's frame. The deepest call has 60 to 80 of those, depending on
+# what the compiler inlines.
+check wide $((21 * 1024 + 80 * 1024)) <<'END'
+import blocksort
+
+pub data Wide { key: Int, rest: [Int; 127] }
+
+export fn by_key(edit records: [Wide]) { blocksort.sort_by(edit records, record => record.key) }
+END

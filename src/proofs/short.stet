@@ -155,3 +155,46 @@ spec fn is_cut<T: Any>(
       or left == middle
       or rank(records, pair[right - 1], before) < rank(records, pair[left], before))
 }
+
+// Taking the next position of either run loses none.
+proof fn taking_first(
+  now: [u16],
+  was: [u16],
+  pair: [u16],
+  middle: Int,
+  left: Int,
+  right: Int,
+  is_right: Bool,
+) {
+  require 0 <= left < middle <= right < pair.size,
+    is_permutation(was, pair[..left] + pair[middle..right])
+  require now == was + [pair[if is_right { right } else { left }]]
+  claim is_permutation(now, pair[..left + 1 - Int(is_right)] + pair[middle..right + Int(is_right)])
+
+  prove pair[..left + 1] == pair[..left] + [pair[left]]
+  prove pair[middle..right + 1] == pair[middle..right] + [pair[right]]
+
+  cases is_right
+}
+
+// The same from the back, where `left` and `right` are the first positions that are now taken.
+proof fn taking_last(
+  now: [u16],
+  was: [u16],
+  pair: [u16],
+  middle: Int,
+  left: Int,
+  right: Int,
+  is_left: Bool,
+) {
+  require 0 <= left <= middle - Int(is_left), middle <= right <= pair.size - 1 + Int(is_left)
+  require is_permutation(was, pair[left + Int(is_left)..middle] + pair[right + 1 - Int(is_left)..])
+  require now == [pair[if is_left { left } else { right }]] + was
+  claim is_permutation(now, pair[left..middle] + pair[right..])
+
+  if is_left {
+    prove pair[left..middle] == [pair[left]] + pair[left + 1..middle]
+  } else {
+    prove pair[right..] == [pair[right]] + pair[right + 1..]
+  }
+}
