@@ -78,17 +78,47 @@ distinct keys and nearly sorted records, and up to twice as fast when there are 
 
 The demo sorted 300,000,000 scans in 28 s. At that size, as at 4,000,000, the whole process took
 less than 300 KB beyond the scans themselves. For 8-byte records, the compiler puts the sort's stack
-at about 20 KB. Of that, 16 KB holds positions within a short run, and never any records.
+at about 20 KB. Of that, 16 KB holds positions within a short run, and never any records. Large
+records take more, since each swap in the code has room for one: about 90 KB for records of 1 KB.
 
 ## What's proved, and what's tested
 
-- **Proved:** the sort never allocates, though a `key` or `before` of your own might. That's checked
-  for Int records, and the code is the same for other types.
-- **Only tested:** the result is exactly a stable sort's, and no record is lost, duplicated or
-  altered. The tests compare it with a plain merge sort, for every small size and for every count of
-  keys up to more than it borrows. They do that with short runs of 16 too, so that small inputs reach
-  the block merges, and they check it on 4,000,000 records. They also try comparisons that aren't
-  valid orders, where it still has to finish and keep every record, and they limit its time and its
-  number of comparisons.
-- **Only measured:** the size of the stack. It's constant because nothing is recursive.
-- **Checked at run time:** indexes and arithmetic. No test has made one of those checks fail.
+**Proved for any comparison,** even one that's invalid, keeps state or answers at random:
+- No record is lost, duplicated or altered.
+- The sort finishes and never panics, so long as the comparison itself returns. The build still has
+  some guards on indexes and arithmetic, but none of them can fail.
+
+**Proved for a comparison or key that has no side effects:**
+- `sort` and `sort_by` give exactly a stable sort's result. Keys ascend, those with a NaN go last,
+  and records with equal keys stay in the order that they came in.
+- `sort_with` does too, if `before` is a valid order (a strict weak one) on all values of its type.
+
+**Checked by the compiler:** the sort never allocates, though a `key` or `before` of your own might.
+That includes texts and records that own memory, for which it also never frees anything.
+
+**Where the proofs stop.** Stet proves generic code for the types that it's given, and the code is the
+same for all of them. proved.stet gives it Int records with any comparison, any list of answers or any
+Int or float key, and a few other records with Int, text and list keys. Finishing and not panicking
+are proved for the Int records. The proofs say nothing about time.
+
+**Only tested:**
+- `sort_with`'s order when `before` is valid only on the records at hand, as `<` is on floats with no
+  NaN, or when it has side effects, such as counting its calls.
+- Keys that hold a NaN inside a tuple.
+- Time, and the number of comparisons. test/full_memory.stet sorts 4,000,000 records of many shapes.
+  test/invalid_orders.stet sorts 1,000,000 by invalid comparisons, including nearly right ones.
+- The stack. test/stack.sh fails if anything is recursive, or if the compiler's figure for the deepest
+  call passes 21 KB for small records, or 101 KB for records of 1 KB. That figure covers every input.
+
+The tests also compare the sort with a plain merge sort, for every small size and every count of keys
+up to more than it borrows. They use short runs of 16 too, so that small inputs reach the block merges.
+
+### Changing the code
+
+Each step claims that it leaves a permutation and, for a valid order, that a plain stable sort would
+still make the same of the records (src/proofs/order.stet). The lemmas are in src/proofs/, and
+`stet doc FILE --code` prints a file without its proofs.
+- Keep `before` out of any invariant that an index depends on. One that names it is left out for a
+  comparison that keeps state.
+- `stet prove` proves the sort again for each program here, which takes about a minute each. A
+  comparison with no side effects in one of those mustn't be able to panic.
