@@ -1,0 +1,41 @@
+# For scripts that release programs as a user would. They run at the top of the package.
+
+package=$PWD
+outside=$(mktemp -d)
+trap 'rm -rf "$outside"' EXIT
+
+# How many seconds a release may take.
+time_limit=60
+
+# Adding the package is slow, so each program gets a copy of this project.
+(
+  cd "$outside"
+  stet new empty tool empty
+  cd empty
+  stet add "$package" shop/blocksort
+) > "$outside/log" 2>&1 || { cat "$outside/log"; exit 1; }
+
+# Releases the program that's on standard input, runs it, and compares what it prints. It has a
+# project of its own, and an empty cache, as on a machine that has never built it.
+release() {
+  name=$1 expected=$2
+  project=$outside/$name
+  cp -R "$outside/empty" "$project"
+  cat > "$project/src/main.stet"
+
+  start=$(date +%s)
+  if ! (cd "$project" && STET_CACHE=$project.cache stet release --time-limit "$time_limit") \
+    > "$outside/log" 2>&1
+  then
+    cat "$outside/log"
+    echo "$name: it can't be released"
+    exit 1
+  fi
+
+  echo "$name: released in $(($(date +%s) - start)) s"
+  printed=$("$project/out/main")
+  if [ "$printed" != "$expected" ]; then
+    echo "$name: it printed $printed, and not $expected"
+    exit 1
+  fi
+}
