@@ -16,7 +16,7 @@ fn main() {
 }
 END
 
-if ! grep -q '^verdict: .* claims=none' "$project/out/main.report"; then
+if ! grep -q '^claims: .* not proved here, because they all belong to packages' "$project/out/main.report"; then
   echo "its release had to prove some of the package's claims"
   exit 1
 fi
