@@ -8,7 +8,7 @@ import ./src/buffered
 import ./src/first_runs
 import ./src/keys
 import ./src/merges { Pair }
-import ./src/proofs/multiples { is_power_of_two }
+import ./src/proofs/multiples
 import ./src/proofs/order { are_keys, is_order, is_same_outside, sort_alike }
 import ./src/rotations
 import ./src/runs { Runs }
@@ -69,10 +69,10 @@ pub fn sort_with<T: Any>(edit records: [T], before: fn(T, T) -> Bool) {
   sort_in_runs(edit records, short.max_run, before)
 }
 
-// Tests pass a small `run_size`, so that a few records take the paths that millions do.
+// `run_size` is a power of two. Tests pass a small one, so that a few records take the paths that
+// millions do.
 fn sort_in_runs<T: Any>(edit records: [T], run_size: Int, before: fn(T, T) -> Bool) {
-  require 1 <= run_size <= short.max_run
-  proved require is_power_of_two(run_size)
+  require 1 <= run_size <= short.max_run, run_size & (run_size - 1) == 0
   claim is_permutation(records, old records)
   claim if is_order(before) {
     records.sorted(before) and sort_alike(records, old records, before)
@@ -137,8 +137,7 @@ fn reverse_if_descending<T: Any>(edit records: [T], before: fn(T, T) -> Bool) ->
 
 // Sorts short runs of `run_size` records, and merges them with the help of borrowed records.
 fn block_sort<T: Any>(edit records: [T], run_size: Int, before: fn(T, T) -> Bool) {
-  require 1 <= run_size <= short.max_run
-  proved require is_power_of_two(run_size)
+  require 1 <= run_size <= short.max_run, run_size & (run_size - 1) == 0
   claim is_permutation(records, old records)
   claim if is_order(before) {
     records.sorted(before) and sort_alike(records, old records, before)
@@ -249,8 +248,8 @@ fn start_runs<T: Any>(
   edit scratch: Scratch,
   before: fn(T, T) -> Bool,
 ) -> Int {
-  proved require body.is_valid(), body.end == records.size, body.width <= short.max_run
-  proved require 1 <= min(wanted, records.size) <= body.start
+  require body.is_valid(), body.end == records.size, body.width <= short.max_run
+  require 1 <= min(wanted, records.size) <= body.start
   claim is_permutation(records, old records), 1 <= result <= body.start
   claim if is_order(before) {
     is_sorted_by_runs(records, old records, body, result, before)

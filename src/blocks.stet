@@ -50,8 +50,8 @@ pub fn fitting_size(left_size: Int, tag_count: Int) -> Int {
 // and are sorted again afterward.
 pub fn merge<T: Any>(edit records: [T], pair: Pair, block_size: Int, before: fn(T, T) -> Bool) {
   require 0 <= pair.start < pair.middle < pair.end <= records.size, 1 <= block_size <= 1 << 56
+  require pair.left_size() <= block_size or pair.left_size() / block_size <= pair.start
   spec tag_count = tags_needed(pair.middle - pair.start, block_size)
-  proved require 0 <= tag_count <= pair.start
   spec was = old records
   spec left = pair.left_of(was)
   spec right = pair.right_of(was)
@@ -210,7 +210,7 @@ inline fn settle_either<T: Any>(
   block_side: Side,
   before: fn(T, T) -> Bool,
 ) -> Pending {
-  proved require 0 <= pair.start < pair.middle < pair.end <= records.size
+  require 0 <= pair.start < pair.middle < pair.end <= records.size
   spec pending = pair.left_of(old records)
   spec block = pair.right_of(old records)
   claim is_permutation(records, old records),
@@ -248,7 +248,7 @@ inline fn settle<T: Any>(
   block_side: Side,
   before: fn(T, T) -> Bool,
 ) -> Pending {
-  proved require 0 <= pair.start < pair.middle < pair.end <= records.size
+  require 0 <= pair.start < pair.middle < pair.end <= records.size
   spec pending = pair.left_of(old records)
   spec block = pair.right_of(old records)
   claim is_permutation(records, old records),

@@ -27,7 +27,7 @@ inline fn search<T: Any, count>(
   first: Int,
   before: fn(T, T) -> Bool,
 ) -> [Int; count] {
-  proved require keys.size >= 1, 0 <= first <= records.size - count
+  require keys.size >= 1, 0 <= first <= records.size - count
   spec valid = is_order(before) and keys.sorted(before)
   claim every k in 0..count { 0 <= result[k] < keys.size }
   claim if valid {
@@ -264,7 +264,7 @@ fn count_buckets<T: Any>(
 
 // Turns each record's bucket into its place, and each bucket's count into its end.
 fn assign_places(edit buckets: [u16], edit counts: [u16]) {
-  proved require buckets.size <= short.max_run
+  require buckets.size <= short.max_run
   proved require are_below(buckets, counts.size), are_counts(counts, buckets, buckets.size)
   spec was = old buckets
   claim is_shuffle(buckets), every bucket in 0..counts.size { counts[bucket] <= buckets.size }

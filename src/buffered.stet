@@ -54,7 +54,7 @@ pub fn keys_needed(record_count: Int, block_size: Int) -> Int {
 // Returns how many records can be merged in blocks of this size, with this many keys. Tags are
 // moved each time that a block is emptied, so it only takes linear time if there aren't too many.
 fn reach(key_count: Int, block_size: Int) -> Int {
-  proved require 0 <= key_count <= 1 << 56, 1 <= block_size <= largest_block
+  require 0 <= key_count <= 1 << 56, 1 <= block_size <= largest_block
   claim every size in 1..result + 1 { keys_for(size, block_size) <= key_count }
 
   tag_count = (key_count - free_count * block_size) / 2
@@ -75,8 +75,8 @@ pub spec fn Plan.suits(self, all: Runs, key_count: Int) -> Bool {
 
 // Returns the plan that gets furthest with this many keys, or none if they can't merge two runs.
 pub fn plan(all: Runs, key_count: Int, max_block_size: Int) -> Plan? {
-  proved require all.is_valid(), all.width < all.end - all.start, 0 <= key_count <= 1 << 56
-  proved require is_power_of_two(max_block_size), max_block_size <= largest_block
+  require all.is_valid(), all.width < all.end - all.start, 0 <= key_count <= 1 << 56
+  require 1 <= max_block_size <= largest_block, max_block_size & (max_block_size - 1) == 0
   claim if result is some(found) {
     found.suits(all, key_count) and max_block_size % found.block_size == 0
   }
@@ -125,10 +125,10 @@ pub fn merge_all<T: Any>(
   edit scratch: Scratch,
   before: fn(T, T) -> Bool,
 ) {
-  require 1 <= block_size <= largest_block, all.end <= records.size
+  require 1 <= block_size <= largest_block, all.is_valid(), all.end <= records.size
+  require keys_needed(all.end - all.start, block_size) <= all.start
+  require all.width % block_size == 0, (all.end - all.start) % block_size == 0
   spec key_count = keys_for(all.end - all.start, block_size)
-  proved require all.is_valid(), 0 <= key_count <= all.start
-  proved require all.width % block_size == 0, (all.end - all.start) % block_size == 0
   spec was = old records
   spec valid = is_order(before)
     and are_keys(was[..key_count], before)
@@ -212,6 +212,16 @@ pub fn merge_all<T: Any>(
 // Between merges, the first two slots name the free blocks.
 type Table { start: Int, block_size: Int, count: Int }
 
+// The keys end before the runs start, and the runs are among the first `size` records.
+fn Table.is_within(self, size: Size) -> Bool {
+  claim result == @fits(size)
+
+  free_count <= @count
+    and 1 <= @block_size
+    and 2 * @count + free_count * @block_size <= @start
+    and @start + (@count - free_count) * @block_size <= size
+}
+
 // Deals the first keys out to the ruler and the tags, so that each slot names its own block.
 inline fn Table.set_up<T: Any>(
   self,
@@ -219,7 +229,7 @@ inline fn Table.set_up<T: Any>(
   edit scratch: Scratch,
   before: fn(T, T) -> Bool,
 ) {
-  proved require @fits(records.size)
+  require @is_within(records.size)
   spec was = old records
   claim is_permutation(records, was), is_same_outside(records, was, 0, 2 * @count)
   claim if is_order(before) and are_keys(was[..2 * @count], before) {
@@ -281,7 +291,7 @@ fn Table.block_in<T: Any>(self, records: [T], slot: Int, before: fn(T, T) -> Boo
 
 // Merges the runs that a pair of ranges of slots name.
 fn Table.merge<T: Any>(self, edit records: [T], slots: Pair, before: fn(T, T) -> Bool) {
-  proved require @fits(records.size), free_count <= slots.start < slots.middle < slots.end <= @count
+  require @is_within(records.size), free_count <= slots.start < slots.middle < slots.end <= @count
   spec blocks = @view(old records, before)
   spec valid = @is_sound(old records, before)
     and is_run(blocks, slots.start, slots.middle, before)
@@ -377,7 +387,7 @@ inline fn Table.merge_forward<T: Any>(
   slots: Pair,
   before: fn(T, T) -> Bool,
 ) -> Int {
-  proved require @fits(records.size), free_count <= slots.start < slots.middle < slots.end <= @count
+  require @is_within(records.size), free_count <= slots.start < slots.middle < slots.end <= @count
   spec was = old records
   spec blocks = @view(was, before)
   spec valid = @is_sound(was, before)
@@ -551,7 +561,7 @@ inline fn next_shares<T: Any>(
   room: Int,
   before: fn(T, T) -> Bool,
 ) -> (Int, Int) {
-  proved require left.is_within(records.size), right.is_within(records.size), room > 0
+  require left.is_within(records.size), right.is_within(records.size), room > 0
   spec valid =
     is_order(before) and left.of(records).sorted(before) and right.of(records).sorted(before)
   claim 0 <= result.0 <= left.size(), 0 <= result.1 <= right.size()
@@ -589,7 +599,7 @@ inline fn next_shares<T: Any>(
 
 // Moves each block to where its slot says that it belongs, which also sorts the tags.
 fn Table.put_in_order<T: Any>(self, edit records: [T], before: fn(T, T) -> Bool) {
-  proved require @fits(records.size)
+  require @is_within(records.size)
   spec blocks = @view(old records, before)
   spec valid = @is_sound(old records, before)
   claim is_permutation(records, old records)

@@ -217,9 +217,9 @@ pub inline fn left_share<T: Any>(
 data Lane { left: Int, right: Int, first_end: Int, last_end: Int, left_ends_first: Bool = false }
 
 inline fn Lane.of<T: Any>(records: [T], left: Span, right: Span, before: fn(T, T) -> Bool) -> Lane {
-  proved require 0 <= left.start <= records.size, 0 <= left.end <= records.size
-  proved require 0 <= right.start <= records.size, 0 <= right.end <= records.size
-  proved require left.size() > 0 or right.size() > 0
+  require 0 <= left.start <= records.size, 0 <= left.end <= records.size
+  require 0 <= right.start <= records.size, 0 <= right.end <= records.size
+  require left.size() > 0 or right.size() > 0
   claim result.stays_below(max(left.end, right.end))
   claim if left.size() >= 0 and right.size() >= 0 {
     result.is_at(records, left.start, left.end, right.start, right.end, before)
@@ -249,8 +249,8 @@ inline fn divide<T: Any>(
   target: ProofOnly<Int>,
   before: fn(T, T) -> Bool,
 ) -> [Lane; lane_count] {
-  proved require left.is_within(records.size), right.is_within(records.size)
-  proved require steps > 0, left.size() + right.size() == lane_count * steps
+  require left.is_within(records.size), right.is_within(records.size)
+  require steps > 0, left.size() + right.size() == lane_count * steps
   spec job = Job { was: records, left, right, target }
   spec valid = job.is_valid(before)
   claim every k in 0..lane_count { result[k].stays_below(max(left.end, right.end)) }
@@ -515,8 +515,8 @@ inline fn move_streak<T: Any>(
   edit target: Int,
   goes_ahead: fn(T, T) -> Bool,
 ) {
-  proved require run.is_within(records.size), 0 <= rival < records.size
-  proved require 0 <= target <= records.size - run.size()
+  require run.is_within(records.size), 0 <= rival < records.size
+  require 0 <= target <= records.size - run.size()
   spec from = old run.start
   spec to = old target
   spec was = old records

@@ -72,8 +72,7 @@ pub fn swap_ranges<T: Any>(edit records: [T], first: Size, second: Size, size: S
 
 // This is `swap_ranges` for a small, even size.
 pub inline fn swap_few<T: Any, size>(edit records: [T], first: Size, second: Size) {
-  require first + size <= records.size, second + size <= records.size
-  proved require size % 2 == 0
+  require first + size <= records.size, second + size <= records.size, size % 2 == 0
   claim identical(records, after_swaps(old records, first, second, size))
   claim is_permutation(records, old records)
   claim if are_apart(first, second, size) { is_exchange(records, old records, first, second, size) }

@@ -88,7 +88,7 @@ pub fn merge<T: Any>(edit records: [T], pair: Pair, before: fn(T, T) -> Bool) {
 
 // Turns a merge into two smaller ones that lie side by side, or finishes it and returns none.
 inline fn split<T: Any>(edit records: [T], pair: Pair, before: fn(T, T) -> Bool) -> (Pair, Pair)? {
-  proved require pair.fits(records.size)
+  require pair.is_within(records.size)
   spec goal = finished(old records, pair, before)
   claim is_permutation(records, old records),
     is_same_outside(records, old records, pair.start, pair.end)
@@ -150,7 +150,7 @@ inline fn split<T: Any>(edit records: [T], pair: Pair, before: fn(T, T) -> Bool)
 
 // Leaves out the records at either end that are already in place. Returns none if they all are.
 inline fn unsettled<T: Any>(records: [T], pair: Pair, before: fn(T, T) -> Bool) -> Pair? {
-  proved require pair.fits(records.size)
+  require pair.is_within(records.size)
   claim if result is some(rest) { rest.is_inside(pair) and rest.start < rest.middle < rest.end }
   claim if can_finish(records, pair, before) {
     if result is some(rest) {
@@ -198,8 +198,7 @@ inline fn roll_shorter_run<T: Any>(
   pair: Pair,
   before: fn(T, T) -> Bool,
 ) -> Pair {
-  proved require pair.start < pair.middle < pair.end
-  proved require pair.fits(records.size)
+  require 0 <= pair.start < pair.middle < pair.end <= records.size
   spec goal = finished(old records, pair, before)
   claim is_permutation(records, old records),
     is_same_outside(records, old records, pair.start, pair.end)
@@ -236,7 +235,7 @@ inline fn roll_shorter_run<T: Any>(
 
 // Carries a short left run through the right one, and leaves each of its records where it belongs.
 fn drop_off_left<T: Any>(edit records: [T], pair: Pair, before: fn(T, T) -> Bool) {
-  proved require pair.fits(records.size)
+  require pair.is_within(records.size)
   spec goal = finished(old records, pair, before)
   claim is_permutation(records, old records),
     is_same_outside(records, old records, pair.start, pair.end)
@@ -277,7 +276,7 @@ fn drop_off_left<T: Any>(edit records: [T], pair: Pair, before: fn(T, T) -> Bool
 
 // Carries a short right run back through the left one, in the same way.
 fn drop_off_right<T: Any>(edit records: [T], pair: Pair, before: fn(T, T) -> Bool) {
-  proved require pair.fits(records.size)
+  require pair.is_within(records.size)
   spec goal = finished(old records, pair, before)
   claim is_permutation(records, old records),
     is_same_outside(records, old records, pair.start, pair.end)

@@ -12,7 +12,7 @@ part proofs/runs
 // The runs of `width` records that cover `start..end`. The last may be shorter.
 pub data Runs { start: Int, end: Int, width: Int }
 
-pub inline spec fn Runs.is_valid(self) -> Bool {
+pub inline fn Runs.is_valid(self) -> Bool {
   0 <= @start <= @end <= 1 << 56 and 1 <= @width <= 1 << 56
 }
 
@@ -48,7 +48,7 @@ pub spec fn Runs.ascend<T: Any>(
 }
 
 pub fn Runs.count(self) -> Int {
-  proved require @is_valid()
+  require @is_valid()
   claim result == @exact_count()
 
   (@end - @start).ceil_div(@width)
@@ -56,7 +56,7 @@ pub fn Runs.count(self) -> Int {
 
 // Returns the position where a run starts. For an index of `count`, that's the end of the last run.
 pub fn Runs.boundary(self, index: Int) -> Int {
-  proved require @is_valid(), 0 <= index <= @exact_count()
+  require @is_valid(), 0 <= index <= @count()
   claim result == min(@start + index * @width, @end), @start <= result
   claim if index < @exact_count() {
     result == @start + index * @width and result < @end and @is_boundary(result)
@@ -99,7 +99,7 @@ pub spec fn Pairs.work_left(self) -> Int {
 }
 
 pub fn Runs.pairs(self) -> Pairs {
-  proved require @is_valid()
+  require @is_valid()
   claim result.runs == self
   claim every start: Int, end: Int {
     if result.has_run(start, end) { @has_run(start, end) }
