@@ -196,7 +196,6 @@ pub fn sort<T: Any>(
 // Returns true if a sorted run has no keys but these, given where each of its buckets ends.
 pub fn hold_only<T: Any>(keys: [T], run: [T], ends: [u16], before: fn(T, T) -> Bool) -> Bool {
   require ends.size == keys.size, keys.size >= 1, run.size >= 1
-  proved require every bucket in 0..ends.size { ends[bucket] <= run.size }
 
   // An empty bucket has no last record, so it's given the one before it, which passes.
   var has_stranger = before(run[0], keys[0])
@@ -265,22 +264,29 @@ fn count_buckets<T: Any>(
 // Turns each record's bucket into its place, and each bucket's count into its end.
 fn assign_places(edit buckets: [u16], edit counts: [u16]) {
   require buckets.size <= short.max_run
-  proved require are_below(buckets, counts.size), are_counts(counts, buckets, buckets.size)
   spec was = old buckets
-  claim is_shuffle(buckets), every bucket in 0..counts.size { counts[bucket] <= buckets.size }
-  claim every j in 0..was.size, i in 0..j { was[i] != was[j] or buckets[i] < buckets[j] }
+  spec valid = are_below(was, counts.size) and are_counts(old counts, was, was.size)
+  claim if valid {
+    is_shuffle(buckets) and every bucket in 0..counts.size { counts[bucket] <= buckets.size }
+  }
+
+  claim if valid {
+    every j in 0..was.size, i in 0..j { was[i] != was[j] or buckets[i] < buckets[j] }
+  }
 
   proof buckets_are_in_order(was, 0, 1, was.size)
   var start: u16 = 0
   for bucket, edit count in counts {
-    invariant start == count_below(was, bucket, was.size)
-    invariant every each in 0..counts.size {
-      counts[each]
-        == if each < bucket {
-          count_below(was, each, was.size)
-        } else {
-          count_in(was, each, was.size)
-        }
+    invariant if valid { start == count_below(was, bucket, was.size) }
+    invariant if valid {
+      every each in 0..counts.size {
+        counts[each]
+          == if each < bucket {
+            count_below(was, each, was.size)
+          } else {
+            count_in(was, each, was.size)
+          }
+      }
     }
 
     proof buckets_are_in_order(was, bucket, bucket + 1, was.size)
@@ -288,12 +294,16 @@ fn assign_places(edit buckets: [u16], edit counts: [u16]) {
   }
 
   for at, edit bucket in buckets {
-    invariant every i in 0..was.size {
-      buckets[i] == if i < at { place_of(was, i) } else { was[i] }
+    invariant if valid {
+      every i in 0..was.size {
+        buckets[i] == if i < at { place_of(was, i) } else { was[i] }
+      }
     }
 
-    invariant every each in 0..counts.size {
-      counts[each] == count_below(was, each, was.size) + count_in(was, each, at)
+    invariant if valid {
+      every each in 0..counts.size {
+        counts[each] == count_below(was, each, was.size) + count_in(was, each, at)
+      }
     }
 
     proof places_are_in_order(was, at, at)
@@ -302,15 +312,17 @@ fn assign_places(edit buckets: [u16], edit counts: [u16]) {
     bucket = place
   }
 
-  prove every each in 0..counts.size { counts[each] <= was.size } by {
-    buckets_are_in_order(was, each, each + 1, was.size)
-  }
+  proof if valid {
+    prove every each in 0..counts.size { counts[each] <= was.size } by {
+      buckets_are_in_order(was, each, each + 1, was.size)
+    }
 
-  prove every i in 0..was.size { buckets[i] < was.size } by { places_are_in_order(was, i, i) }
-  prove every j in 0..was.size, i in 0..j {
-    if was[i] <= was[j] { buckets[i] < buckets[j] } else { buckets[j] < buckets[i] }
-  } by {
-    places_are_in_order(was, i, j)
-    places_are_in_order(was, j, i)
+    prove every i in 0..was.size { buckets[i] < was.size } by { places_are_in_order(was, i, i) }
+    prove every j in 0..was.size, i in 0..j {
+      if was[i] <= was[j] { buckets[i] < buckets[j] } else { buckets[j] < buckets[i] }
+    } by {
+      places_are_in_order(was, i, j)
+      places_are_in_order(was, j, i)
+    }
   }
 }

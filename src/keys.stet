@@ -196,11 +196,14 @@ fn find_new<T: Any>(keys: [T], batch: [T], edit scratch: Scratch, before: fn(T, 
 
 // Keeps only the first of each streak of positions whose records tie, and returns how many it kept.
 fn drop_repeats<T: Any>(batch: [T], edit positions: [u16], before: fn(T, T) -> Bool) -> Int {
-  proved require are_below(positions, batch.size), are_distinct(positions)
   spec was = old positions
-  spec valid = is_order(before) and have_ties_in_order(was, batch, before)
+  spec are_picks = are_below(was, batch.size) and are_distinct(was)
+  spec valid = are_picks and is_order(before) and have_ties_in_order(was, batch, before)
   claim min(positions.size, 1) <= result <= positions.size
-  claim are_below(positions[..result], batch.size), are_distinct(positions[..result])
+  claim if are_picks {
+    are_below(positions[..result], batch.size) and are_distinct(positions[..result])
+  }
+
   claim if are_rising(was) { are_rising(positions[..result]) }
   claim if valid { is_summary(positions[..result], was, batch, before) }
   claim if valid and have_sorted_keys(was, batch, before) {
@@ -255,14 +258,17 @@ fn drop_repeats<T: Any>(batch: [T], edit positions: [u16], before: fn(T, T) -> B
 fn bring_forward<T: Any>(edit batch: [T], count: Int, edit scratch: Scratch) {
   require 0 <= count <= batch.size <= short.max_run
   spec chosen = (old scratch.spare)[..count]
-  proved require are_below(scratch.spare[..count], batch.size), are_distinct(scratch.spare[..count])
-  claim is_permutation(batch, old batch), is_brought_forward(batch, old batch, chosen)
+  spec valid = are_below(chosen, batch.size) and are_distinct(chosen)
+  claim is_permutation(batch, old batch), if valid { is_brought_forward(batch, old batch, chosen) }
 
   edit places = scratch.places[..batch.size]
   places.fill(u16(count))
   for place, position in scratch.spare[..count] {
-    invariant places.count(each => each == count) == places.size - place
-    invariant every i in 0..place { places[chosen[i]] == i }
+    invariant if valid { places.count(each => each == count) == places.size - place }
+    invariant if valid {
+      every i in 0..place { places[chosen[i]] == i }
+    }
+
     invariant every at in 0..places.size {
       places[at] == count or (places[at] < place and chosen[places[at]] == at)
     }
@@ -273,7 +279,11 @@ fn bring_forward<T: Any>(edit batch: [T], count: Int, edit scratch: Scratch) {
   spec marked = places
   var next = count
   for at, edit place in places {
-    invariant count <= next and next + marked[at..].count(each => each == count) == places.size
+    invariant count <= next
+    invariant if valid {
+      next + marked[at..].count(each => each == count) == places.size
+    }
+
     invariant every i in 0..places.size {
       if i < at and marked[i] == count { count <= places[i] < next } else { places[i] == marked[i] }
     }
@@ -287,7 +297,7 @@ fn bring_forward<T: Any>(edit batch: [T], count: Int, edit scratch: Scratch) {
 
   spec assigned = places
   moves.permute(edit batch, edit places)
-  proof placing_forward(batch, old batch, chosen, assigned)
+  proof if valid { placing_forward(batch, old batch, chosen, assigned) }
 }
 
 // Merges the first `count` records, which start with the borrowed ones, into the rest, which are

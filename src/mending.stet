@@ -57,10 +57,10 @@ fn swap_round<T: Any>(
   require 3 * count <= descents.size
   require run.size < 1 << 16
   spec listed = (old descents)[..count]
-  spec valid = is_order(before) and are_descents(listed, old run, run.size, before)
-  proved require are_inside(descents[..count], run.size)
-  claim is_permutation(run, old run)
-  claim 0 <= result <= 2 * count and are_inside(descents[..result], run.size)
+  spec in_range = are_inside(listed, run.size)
+  spec valid = in_range and is_order(before) and are_descents(listed, old run, run.size, before)
+  claim is_permutation(run, old run), 0 <= result <= 2 * count
+  claim if in_range { are_inside(descents[..result], run.size) }
   claim if valid {
     sort_alike(run, old run, before) and are_descents(descents[..result], run, run.size, before)
   }
@@ -88,7 +88,8 @@ fn swap_round<T: Any>(
   descents.copy_items(0, first, count)
   var found = 0
   for index in first..descents.size {
-    invariant 0 <= found <= 2 * (index - first) and are_inside(descents[..found], run.size)
+    invariant 0 <= found <= 2 * (index - first)
+    invariant if in_range { are_inside(descents[..found], run.size) }
     invariant every i in index..descents.size { descents[i] == listed[i - first] }
     invariant if valid {
       are_descents(
@@ -131,8 +132,8 @@ fn swap_round<T: Any>(
 
 // This is an insertion sort that skips from each descent to the next. Returns false if it gives up.
 fn insert_from<T: Any>(edit run: [T], descents: [u16], before: fn(T, T) -> Bool) -> Bool {
-  proved require are_inside(descents, run.size)
-  spec valid = is_order(before) and are_descents(descents, old run, run.size, before)
+  spec in_range = are_inside(descents, run.size)
+  spec valid = in_range and is_order(before) and are_descents(descents, old run, run.size, before)
   claim is_permutation(run, old run)
   claim if valid {
     sort_alike(run, old run, before) and (not result or run.sorted(before))
@@ -155,7 +156,7 @@ fn insert_from<T: Any>(edit run: [T], descents: [u16], before: fn(T, T) -> Bool)
     var next = Int(descent)
     while next < run.size and before(run[next], run[next - 1]) {
       invariant is_permutation(run, old run) and 0 <= swaps_left <= swaps_per_record * run.size
-      invariant descent <= next <= run.size
+      invariant descent <= next, if in_range { next <= run.size }
       invariant if valid {
         sort_alike(run, old run, before)
           and run[..next].sorted(before)

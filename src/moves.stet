@@ -219,13 +219,15 @@ const carriers = 4
 // Moves each record to its place. `places` has to hold each position once, and ends up ascending.
 pub fn permute<T: Any>(edit records: [T], edit places: [u16]) {
   require places.size == records.size <= 1 << 16
-  proved require is_shuffle(places)
+  spec valid = is_shuffle(old places)
   claim is_permutation(records, old records)
-  claim every i in 0..records.size { identical(records[(old places)[i]], (old records)[i]) }
+  claim if valid {
+    every i in 0..records.size { identical(records[(old places)[i]], (old records)[i]) }
+  }
 
   if places.is_empty() { return }
   spec goal = arranged(records, places)
-  proof shuffles.arranged_items(records, places)
+  proof if valid { shuffles.arranged_items(records, places) }
 
   // A carrier is a position that sends the record that it holds to that record's place, and takes
   // what was there. Each position below `next` is a carrier, or has the record that belongs there.
@@ -242,8 +244,11 @@ pub fn permute<T: Any>(edit records: [T], edit places: [u16]) {
   }
 
   while next <= places.size {
-    invariant is_permutation(records, old records) and is_heading_for(goal, records, places)
-    invariant are_carrying(held, places, next)
+    invariant is_permutation(records, old records)
+    invariant if valid {
+      is_heading_for(goal, records, places) and are_carrying(held, places, next)
+    }
+
     decreases places.size - next + misplaced(places)
 
     spec work_left = misplaced(places) - next
@@ -252,21 +257,28 @@ pub fn permute<T: Any>(edit records: [T], edit places: [u16]) {
     spec stuck_held = held
     spec stuck_next = next
     for k in 0..carriers {
-      invariant is_permutation(records, old records) and is_heading_for(goal, records, places)
-      invariant are_carrying(held, places, next) and next <= places.size + k
-      invariant misplaced(places) - next <= work_left
-      invariant misplaced(places) - next < work_left
-        or (places == stuck
+      invariant is_permutation(records, old records) and next <= places.size + k
+      invariant if valid {
+        is_heading_for(goal, records, places) and are_carrying(held, places, next)
+      }
+
+      invariant if valid { misplaced(places) - next <= work_left }
+      invariant if valid and misplaced(places) - next >= work_left {
+        places == stuck
           and held == stuck_held
           and next == stuck_next
-          and every j in 0..k { places[held[j]] >= next })
+          and every j in 0..k { places[held[j]] >= next }
+      }
 
       at = held[k]
       spec was = places
       while Int(places[at]) < next and send(edit records, edit places, at) {
-        invariant is_permutation(records, old records) and is_heading_for(goal, records, places)
-        invariant are_carrying(held, places, next)
-        invariant places == was or misplaced(places) < misplaced(was)
+        invariant is_permutation(records, old records)
+        invariant if valid {
+          is_heading_for(goal, records, places) and are_carrying(held, places, next)
+        }
+
+        invariant if valid { places == was or misplaced(places) < misplaced(was) }
         decreases misplaced(places)
       }
 
@@ -279,17 +291,22 @@ pub fn permute<T: Any>(edit records: [T], edit places: [u16]) {
   }
 
   for k in 0..carriers {
-    invariant is_permutation(records, old records) and is_heading_for(goal, records, places)
-    invariant is_placed_below(places, held[k..], next)
+    invariant is_permutation(records, old records)
+    invariant if valid {
+      is_heading_for(goal, records, places) and is_placed_below(places, held[k..], next)
+    }
 
     while send(edit records, edit places, held[k]) {
-      invariant is_permutation(records, old records) and is_heading_for(goal, records, places)
-      invariant is_placed_below(places, held[k..], next)
+      invariant is_permutation(records, old records)
+      invariant if valid {
+        is_heading_for(goal, records, places) and is_placed_below(places, held[k..], next)
+      }
+
       decreases misplaced(places)
     }
   }
 
-  proof shuffles.arranged_items(records, places)
+  proof if valid { shuffles.arranged_items(records, places) }
 }
 
 inline fn first_misplaced(places: [u16], from: Int) -> Int {
@@ -310,12 +327,20 @@ inline fn carry_forward<T: Any>(
   held: [Int; carriers],
   next: Int,
 ) {
-  proved require places.size == records.size <= 1 << 16, next <= places.size
-  proved require is_shuffle(places), are_carrying(held, places, next)
+  require places.size == records.size <= 1 << 16, next <= places.size
+  spec valid = is_shuffle(old places) and are_carrying(held, old places, next)
   claim is_permutation(records, old records)
-  claim is_heading_for(arranged(old records, old places), records, places)
-  claim are_carrying(held, places, next), misplaced(places) <= misplaced(old places)
-  claim any k in 0..carriers { places[held[k]] < next }
+  claim if valid {
+    is_heading_for(arranged(old records, old places), records, places)
+  }
+
+  claim if valid {
+    are_carrying(held, places, next) and misplaced(places) <= misplaced(old places)
+  }
+
+  claim if valid {
+    any k in 0..carriers { places[held[k]] < next }
+  }
 
   // This is what `places` would hold, if the carriers' were written back.
   spec var current = places
@@ -323,9 +348,15 @@ inline fn carry_forward<T: Any>(
   var bound = [0; carriers]
   for k in 0..carriers { bound[k] = places[held[k]] }
   loop {
-    invariant is_permutation(records, old records) and is_heading_for(goal, records, current)
-    invariant are_carrying(held, current, next) and misplaced(current) <= misplaced(old places)
-    invariant is_cached(current, places, held, bound)
+    invariant is_permutation(records, old records)
+    invariant if valid {
+      is_heading_for(goal, records, current) and are_carrying(held, current, next)
+    }
+
+    invariant if valid {
+      misplaced(current) <= misplaced(old places) and is_cached(current, places, held, bound)
+    }
+
     decreases misplaced(current)
 
     var least = bound[0]
@@ -334,14 +365,20 @@ inline fn carry_forward<T: Any>(
 
     spec was = current
     for k in 0..carriers {
-      invariant is_permutation(records, old records) and is_heading_for(goal, records, current)
-      invariant are_carrying(held, current, next) and misplaced(current) <= misplaced(was) - k
-      invariant is_cached(current, places, held, bound)
+      invariant is_permutation(records, old records)
+      invariant if valid {
+        is_heading_for(goal, records, current) and are_carrying(held, current, next)
+      }
+
+      invariant if valid {
+        misplaced(current) <= misplaced(was) - k and is_cached(current, places, held, bound)
+      }
+
       invariant every j in k..carriers { bound[j] >= next }
 
       place = bound[k]
-      proof shuffles.sending(records, current, held[k])
-      spec current = current.swapped(held[k], place)
+      proof if valid { shuffles.sending(records, current, held[k]) }
+      spec current = if valid { current.swapped(held[k], place) } else { current }
       records.swap(held[k], place)
       bound[k] = places[place]
       places[place] = u16(place)
@@ -349,21 +386,32 @@ inline fn carry_forward<T: Any>(
   }
 
   for k in 0..carriers {
-    invariant every i in 0..places.size { places[i] == current[i] or is_held(held[k..], i) }
+    invariant if valid {
+      every i in 0..places.size { places[i] == current[i] or is_held(held[k..], i) }
+    }
 
     places[held[k]] = u16(bound[k])
   }
 
-  prove places == current
+  prove if valid { places == current }
 }
 
 // Swaps the record at `at` into its place. Returns false if it's there already.
 inline fn send<T: Any>(edit records: [T], edit places: [u16], at: Int) -> Bool {
-  proved require places.size == records.size, is_shuffle(places), 0 <= at < places.size
+  require places.size == records.size, 0 <= at < places.size
+  spec valid = is_shuffle(old places)
   claim is_permutation(records, old records)
-  claim is_heading_for(arranged(old records, old places), records, places)
+  claim if valid {
+    is_heading_for(arranged(old records, old places), records, places)
+  }
+
   claim result == ((old places)[at] != at)
-  claim if result { misplaced(places) < misplaced(old places) } else { places == old places }
+  claim if result {
+    not valid or misplaced(places) < misplaced(old places)
+  } else {
+    places == old places
+  }
+
   claim every i in 0..places.size {
     if i == (old places)[at] { places[i] == i } else { i == at or places[i] == (old places)[i] }
   }
@@ -371,7 +419,7 @@ inline fn send<T: Any>(edit records: [T], edit places: [u16], at: Int) -> Bool {
   place = Int(places[at])
   if place == at { return false }
 
-  proof shuffles.sending(records, places, at)
+  proof if valid { shuffles.sending(records, places, at) }
   records.swap(at, place)
   places.swap(place, at)
   true

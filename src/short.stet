@@ -51,16 +51,15 @@ pub fn sort_positions<T: Any>(
 ) {
   require spare.size == positions.size
   require positions.size <= max_run
-  proved require are_below(positions, records.size)
   spec first = old positions
-  spec valid = is_order(before) and are_rising(first)
-  claim is_permutation(positions, first), are_below(positions, records.size)
+  spec in_range = are_below(first, records.size)
+  spec valid = in_range and is_order(before) and are_rising(first)
+  claim is_permutation(positions, first), if in_range { are_below(positions, records.size) }
   claim if valid { are_in_order(records, positions, before) }
 
   for at in 0..positions.size - 1 by 2 {
-    invariant at % 2 == 0
-      and is_permutation(positions, first)
-      and are_below(positions, records.size)
+    invariant at % 2 == 0 and is_permutation(positions, first)
+    invariant if in_range { are_below(positions, records.size) }
     invariant positions[at..] == first[at..]
     invariant if valid { are_runs(records, positions, first, 2, at, before) }
 
@@ -82,7 +81,8 @@ pub fn sort_positions<T: Any>(
 
   var width = 2
   while width < positions.size {
-    invariant 2 <= width and is_permutation(positions, first) and are_below(positions, records.size)
+    invariant 2 <= width and is_permutation(positions, first)
+    invariant if in_range { are_below(positions, records.size) }
     invariant if valid {
       are_runs(records, positions, first, width, positions.size, before)
     }
@@ -108,11 +108,12 @@ fn merge_round<T: Any>(
   before: fn(T, T) -> Bool,
 ) {
   require target.size == source.size, width >= 1
-  proved require are_below(source, records.size)
-  spec valid = is_order(before)
+  spec in_range = are_below(source, records.size)
+  spec valid = in_range
+    and is_order(before)
     and are_rising(first)
     and are_runs(records, source, first, width, source.size, before)
-  claim is_permutation(target, source), are_below(target, records.size)
+  claim is_permutation(target, source), if in_range { are_below(target, records.size) }
   claim if valid {
     are_runs(records, target, first, 2 * width, source.size, before)
   }
@@ -159,8 +160,8 @@ inline fn merge_halves<T: Any>(
   edit merged: [u16],
   before: fn(T, T) -> Bool,
 ) {
-  proved require merged.size == pair.size, pair.size % 2 == 0, are_below(pair, records.size)
-  spec valid = is_ready(records, pair, pair.size / 2, before)
+  require merged.size == pair.size, pair.size % 2 == 0
+  spec valid = are_below(pair, records.size) and is_ready(records, pair, pair.size / 2, before)
   claim is_permutation(merged, pair)
   claim if valid { are_in_order(records, merged, before) }
 
@@ -218,8 +219,8 @@ inline fn merge_uneven<T: Any>(
   edit merged: [u16],
   before: fn(T, T) -> Bool,
 ) {
-  proved require merged.size == pair.size, middle <= pair.size, are_below(pair, records.size)
-  spec valid = is_ready(records, pair, middle, before)
+  require merged.size == pair.size, middle <= pair.size
+  spec valid = are_below(pair, records.size) and is_ready(records, pair, middle, before)
   claim is_permutation(merged, pair)
   claim if valid { are_in_order(records, merged, before) }
 
