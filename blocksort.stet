@@ -180,7 +180,7 @@ fn block_sort<T: Any>(edit records: [T], run_size: Int, before: fn(T, T) -> Bool
 
   var pairs = body.pairs()
   while pairs.next() is some(pair) {
-    invariant is_permutation(records, old records) and pairs.runs == body
+    invariant is_permutation(records, old records) and pairs.runs == body and pairs.is_valid()
     invariant if is_order(before) {
       are_keys(records[..borrowed], before)
         and pairs.ascend(records, before)
@@ -210,17 +210,22 @@ inline fn merge_sections<T: Any>(
   edit scratch: Scratch,
   before: fn(T, T) -> Bool,
 ) {
-  proved require body.is_valid(), body.end == records.size, 0 <= borrowed <= body.start
-  proved require plan.suits(body, borrowed), (body.end - body.start) % plan.block_size == 0
+  require body.is_valid(), body.end == records.size
+  spec fits = 0 <= borrowed <= body.start
+    and plan.suits(body, borrowed)
+    and (body.end - body.start) % plan.block_size == 0
   spec was = old records
   spec merged = Runs { ..body, width: plan.width }
-  spec valid = is_order(before) and is_sorted_by_runs(was, was, body, borrowed, before)
+  spec valid = fits and is_order(before) and is_sorted_by_runs(was, was, body, borrowed, before)
   claim is_permutation(records, was)
   claim if valid { is_sorted_by_runs(records, was, merged, borrowed, before) }
 
-  proof multiples.multiple_of_multiple(plan.width, body.width, plan.block_size)
+  proof if fits {
+    multiples.multiple_of_multiple(plan.width, body.width, plan.block_size)
+  }
+
   for start in body.start..body.end by plan.width {
-    invariant is_permutation(records, was) and merged.is_boundary(start)
+    invariant is_permutation(records, was), if fits { merged.is_boundary(start) }
     invariant if valid {
       is_same_outside(records, was, body.start, min(start, body.end))
         and merged.ascend(records, body.start, min(start, body.end), before)
@@ -228,7 +233,7 @@ inline fn merge_sections<T: Any>(
     }
 
     section = Runs { ..body, start, end: min(start + plan.width, body.end) }
-    proof {
+    proof if fits {
       multiples.multiple_of_multiple(start - body.start, plan.width, body.width)
       multiples.multiple_of_multiple(start - body.start, plan.width, plan.block_size)
       multiples.multiples_add_up(body.end - body.start, start - body.start, plan.block_size)

@@ -304,15 +304,11 @@ fn Side.other(self) -> Side {
   if self == :left { :right } else { :left }
 }
 
-fn Waiting.end(self) -> Int {
-  proved require @fits(@start, 1 << 56)
-
-  @start + @count * @block_size
-}
+fn Waiting.end(self) -> Int { @start + @count * @block_size }
 
 fn Waiting.earliest_start(self) -> Int {
-  proved require @fits(@start, 1 << 56), @count > 0
-  claim result == @start + @earliest * @block_size, @start <= result <= @stop() - @block_size
+  claim result == @start + @earliest * @block_size
+  claim if @fits(@start, 1 << 56) and @count > 0 { @start <= result <= @stop() - @block_size }
 
   proof scaling_keeps_order(@earliest, @count, @block_size)
   @start + @earliest * @block_size
@@ -320,8 +316,6 @@ fn Waiting.earliest_start(self) -> Int {
 
 // Returns the side whose block goes next. `records` has to stop where the right run does.
 fn Waiting.next_side<T: Any>(self, records: [T], before: fn(T, T) -> Bool) -> Side {
-  proved require @fits(@start, records.size)
-
   if @count == 0 { return :right }
   if @end() == records.size { return :left }
   if before(records[@end()], records[@earliest_start()]) { :right } else { :left }
@@ -329,10 +323,14 @@ fn Waiting.next_side<T: Any>(self, records: [T], before: fn(T, T) -> Bool) -> Si
 
 // Places the earliest waiting block. Its tag is placed too, which is how the tags end up sorted.
 fn Waiting.place_earliest<T: Any>(edit self, edit records: [T], before: fn(T, T) -> Bool) {
-  proved require @fits(@start, records.size), @count > 0
-  claim is_permutation(records, old records), (old self).has_placed(records, old records)
-  claim @follows_placing(old self), 0 <= @earliest < max(@count, 1)
-  claim if is_order(before) { @has_least_tag(records, before) }
+  require @count > 0
+  spec fits = (old self).fits(old @start, records.size)
+  claim is_permutation(records, old records), 0 <= @earliest < max(@count, 1)
+  claim if fits {
+    (old self).has_placed(records, old records) and @follows_placing(old self)
+  }
+
+  claim if fits and is_order(before) { @has_least_tag(records, before) }
 
   proof unfold is_order(before)
   proof scaling_keeps_order(0, @earliest, @block_size)
@@ -349,7 +347,7 @@ fn Waiting.place_earliest<T: Any>(edit self, edit records: [T], before: fn(T, T)
   var least = 0
   for index in 1..@count {
     invariant 0 <= least < index and least < max(@count, 1)
-    invariant if is_order(before) {
+    invariant if fits and is_order(before) {
       every at in @first_tag..@first_tag + min(index, @count) {
         not before(records[at], records[@first_tag + least])
       }
@@ -363,9 +361,11 @@ fn Waiting.place_earliest<T: Any>(edit self, edit records: [T], before: fn(T, T)
 
 // Places the right run's next `size` records ahead of the waiting blocks.
 fn Waiting.let_pass<T: Any>(edit self, edit records: [T], size: Int) {
-  proved require 0 < size <= @block_size, @fits(@start, records.size - size)
-  claim is_permutation(records, old records), (old self).has_let_pass(size, records, old records)
-  claim @follows_passing(old self, size)
+  require 0 < size <= @block_size
+  claim is_permutation(records, old records)
+  claim if (old self).fits(old @start, records.size - size) {
+    (old self).has_let_pass(size, records, old records) and @follows_passing(old self, size)
+  }
 
   proof scaling_keeps_order(0, @count, @block_size)
   if @count > 0 and size == @block_size {

@@ -165,7 +165,7 @@ pub fn merge_all<T: Any>(
   }
 
   while pairs.next() is some(pair) {
-    invariant is_permutation(records, was) and pairs.runs == slots
+    invariant is_permutation(records, was) and pairs.runs == slots and pairs.is_valid()
     invariant if valid {
       table.is_sound(records, before)
         and table.spares(records, was)
@@ -255,7 +255,6 @@ inline fn Table.set_up<T: Any>(
 }
 
 fn Table.block(self, number: Int) -> Span {
-  proved require @fits(1 << 56), 0 <= number < @count
   claim result.start == @block_start(number), result.end == result.start + @block_size
 
   proof unfold @block_start(number)
@@ -270,7 +269,7 @@ fn Table.block(self, number: Int) -> Span {
 }
 
 fn Table.number_in<T: Any>(self, records: [T], slot: Int, before: fn(T, T) -> Bool) -> Int {
-  proved require @fits(records.size), 0 <= slot < @count
+  require 0 <= slot < @count
   claim 0 <= result < @count
   claim if @is_sound(records, before) { result == @numbers(records, before)[slot] } by {
     unfold @is_sound(records, before)
@@ -282,8 +281,9 @@ fn Table.number_in<T: Any>(self, records: [T], slot: Int, before: fn(T, T) -> Bo
 }
 
 fn Table.block_in<T: Any>(self, records: [T], slot: Int, before: fn(T, T) -> Bool) -> Span {
-  proved require @fits(records.size), 0 <= slot < @count
-  claim 0 <= result.start, result.end == result.start + @block_size, result.end <= records.size
+  require 0 <= slot < @count
+  claim result.end == result.start + @block_size
+  claim if @fits(records.size) { 0 <= result.start and result.end <= records.size }
   claim if @is_sound(records, before) { @is_end_of(result, @numbers(records, before), slot) }
 
   @block(@number_in(records, slot, before))
@@ -459,10 +459,11 @@ inline fn Progress.merge_some<T: Any>(
   edit records: [T],
   before: fn(T, T) -> Bool,
 ) {
-  proved require @fits(table, records.size), @is_refilled(), @room() > 0, @rest.start < @rest.end
-  spec valid = (old self).is_sound(table, old records, before)
-  claim is_permutation(records, old records), @fits(table, records.size)
-  claim @rest == old @rest, @next_free == old @next_free, @room() < (old self).room()
+  require @target.start < @target.end, @rest.start < @rest.end
+  spec ready = (old self).fits(table, records.size) and (old self).is_refilled()
+  spec valid = ready and (old self).is_sound(table, old records, before)
+  claim is_permutation(records, old records), @rest == old @rest, @next_free == old @next_free
+  claim if ready { @fits(table, records.size) and @room() < (old self).room() }
   claim if valid {
     @carries_on(records, old self, old records, table, @next_free - 1, before)
   }
@@ -491,9 +492,12 @@ inline fn Progress.refill_left<T: Any>(
   records: [T],
   before: fn(T, T) -> Bool,
 ) {
-  proved require @fits(table, records.size)
-  spec valid = (old self).is_sound(table, records, before)
-  claim @fits(table, records.size), @left_has_ended() or @left.unread.start < @left.unread.end
+  spec ready = (old self).fits(table, records.size)
+  spec valid = ready and (old self).is_sound(table, records, before)
+  claim if ready {
+    @fits(table, records.size) and (@left_has_ended() or @left.unread.start < @left.unread.end)
+  }
+
   claim @rest.end == old @rest.end, @next_free == old @next_free, @target == old @target
   claim if valid {
     @carries_on(records, old self, records, table, table.count, before)
@@ -512,10 +516,11 @@ inline fn Progress.refill_right<T: Any>(
   edit records: [T],
   before: fn(T, T) -> Bool,
 ) {
-  proved require @fits(table, records.size),
-    @left_has_ended() or @left.unread.start < @left.unread.end
-  spec valid = (old self).is_sound(table, old records, before)
-  claim is_permutation(records, old records), @fits(table, records.size), @is_refilled()
+  spec ready = (old self).fits(table, records.size)
+    and ((old self).left_has_ended() or old @left.unread.start < old @left.unread.end)
+  spec valid = ready and (old self).is_sound(table, old records, before)
+  claim is_permutation(records, old records),
+    if ready { @fits(table, records.size) and @is_refilled() }
   claim @rest.end == old @rest.end, @next_free == old @next_free, @target == old @target
   claim if valid {
     @carries_on(records, old self, old records, table, @next_free, before)
@@ -523,15 +528,10 @@ inline fn Progress.refill_right<T: Any>(
 
   if @right.unread.size() > 0 or @rest.right_size() == 0 { return }
   records[table.count + @rest.start..table.count + @rest.middle + 1].rotate_right(1)
-  proof rotating_tags(
-    table,
-    records,
-    old records,
-    @rest.start,
-    @rest.middle,
-    @rest.middle + 1,
-    before,
-  )
+  proof if ready {
+    rotating_tags(table, records, old records, @rest.start, @rest.middle, @rest.middle + 1, before)
+  }
+
   @rest.start += 1
   @rest.middle += 1
   if @rest.right_size() > 0 { @right = table.reader(records, @rest.middle, before) }
@@ -544,8 +544,8 @@ inline fn Progress.refill_right<T: Any>(
 data Reader { unread: Span, to_next: Int }
 
 fn Table.reader<T: Any>(self, records: [T], slot: Int, before: fn(T, T) -> Bool) -> Reader {
-  proved require @fits(records.size), 0 <= slot < @count
-  claim result.fits(self, records.size), result.used(self, false) == 0
+  require 0 <= slot < @count
+  claim if @fits(records.size) { result.fits(self, records.size) }, result.used(self, false) == 0
   claim if @is_sound(records, before) { @is_end_of(result.unread, @numbers(records, before), slot) }
 
   unread = @block_in(records, slot, before)

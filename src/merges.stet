@@ -349,13 +349,14 @@ fn run_lanes<T: Any>(
   runs: ProofOnly<(Span, Span)>,
   before: fn(T, T) -> Bool,
 ) {
-  require target + lane_count * steps <= records.size
+  require target + lane_count * steps <= records.size, steps % 2 == 0
   require lanes[0].is_within(records.size - steps), lanes[1].is_within(records.size - steps)
   require lanes[2].is_within(records.size - steps), lanes[3].is_within(records.size - steps)
-  proved require every k in 0..lane_count { lanes[k].stays_below(records.size - steps) }
+  spec has_room = every k in 0..lane_count { lanes[k].stays_below(records.size - steps) }
   spec job = Job { was: old records, left: runs.0, right: runs.1, target }
-  proved require steps % 2 == 0, job.size() == lane_count * steps
-  spec valid = job.is_valid(before)
+  spec valid = has_room
+    and job.size() == lane_count * steps
+    and job.is_valid(before)
     and every k in 0..lane_count { job.is_aimed(lanes[k], k * steps, (k + 1) * steps, before) }
   claim is_permutation(records, old records)
   claim if valid {
@@ -371,7 +372,10 @@ fn run_lanes<T: Any>(
     invariant c.is_within(limit + step) and d.is_within(limit + step)
     invariant step % 2 == 0
     invariant is_permutation(records, old records)
-    invariant every lane in [a, b, c, d] { 0 <= lane.last_end <= limit }
+    invariant if has_room {
+      every lane in [a, b, c, d] { 0 <= lane.last_end <= limit }
+    }
+
     invariant if valid { job.is_running(records, a, b, c, d, steps, step, before) }
 
     fetched =
@@ -382,7 +386,10 @@ fn run_lanes<T: Any>(
       invariant a.is_within(limit + step + extra) and b.is_within(limit + step + extra)
       invariant c.is_within(limit + step + extra) and d.is_within(limit + step + extra)
       invariant is_permutation(records, old records)
-      invariant every lane in [a, b, c, d] { 0 <= lane.last_end <= limit }
+      invariant if has_room {
+        every lane in [a, b, c, d] { 0 <= lane.last_end <= limit }
+      }
+
       invariant if valid {
         job.is_running(records, a, b, c, d, steps, step + extra, before)
       }

@@ -74,10 +74,15 @@ pub fn Runs.boundary(self, index: Int) -> Int {
 // The runs are spread over the leaves of a full binary tree, so some leaves are empty. The bits of
 // `done` say which of its nodes are ready, so there's no need for recursion or a stack.
 pub type Pairs { pub readonly runs: Runs, count: Int, depth: Int, done: Int = 2, half: Int = 1 }
-  claim 0 <= @depth <= 57 and is_tree(@runs, 1 << @depth) and @count == @runs.exact_count()
-  claim is_node(@done, @half)
+
+pub spec fn Pairs.is_valid(self) -> Bool {
+  0 <= @depth <= 57
+    and is_tree(@runs, 1 << @depth)
+    and @count == @runs.exact_count()
+    and is_node(@done, @half)
     and @done <= (1 << @depth) + 2
     and (@done <= 1 << @depth or @half == 1)
+}
 
 // The range is one run, once the pairs that were given so far have been merged.
 pub spec fn Pairs.has_run(self, start: Int, end: Int) -> Bool {
@@ -100,7 +105,7 @@ pub spec fn Pairs.work_left(self) -> Int {
 
 pub fn Runs.pairs(self) -> Pairs {
   require @is_valid()
-  claim result.runs == self
+  claim result.runs == self, result.is_valid()
   claim every start: Int, end: Int {
     if result.has_run(start, end) { @has_run(start, end) }
   }
@@ -118,8 +123,9 @@ pub fn Runs.pairs(self) -> Pairs {
 }
 
 pub fn Pairs.next(edit self) -> Pair? {
-  claim @runs == old @runs
-  claim if result is some(pair) {
+  spec valid = (old self).is_valid()
+  claim @runs == old @runs, if valid { @is_valid() }
+  claim if valid and result is some(pair) {
     @runs.start <= pair.start < pair.middle < pair.end <= @runs.end
       and @work_left() < (old self).work_left()
       and (old self).has_run(pair.start, pair.middle)
@@ -130,17 +136,22 @@ pub fn Pairs.next(edit self) -> Pair? {
             or ((old self).has_run(start, end) and (end <= pair.start or pair.end <= start))
         }
       }
-  } else {
+  }
+
+  claim if valid and result is none {
     @runs.start == @runs.end or (old self).has_run(@runs.start, @runs.end)
   }
 
   leaves = 1 << @depth
   var done = @done, half = @half
   while done <= leaves {
-    invariant is_node(done, half) and done <= leaves + 2 and (done <= leaves or half == 1)
-    invariant @done < done or (@done == done and @half <= half)
+    invariant if valid {
+      is_node(done, half) and done <= leaves + 2 and (done <= leaves or half == 1)
+    }
+
+    invariant if valid { @done < done or (@done == done and @half <= half) }
     invariant every start: Int, end: Int {
-      if is_run(@runs, leaves, done, half, start, end) {
+      if valid and is_run(@runs, leaves, done, half, start, end) {
         is_run(@runs, leaves, @done, @half, start, end)
       }
     }
@@ -148,12 +159,12 @@ pub fn Pairs.next(edit self) -> Pair? {
     decreases (leaves - done, done - half)
 
     if done & (2 * half - 1) != 0 {
-      proof passing_runs(@runs, leaves, done, half)
+      proof if valid { passing_runs(@runs, leaves, done, half) }
       (done, half) = (done + 2, 1)
       continue
     }
 
-    proof joining_runs(@runs, leaves, done, half)
+    proof if valid { joining_runs(@runs, leaves, done, half) }
     pair = Pair {
       start: @leaf_boundary(done - 2 * half),
       middle: @leaf_boundary(done - half),
@@ -167,16 +178,16 @@ pub fn Pairs.next(edit self) -> Pair? {
     }
   }
 
-  proof last_run(@runs, leaves, done, half)
+  proof if valid { last_run(@runs, leaves, done, half) }
   none
 }
 
 fn Pairs.leaf_boundary(self, leaf: Int) -> Int {
-  proved require 0 <= leaf <= 1 << @depth
-  claim result == leaf_start(@runs, 1 << @depth, leaf)
+  spec valid = @is_valid() and 0 <= leaf <= 1 << @depth
+  claim if valid { result == leaf_start(@runs, 1 << @depth, leaf) }
 
-  proof scaling_keeps_order(leaf, 1 << @depth, @count)
-  prove 0 <= leaf * @count / (1 << @depth) <= @count
+  proof if valid { scaling_keeps_order(leaf, 1 << @depth, @count) }
+  prove if valid { 0 <= leaf * @count / (1 << @depth) <= @count }
   @runs.boundary(Int((i128(leaf) * @count) >> @depth))
 }
 
@@ -210,7 +221,7 @@ pub fn sort_without_keys<T: Any>(
 
   var pairs = runs.pairs()
   while pairs.next() is some(pair) {
-    invariant is_permutation(records, old records) and pairs.runs == runs
+    invariant is_permutation(records, old records) and pairs.runs == runs and pairs.is_valid()
     invariant if is_order(before) {
       pairs.ascend(records, before) and sort_alike(records, old records, before)
     }
