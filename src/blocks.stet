@@ -310,7 +310,7 @@ fn Waiting.earliest_start(self) -> Int {
   claim result == @start + @earliest * @block_size
   claim if @fits(@start, 1 << 56) and @count > 0 { @start <= result <= @stop() - @block_size }
 
-  proof scaling_keeps_order(@earliest, @count, @block_size)
+  proof if @block_size > 0 { scaling_keeps_order(@earliest, @count, @block_size) }
   @start + @earliest * @block_size
 }
 
@@ -333,8 +333,8 @@ fn Waiting.place_earliest<T: Any>(edit self, edit records: [T], before: fn(T, T)
   claim if fits and is_order(before) { @has_least_tag(records, before) }
 
   proof unfold is_order(before)
-  proof scaling_keeps_order(0, @earliest, @block_size)
-  proof scaling_keeps_order(@earliest, @count, @block_size)
+  proof if fits { scaling_keeps_order(0, @earliest, @block_size) }
+  proof if fits { scaling_keeps_order(@earliest, @count, @block_size) }
   if @earliest > 0 {
     moves.swap_ranges(edit records, @start, @earliest_start(), @block_size)
     records.swap(@first_tag, @first_tag + @earliest)

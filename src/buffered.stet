@@ -258,7 +258,6 @@ fn Table.block(self, number: Int) -> Span {
   claim result.start == @block_start(number), result.end == result.start + @block_size
 
   proof unfold @block_start(number)
-  proof scaling_keeps_order(number, @count, @block_size)
   start = if number < free_count {
     2 * @count + number * @block_size
   } else {

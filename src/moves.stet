@@ -243,14 +243,17 @@ pub fn permute<T: Any>(edit records: [T], edit places: [u16]) {
     next += 1
   }
 
-  while next <= places.size {
+  // The counts only run out if `places` has a position twice. They end the loops even then.
+  var rounds_left = 2 * places.size + 1
+  while rounds_left > 0 and next <= places.size {
     invariant is_permutation(records, old records)
     invariant if valid {
       is_heading_for(goal, records, places) and are_carrying(held, places, next)
     }
 
-    decreases places.size - next + misplaced(places)
+    invariant if valid { places.size - next + misplaced(places) < rounds_left }
 
+    rounds_left -= 1
     spec work_left = misplaced(places) - next
     carry_forward(edit records, edit places, held, next)
     spec stuck = places
@@ -272,14 +275,17 @@ pub fn permute<T: Any>(edit records: [T], edit places: [u16]) {
 
       at = held[k]
       spec was = places
-      while Int(places[at]) < next and send(edit records, edit places, at) {
+      var sends_left = places.size + 1
+      while sends_left > 0 and Int(places[at]) < next and send(edit records, edit places, at) {
         invariant is_permutation(records, old records)
         invariant if valid {
           is_heading_for(goal, records, places) and are_carrying(held, places, next)
         }
 
         invariant if valid { places == was or misplaced(places) < misplaced(was) }
-        decreases misplaced(places)
+        invariant if valid { misplaced(places) < sends_left }
+
+        sends_left -= 1
       }
 
       if places[at] == at {
@@ -296,13 +302,16 @@ pub fn permute<T: Any>(edit records: [T], edit places: [u16]) {
       is_heading_for(goal, records, places) and is_placed_below(places, held[k..], next)
     }
 
-    while send(edit records, edit places, held[k]) {
+    var sends_left = places.size + 1
+    while sends_left > 0 and send(edit records, edit places, held[k]) {
       invariant is_permutation(records, old records)
       invariant if valid {
         is_heading_for(goal, records, places) and is_placed_below(places, held[k..], next)
       }
 
-      decreases misplaced(places)
+      invariant if valid { misplaced(places) < sends_left }
+
+      sends_left -= 1
     }
   }
 
@@ -347,17 +356,16 @@ inline fn carry_forward<T: Any>(
   spec goal = arranged(records, places)
   var bound = [0; carriers]
   for k in 0..carriers { bound[k] = places[held[k]] }
-  loop {
+  for round in 0..places.size + 1 {
     invariant is_permutation(records, old records)
     invariant if valid {
       is_heading_for(goal, records, current) and are_carrying(held, current, next)
     }
 
     invariant if valid {
-      misplaced(current) <= misplaced(old places) and is_cached(current, places, held, bound)
+      misplaced(current) <= misplaced(old places) - round
+        and is_cached(current, places, held, bound)
     }
-
-    decreases misplaced(current)
 
     var least = bound[0]
     for k in 1..carriers { least = min(least, bound[k]) }
@@ -406,11 +414,8 @@ inline fn send<T: Any>(edit records: [T], edit places: [u16], at: Int) -> Bool {
   }
 
   claim result == ((old places)[at] != at)
-  claim if result {
-    not valid or misplaced(places) < misplaced(old places)
-  } else {
-    places == old places
-  }
+  claim if not result { places == old places }
+  claim if valid and result { misplaced(places) < misplaced(old places) }
 
   claim every i in 0..places.size {
     if i == (old places)[at] { places[i] == i } else { i == at or places[i] == (old places)[i] }
