@@ -1,4 +1,7 @@
 import random
+import ./src/buffered
+import ./src/short
+import ./src/stable { sort_in_runs }
 
 // The serial number tells apart records with equal keys.
 data Record { key: Int, serial: Int }

@@ -1,7 +1,9 @@
 // A generic function is only checked for the types and comparisons that it's given. These calls
-// give the sort the ones that matter, beyond the Ints that it's checked for anyway.
+// give the sort the ones that matter, beyond the Ints that it's checked for anyway. Claims about
+// the order call `stable`, since blocksort's own calls hide the comparison from a proof.
 import ./blocksort
 import ./src/proofs/order { is_order }
+import ./src/stable
 
 // A record that owns memory, so copying or dropping one would use the heap.
 pub data Row { name: Text, tags: List<Text> }
@@ -32,7 +34,7 @@ pub fn sort_numbers(edit numbers: [Int]) {
   claim terminates
   claim every at in 1..numbers.size { numbers[at - 1] <= numbers[at] }
 
-  blocksort.sort(edit numbers)
+  stable.sort(edit numbers)
 }
 
 pub fn sort_by_any_key(edit records: [Int], key: fn(Int) -> Int) {
@@ -40,7 +42,7 @@ pub fn sort_by_any_key(edit records: [Int], key: fn(Int) -> Int) {
   claim terminates
   claim every at in 1..records.size { key(records[at - 1]) <= key(records[at]) }
 
-  blocksort.sort_by(edit records, key)
+  stable.sort_by(edit records, key)
 }
 
 // A NaN goes last, and doesn't leave the other records out of order.
@@ -49,7 +51,7 @@ pub fn sort_by_weight(edit records: [Int], weight: fn(Int) -> F64) {
     weight(records[j]).is_nan() or weight(records[i]) <= weight(records[j])
   }
 
-  blocksort.sort_by(edit records, weight)
+  stable.sort_by(edit records, weight)
 }
 
 pub data Scan { item: Int, time: Int }
@@ -65,7 +67,7 @@ pub fn sort_scans(edit scans: [Scan]) {
     }
   }
 
-  blocksort.sort_by(edit scans, scan => scan.item)
+  stable.sort_by(edit scans, scan => scan.item)
 }
 
 pub fn sort_by_any_comparison(edit records: [Int], before: fn(Int, Int) -> Bool) {
@@ -76,7 +78,14 @@ pub fn sort_by_any_comparison(edit records: [Int], before: fn(Int, Int) -> Bool)
     records.sorted(before) and keeps_ties(records, old records, before)
   }
 
-  blocksort.sort_with(edit records, before)
+  stable.sort_with(edit records, before)
+}
+
+// The order is proved for texts and lists as keys too.
+pub fn sort_in_order(edit texts: [Text], edit rows: [Row]) {
+  stable.sort(edit texts)
+  stable.sort_by(edit rows, row => row.name[..])
+  stable.sort_with(edit rows, (a, b) => a.tags < b.tags)
 }
 
 // This comparison ignores the records and reads its answers from a list. So it stands for every one

@@ -1,4 +1,4 @@
-part of blocksort
+part of stable
 
 // Records that strictly descend have no ties, so reversing them is a stable sort.
 proof fn reversing<T: Any>(now: [T], was: [T], before: fn(T, T) -> Bool) {
