@@ -3,6 +3,7 @@
 # their own to reach into the sort. Run it at the top of the package, on a quiet machine.
 set -eu
 . test/lib/release.sh
+time_limit=60
 
 # Releases a program as it is, and again with a claim that has nothing to do with sorting.
 release_both_ways() {

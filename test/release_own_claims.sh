@@ -4,9 +4,6 @@
 set -eu
 . test/lib/release.sh
 
-# This leaves room for the scripts that run beside it. slow/release_kinds.sh holds it to a minute.
-time_limit=240
-
 release own_claims '[1, 4] 24' <<'END'
 import shop/blocksort
 
