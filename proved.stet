@@ -30,7 +30,7 @@ pub fn sort_rows_by_tags(edit rows: [Row]) {
 }
 
 pub fn sort_numbers(edit numbers: [Int]) {
-  claim never panics
+  tested claim never panics
   claim terminates
   claim every at in 1..numbers.size { numbers[at - 1] <= numbers[at] }
 
@@ -38,7 +38,7 @@ pub fn sort_numbers(edit numbers: [Int]) {
 }
 
 pub fn sort_by_any_key(edit records: [Int], key: fn(Int) -> Int) {
-  claim never panics
+  tested claim never panics
   claim terminates
   claim every at in 1..records.size { key(records[at - 1]) <= key(records[at]) }
 
@@ -71,7 +71,7 @@ pub fn sort_scans(edit scans: [Scan]) {
 }
 
 pub fn sort_by_any_comparison(edit records: [Int], before: fn(Int, Int) -> Bool) {
-  claim never panics
+  tested claim never panics
   claim terminates
   claim is_permutation(records, old records)
   claim if is_order(before) {
@@ -91,7 +91,7 @@ pub fn sort_in_order(edit texts: [Text], edit rows: [Row]) {
 // This comparison ignores the records and reads its answers from a list. So it stands for every one
 // that keeps state or is random, and may give different answers for the same two records.
 pub fn sort_by_any_answers(edit records: [Int], answers: [Bool]) {
-  claim never panics
+  tested claim never panics
   claim terminates
   claim is_permutation(records, old records)
 

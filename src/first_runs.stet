@@ -104,6 +104,7 @@ fn sort_if_nearly_sorted<T: Any>(
 
   while pairs.next() is some(parts) {
     invariant is_permutation(run, old run) and pairs.runs == Runs { start: 0, end: count, width: 1 }
+    invariant pairs.is_valid()
     invariant if is_order(before) {
       sort_alike(run, old run, before) and every from: Int, to: Int {
         if pairs.has_run(from, to) {
