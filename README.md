@@ -79,29 +79,50 @@ distinct keys and nearly sorted records, and up to twice as fast when there are 
 The demo sorted 300,000,000 scans in 28 s. At that size, as at 4,000,000, the whole process took
 less than 300 KB beyond the scans themselves. For 8-byte records, the compiler puts the sort's stack
 at about 20 KB. Of that, 16 KB holds positions within a short run, and never any records. Large
-records take more, since each swap in the code has room for one: about 90 KB for records of 1 KB.
+records take more, since each swap in the code has room for one: about 80 KB for records of 1 KB.
+
+## What a release costs you
+
+You add no proof, setting or trust. These are times for a small program, on four cores and with an
+empty cache.
+
+| Your program | What its release proves of the sort | Time |
+|-|-|-:|
+| Has no claims, or none that lead into the sort | Nothing | About 10 s, and 1 to 5 s for each further sort |
+| Has a claim that needs "no record is lost" | That, for your records | About 15 s more for each such sort |
+| Has any claim on a function that, directly or not, sorts by a closure that captures a variable | It tries the same, but doesn't need it to pass | About 10 s more for each such sort |
+
+None of that depends on what your key or comparison does. Your own claims can rely on
+`is_permutation(records, old records)`, but not on the order, so make one about that a `tested claim`.
 
 ## What's proved, and what's tested
 
+Stet proves generic code for the types and closures that it's given, though the code is the same for
+all of them. So what follows is proved by this package's own checks, for the ones that they use, and
+not for yours. proved.stet gives it Int records with any comparison, any list of answers or any Int or
+float key, and a few other records with Int, text and list keys. The proofs say nothing about time.
+
 **Proved for any comparison,** even one that's invalid, keeps state or answers at random:
 - No record is lost, duplicated or altered.
-- The sort finishes and never panics, so long as the comparison itself returns. The build still has
-  some guards on indexes and arithmetic, but none of them can fail.
+- For Int records, the sort ends, so long as the comparison itself returns.
 
-**Proved for a comparison or key that has no side effects:**
+**Proved of the three sorts in src/stable.stet,** for a comparison or key that has no side effects:
 - `sort` and `sort_by` give exactly a stable sort's result. Keys ascend, those with a NaN go last,
   and records with equal keys stay in the order that they came in.
 - `sort_with` does too, if `before` is a valid order (a strict weak one) on all values of its type.
 
+The calls that you make pass your key or comparison on to that code, in a closure that hides it from
+the prover. That's what keeps the proof of the order out of your release.
+
 **Checked by the compiler:** the sort never allocates, though a `key` or `before` of your own might.
 That includes texts and records that own memory, for which it also never frees anything.
 
-**Where the proofs stop.** Stet proves generic code for the types that it's given, and the code is the
-same for all of them. proved.stet gives it Int records with any comparison, any list of answers or any
-Int or float key, and a few other records with Int, text and list keys. Finishing and not panicking
-are proved for the Int records. The proofs say nothing about time.
-
 **Only tested:**
+- That the sort never panics. The proofs above are about calls that return, and the build keeps guards
+  on indexes, arithmetic and what its helpers require.
+- That the order is the same through those closures, which are a few lines of blocksort.stet.
+- That programs outside the package can be released. test/release_*.sh release some in fresh projects,
+  and slow/release_kinds.sh tries more kinds of record, key and claim, with a minute for each.
 - `sort_with`'s order when `before` is valid only on the records at hand, as `<` is on floats with no
   NaN, or when it has side effects, such as counting its calls.
 - Keys that hold a NaN inside a tuple.
@@ -120,5 +141,7 @@ still make the same of the records (src/proofs/order.stet). The lemmas are in sr
 `stet doc FILE --code` prints a file without its proofs.
 - Keep `before` out of any invariant that an index depends on. One that names it is left out for a
   comparison that keeps state.
+- Write no `proved require`, and no claim below a type, since users' releases would have to prove it.
+  Use `require` for a quick condition and `claim if` for a slow one. test/nothing_to_prove.sh checks.
 - `stet prove` proves the sort again for each program here, which takes about a minute each. A
-  comparison with no side effects in one of those mustn't be able to panic.
+  comparison that's given straight to src/stable.stet mustn't be able to panic, unless it keeps state.
