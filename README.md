@@ -91,6 +91,7 @@ empty cache.
 | Has no claims, or none that lead into the sort | Nothing | About 10 s, and 1 to 5 s for each further sort |
 | Has a claim that needs "no record is lost" | That, for your records | About 15 s more for each such sort |
 | Has any claim on a function that, directly or not, sorts by a closure that captures a variable | It tries the same, but doesn't need it to pass | About 10 s more for each such sort |
+| Sorts records whose type has a claim | That the sort keeps that claim | About a minute in all |
 
 None of that depends on what your key or comparison does. Your own claims can rely on
 `is_permutation(records, old records)`, but not on the order, so make one about that a `tested claim`.
@@ -122,7 +123,7 @@ That includes texts and records that own memory, for which it also never frees a
   on indexes, arithmetic and what its helpers require.
 - That the order is the same through those closures, which are a few lines of blocksort.stet.
 - That programs outside the package can be released. test/release_*.sh release some in fresh projects,
-  and slow/release_kinds.sh tries more kinds of record, key and claim, with a minute for each.
+  and slow/release_kinds.sh tries more kinds of record, key and claim, with about a minute for each.
 - `sort_with`'s order when `before` is valid only on the records at hand, as `<` is on floats with no
   NaN, or when it has side effects, such as counting its calls.
 - Keys that hold a NaN inside a tuple.

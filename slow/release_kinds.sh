@@ -64,19 +64,6 @@ fn main() {
 }
 END
 
-release claim_on_the_record '[2, 1]' <<'END'
-import shop/blocksort
-
-type Lot { low: Int, high: Int }
-  claim @low <= @high
-
-fn main() {
-  var lots = [Lot { low: 1, high: 9 }, Lot { low: 2, high: 3 }]
-  blocksort.sort_by(edit lots, lot => lot.high * lot.low)
-  Console.print("{lots.map(lot => lot.low)}")
-}
-END
-
 release claim_in_the_key '[1, -2, 3]' <<'END'
 import shop/blocksort
 
@@ -111,5 +98,21 @@ fn main() {
   var scans = [(2.5, 10), (0.5, 1), (2.5, 4)].map(((weight, quantity)) => Scan { weight, quantity })
   sort_by_weight(edit scans)
   Console.print("{scans.map(scan => scan.quantity)}")
+}
+END
+
+# This has to prove that every step of the sort keeps the claim, which takes about a minute.
+time_limit=90
+
+release claim_on_the_record '[2, 1]' <<'END'
+import shop/blocksort
+
+type Lot { low: Int, high: Int }
+  claim @low <= @high
+
+fn main() {
+  var lots = [Lot { low: 1, high: 9 }, Lot { low: 2, high: 3 }]
+  blocksort.sort_by(edit lots, lot => lot.high * lot.low)
+  Console.print("{lots.map(lot => lot.low)}")
 }
 END
