@@ -91,7 +91,7 @@ empty cache.
 | Has no claims, or none that lead into the sort | Nothing | About 10 s, and 1 to 5 s for each further sort |
 | Has a claim that needs "no record is lost" | That, for your records | About 15 s more for each such sort |
 | Has any claim on a function that, directly or not, sorts by a closure that captures a variable | It tries the same, but doesn't need it to pass | About 10 s more for each such sort |
-| Sorts records whose type has a claim | That the sort keeps that claim | About a minute in all |
+| Sorts records whose type has a claim | That the sort keeps that claim | 50 to 70 s in all |
 
 None of that depends on what your key or comparison does. Your own claims can rely on
 `is_permutation(records, old records)`, but not on the order, so make one about that a `tested claim`.
