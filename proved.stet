@@ -1,6 +1,10 @@
 // A generic function is only checked for the types and comparisons that it's given. These calls
 // give the sort the ones that matter, beyond the Ints that it's checked for anyway. Claims about
 // the order call `stable`, since blocksort's own calls hide the comparison from a proof.
+
+// A user's program may say this, and it then covers each of the sort's loops.
+must terminate
+
 import ./blocksort
 import ./src/proofs/order { is_order }
 import ./src/stable
