@@ -123,6 +123,7 @@ pub fn Runs.pairs(self) -> Pairs {
 }
 
 pub fn Pairs.next(edit self) -> Pair? {
+  require @half >= 1
   spec valid = (old self).is_valid()
   claim @runs == old @runs, if valid { @is_valid() }
   claim if valid and result is some(pair) {
@@ -145,6 +146,7 @@ pub fn Pairs.next(edit self) -> Pair? {
   leaves = 1 << @depth
   var done = @done, half = @half
   while done <= leaves {
+    invariant half >= 1
     invariant if valid {
       is_node(done, half) and done <= leaves + 2 and (done <= leaves or half == 1)
     }
@@ -156,7 +158,8 @@ pub fn Pairs.next(edit self) -> Pair? {
       }
     }
 
-    decreases (leaves - done, done - half)
+    // This has to fall even if the Pairs isn't valid, or a user couldn't say `must terminate`.
+    decreases (leaves - done, Int.max_value() - half)
 
     if done & (2 * half - 1) != 0 {
       proof if valid { passing_runs(@runs, leaves, done, half) }
