@@ -105,7 +105,10 @@ float key, and a few other records with Int, text and list keys. The proofs say 
 
 **Proved for any comparison,** even one that's invalid, keeps state or answers at random:
 - No record is lost, duplicated or altered.
-- For Int records, the sort ends, so long as the comparison itself returns.
+- The sort ends, so long as the comparison itself returns.
+- `sort_with` never panics on Int records, unless the comparison does. slow/never_panics.sh proves
+  that, and `stet prove` doesn't, so the gate only tests it. The other proofs are about calls that
+  return. Your build still keeps its guards on indexes, arithmetic and what the helpers require.
 
 **Proved of the three sorts in src/stable.stet,** for a comparison or key that has no side effects:
 - `sort` and `sort_by` give exactly a stable sort's result. Keys ascend, those with a NaN go last,
@@ -119,8 +122,7 @@ the prover. That's what keeps the proof of the order out of your release.
 That includes texts and records that own memory, for which it also never frees anything.
 
 **Only tested:**
-- That the sort never panics. The proofs above are about calls that return, and the build keeps guards
-  on indexes, arithmetic and what its helpers require.
+- That `sort` and `sort_by` never panic, and that `sort_with` doesn't on other records.
 - That the order is the same through those closures, which are a few lines of blocksort.stet.
 - That programs outside the package can be released. test/release_*.sh release some in fresh projects,
   and slow/release_kinds.sh tries more kinds of record, key and claim, with about a minute for each.
@@ -144,5 +146,7 @@ still make the same of the records (src/proofs/order.stet). The lemmas are in sr
   comparison that keeps state.
 - Write no `proved require`, and no claim below a type, since users' releases would have to prove it.
   Use `require` for a quick condition and `claim if` for a slow one. test/nothing_to_prove.sh checks.
+- If a helper would panic without a slow condition, also put that in a comment that starts "Callers
+  ensure:". slow/never_panics.sh proves those, so run it after any change to the sort.
 - `stet prove` proves the sort again for each program here, which takes about a minute each. A
   comparison that's given straight to src/stable.stet mustn't be able to panic, unless it keeps state.

@@ -197,6 +197,8 @@ pub fn sort<T: Any>(
 pub fn hold_only<T: Any>(keys: [T], run: [T], ends: [u16], before: fn(T, T) -> Bool) -> Bool {
   require ends.size == keys.size, keys.size >= 1, run.size >= 1
 
+  // Callers ensure: every bucket in 0..ends.size { ends[bucket] <= run.size }
+
   // An empty bucket has no last record, so it's given the one before it, which passes.
   var has_stranger = before(run[0], keys[0])
   for bucket, end in ends {
@@ -264,6 +266,8 @@ fn count_buckets<T: Any>(
 // Turns each record's bucket into its place, and each bucket's count into its end.
 fn assign_places(edit buckets: [u16], edit counts: [u16]) {
   require buckets.size <= short.max_run
+
+  // Callers ensure: are_below(buckets, counts.size), are_counts(counts, buckets, buckets.size)
   spec was = old buckets
   spec valid = are_below(was, counts.size) and are_counts(old counts, was, was.size)
   claim if valid {

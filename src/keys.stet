@@ -196,6 +196,7 @@ fn find_new<T: Any>(keys: [T], batch: [T], edit scratch: Scratch, before: fn(T, 
 
 // Keeps only the first of each streak of positions whose records tie, and returns how many it kept.
 fn drop_repeats<T: Any>(batch: [T], edit positions: [u16], before: fn(T, T) -> Bool) -> Int {
+  // Callers ensure: are_below(positions, batch.size)
   spec was = old positions
   spec are_picks = are_below(was, batch.size) and are_distinct(was)
   spec valid = are_picks and is_order(before) and have_ties_in_order(was, batch, before)
@@ -257,6 +258,9 @@ fn drop_repeats<T: Any>(batch: [T], edit positions: [u16], before: fn(T, T) -> B
 // The others keep theirs.
 fn bring_forward<T: Any>(edit batch: [T], count: Int, edit scratch: Scratch) {
   require 0 <= count <= batch.size <= short.max_run
+
+  // Callers ensure: are_below(scratch.spare[..count], batch.size)
+  // Callers ensure: are_distinct(scratch.spare[..count])
   spec chosen = (old scratch.spare)[..count]
   spec valid = are_below(chosen, batch.size) and are_distinct(chosen)
   claim is_permutation(batch, old batch), if valid { is_brought_forward(batch, old batch, chosen) }

@@ -219,6 +219,8 @@ const carriers = 4
 // Moves each record to its place. `places` has to hold each position once, and ends up ascending.
 pub fn permute<T: Any>(edit records: [T], edit places: [u16]) {
   require places.size == records.size <= 1 << 16
+
+  // Callers ensure: is_shuffle(places)
   spec valid = is_shuffle(old places)
   claim is_permutation(records, old records)
   claim if valid {
@@ -337,6 +339,8 @@ inline fn carry_forward<T: Any>(
   next: Int,
 ) {
   require places.size == records.size <= 1 << 16, next <= places.size
+
+  // Callers ensure: is_shuffle(places), are_carrying(held, places, next)
   spec valid = is_shuffle(old places) and are_carrying(held, old places, next)
   claim is_permutation(records, old records)
   claim if valid {

@@ -124,6 +124,8 @@ pub fn Runs.pairs(self) -> Pairs {
 
 pub fn Pairs.next(edit self) -> Pair? {
   require @half >= 1
+
+  // Callers ensure: @is_valid()
   spec valid = (old self).is_valid()
   claim @runs == old @runs, if valid { @is_valid() }
   claim if valid and result is some(pair) {

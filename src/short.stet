@@ -51,6 +51,8 @@ pub fn sort_positions<T: Any>(
 ) {
   require spare.size == positions.size
   require positions.size <= max_run
+
+  // Callers ensure: are_below(positions, records.size)
   spec first = old positions
   spec in_range = are_below(first, records.size)
   spec valid = in_range and is_order(before) and are_rising(first)
@@ -108,6 +110,8 @@ fn merge_round<T: Any>(
   before: fn(T, T) -> Bool,
 ) {
   require target.size == source.size, width >= 1
+
+  // Callers ensure: are_below(source, records.size)
   spec in_range = are_below(source, records.size)
   spec valid = in_range
     and is_order(before)

@@ -196,6 +196,9 @@ inline fn merge_sections<T: Any>(
   before: fn(T, T) -> Bool,
 ) {
   require body.is_valid(), body.end == records.size
+
+  // Callers ensure: 0 <= borrowed <= body.start, plan.suits(body, borrowed)
+  // Callers ensure: (body.end - body.start) % plan.block_size == 0
   spec fits = 0 <= borrowed <= body.start
     and plan.suits(body, borrowed)
     and (body.end - body.start) % plan.block_size == 0

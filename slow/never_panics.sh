@@ -1,0 +1,34 @@
+#!/bin/sh
+# Proves that no comparison can make the sort panic. Run it at the top of the package, after any
+# change to the sort. It takes about four minutes with an empty cache.
+#
+# The proof needs some helpers to have a `proved require`, which the package can't ship, since users'
+# releases would have to prove it too. So each is a comment that starts "Callers ensure:", and this
+# turns them into the real thing in a copy. A `proved require` never runs, so the code is the same.
+set -eu
+
+copy=$(mktemp -d)
+trap 'rm -rf "$copy"' EXIT
+cp -R package.stet blocksort.stet src proofs "$copy"
+for file in src/*.stet; do
+  sed 's|^  // Callers ensure: |  proved require |' "$file" > "$copy/$file"
+done
+
+cd "$copy"
+cat > never_panics.stet <<'END'
+import ./blocksort
+
+// The sort only learns about the records from the answers, so this stands for every comparison.
+pub fn sort_by_any_answers(edit records: [Int], answers: [Bool]) {
+  claim never panics
+
+  var asked = 0
+  blocksort.sort_with(edit records, (_, _) => {
+    answer = answers.get(asked) else return false
+    asked += 1
+    answer
+  })
+}
+END
+
+stet prove --thorough never_panics.stet
