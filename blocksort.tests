@@ -84,6 +84,43 @@ test "keys with a NaN go last, in their original order, as they do in std's sort
   expect records == expected
 }
 
+// Ints that tie are identical, so they can't show whether `sort` is stable. These floats can.
+const signed_floats = [0.0, -0.0, 1.5, F64.from_bits(0x7ff8 << 48), F64.from_bits(0x7ff9 << 48)]
+
+test "sort keeps the order of floats that tie, and puts NaNs last" {
+  set_time_limit(120s)
+  size = each(5, 30, 200, 3 * short.max_run + 1500)
+  var floats = random_keys(size, signed_floats.size, 1).map(key => signed_floats[key])
+  expected = floats.filter(x => x == 0.0) + floats.filter(x => x > 0.0) + floats.filter(F64.is_nan)
+  sort(edit floats)
+  expect floats.map(F64.bits) == expected.map(F64.bits)
+}
+
+test "a comparison sorts stably if it's valid on the records at hand, and has side effects" {
+  set_time_limit(120s)
+  size = each(30, 200, 3 * short.max_run + 1500)
+  var records = numbered(random_keys(size, each(12, 700), 1)), calls = 0
+  expected = plain_sort(records)
+
+  // This would be invalid if any key were negative, since the root of that is a NaN.
+  sort_with(edit records, (a, b) => {
+    calls += 1
+    F64(a.key).sqrt() < F64(b.key).sqrt()
+  })
+
+  expect records == expected
+  expect calls >= size - 1
+}
+
+test "records that own memory sort stably at a size that borrows keys" {
+  set_time_limit(120s)
+  keys = random_keys(3 * short.max_run + 1500, each(12, 100_000), 1)
+  var lines = numbered(keys).map(record => ("item {record.key}", "scan {record.serial}"))
+  expected = lines.sorted_by(line => line.0[..])
+  sort_by(edit lines, line => line.0[..])
+  expect lines == expected
+}
+
 unique type Voucher { number: Int }
 
 test "records that can't be copied can still be sorted" {
