@@ -31,4 +31,5 @@ pub fn sort_by_any_answers(edit records: [Int], answers: [Bool]) {
 }
 END
 
-stet prove --thorough never_panics.stet
+# If the claim is false, the search can go on for a long time.
+stet prove --time-limit 600 never_panics.stet
