@@ -33,6 +33,10 @@ is called at every comparison, so keep it cheap, and borrow a text key, as in `r
 In `sort` and `sort_by`, a key that is or contains a NaN goes last. If `before` isn't a valid order,
 the records end up in an unspecified order, but all of them are still there.
 
+To find NaNs, `sort` and `sort_by` read the whole of both keys at each comparison. If a key is a long
+list of floats or texts with no NaN, use `sort_with` and `<`. For lists of 100, that's about 15 times
+as fast.
+
 ## The demo
 
 demo/main.stet is a stocktaking wand that fills its memory with scans, sorts them by item, and
@@ -79,7 +83,8 @@ distinct keys and nearly sorted records, and up to twice as fast when there are 
 The demo sorted 300,000,000 scans in 28 s. At that size, as at 4,000,000, the whole process took
 less than 300 KB beyond the scans themselves. For 8-byte records, the compiler puts the sort's stack
 at about 20 KB. Of that, 16 KB holds positions within a short run, and never any records. Large
-records take more, since each swap in the code has room for one: about 80 KB for records of 1 KB.
+records take more, since each swap in the code has room for one: about 80 KB for records of 1 KB,
+1 MB for 16 KB and 30 MB for 1 MB. At 4 MB the program doesn't build, so put such records in a `Box`.
 
 ## What a release costs you
 
@@ -91,10 +96,13 @@ empty cache.
 | Has no claims, or none that lead into the sort | Nothing | About 10 s, and 1 to 5 s for each further sort |
 | Has a claim that needs "no record is lost" | That, for your records | About 15 s more for each such sort |
 | Has any claim on a function that, directly or not, sorts by a closure that captures a variable | It tries the same, but doesn't need it to pass | About 10 s more for each such sort |
-| Sorts records whose type has a claim | That the sort keeps that claim | 50 to 70 s in all |
+| Says `must terminate` | That each of its loops ends | About 15 s more for each sort |
+| Sorts records whose type has a claim, and not just a `where` | That the sort keeps that claim | 30 to 70 s in all for one such sort, and 90 to 120 s for three |
 
 None of that depends on what your key or comparison does. Your own claims can rely on
 `is_permutation(records, old records)`, but not on the order, so make one about that a `tested claim`.
+Nor can you put a sort under `must not panic` or `claim never panics`, but `must only panic explicitly`
+is fine.
 
 ## What's proved, and what's tested
 
