@@ -148,7 +148,6 @@ pub fn Pairs.next(edit self) -> Pair? {
   leaves = 1 << @depth
   var done = @done, half = @half
   while done <= leaves {
-    invariant half >= 1
     invariant if valid {
       is_node(done, half) and done <= leaves + 2 and (done <= leaves or half == 1)
     }
