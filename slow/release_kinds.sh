@@ -132,9 +132,7 @@ fn main() {
 }
 END
 
-# This has to prove that every step of the sort keeps the claim, which takes about a minute.
-time_limit=90
-
+# This has to prove that every step of the sort keeps the claim.
 release claim_on_the_record '[2, 1]' <<'END'
 import shop/blocksort
 

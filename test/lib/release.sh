@@ -34,6 +34,15 @@ release() {
   fi
 
   echo "$name: released in $(($(date +%s) - start)) s"
+
+  # Stet saves each proof that took a long search. One that only just passes for this program may
+  # not for another key, and then that release goes on for minutes. This doesn't depend on the clock.
+  if [ -d "$project/proofs/found" ]; then
+    ls "$project/proofs/found"
+    echo "$name: those proofs took a long search, so give them a step"
+    exit 1
+  fi
+
   printed=$("$project/out/main")
   if [ "$printed" != "$expected" ]; then
     echo "$name: it printed $printed, and not $expected"
