@@ -373,6 +373,9 @@ inline fn carry_forward<T: Any>(
 
     var least = bound[0]
     for k in 1..carriers { least = min(least, bound[k]) }
+
+    // This keeps the search short.
+    prove any k in 0..carriers { bound[k] == least }
     if least < next { break }
 
     spec was = current

@@ -6,6 +6,7 @@
 import ./merges { Pair, Span }
 import ./moves
 import ./proofs/merging { can_merge, merged }
+import ./proofs/multiples
 import ./proofs/order { is_order, is_same_outside, sort_alike }
 
 part proofs/rotations
@@ -217,6 +218,13 @@ inline fn roll_shorter_run<T: Any>(
     })
 
     moves.swap_ranges(edit records, start, middle, steps * left)
+
+    // These keep the search short where the next step is left out, as it is in a user's release.
+    proof {
+      multiples.whole_steps(steps, left, right)
+      stays_inside(records, old records, pair, start, middle + steps * left)
+    }
+
     proof crossing_over(records, old records, pair, start, middle + steps * left, before)
     Pair { start: start + steps * left, middle: middle + steps * left, end }
   } else if left > 4 * right {
@@ -226,6 +234,13 @@ inline fn roll_shorter_run<T: Any>(
 
     distance = steps * right
     moves.swap_ranges_backward(edit records, middle - distance, end - distance, distance)
+
+    // So do these.
+    proof {
+      multiples.whole_steps(steps, right, left)
+      stays_inside(records, old records, pair, middle - distance, end)
+    }
+
     proof crossing_over(records, old records, pair, middle - distance, end, before)
     Pair { start, middle: middle - distance, end: end - distance }
   } else {

@@ -237,10 +237,22 @@ inline fn merge_uneven<T: Any>(
     invariant if valid { is_front(records, taken, pair, middle, left, right, before) }
     decreases middle + pair.size - left - right
 
+    spec (was, was_left, was_right) = (taken, left, right)
     is_right_first = before(records[pair[right]], records[pair[left]])
     merged[left + right - middle] = pair[if is_right_first { right } else { left }]
     right += Int(is_right_first)
     left = left + 1 - Int(is_right_first)
+
+    // This keeps the search short.
+    proof taking_first(
+      merged[..was.size + 1],
+      was,
+      pair,
+      middle,
+      was_left,
+      was_right,
+      is_right_first,
+    )
   }
 
   merged[left + right - middle..right].copy_from(pair[left..middle])

@@ -41,3 +41,11 @@ pub proof fn powers_divide(small: Int, large: Int) {
     multiples_add_up(large / 2, large / 2, small)
   }
 }
+
+// As many whole units as fit below a limit, or fewer, come to a multiple that's below it.
+pub proof fn whole_steps(steps: Int, unit: Int, limit: Int) {
+  require 1 <= unit, 1 <= limit, 0 <= steps <= (limit - 1) / unit
+  claim 0 <= steps * unit < limit, steps * unit % unit == 0
+
+  scaling_keeps_order(steps, (limit - 1) / unit, unit)
+}

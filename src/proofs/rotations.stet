@@ -203,3 +203,10 @@ proof fn finishing<T: Any>(records: [T], pair: Pair, before: fn(T, T) -> Bool) {
 
   unfold finished(records, pair, before)
 }
+
+// A rotation within the pair moves nothing outside it.
+proof fn stays_inside<T: Exact>(now: [T], was: [T], pair: Pair, left: Int, right: Int) {
+  require 0 <= pair.start <= left, right <= pair.end <= was.size
+  require moves.is_rotation(now, was, left, pair.middle, right)
+  claim is_same_outside(now, was, pair.start, pair.end)
+}
