@@ -1,20 +1,5 @@
 # Notes
 
-## Open questions
-- Should users be able to prove their own claims about the order? For now they can't, because
-  offering that made the releases of some other programs take many minutes, and shipping comes first.
-  Making src/stable.stet public would offer it to those who'll wait.
-- Does rule 5 cover these three kinds of program? It doesn't hold for them today.
-  - One that says `must not panic` can't be released. Its proof needs the conditions that
-    slow/never_panics.sh adds, and shipping those would slow or stop other users' releases. A second
-    copy of the package could have them.
-  - One that sorts records whose type has a claim takes about 30 s more for each further sort, so two
-    or three pass the minute. I found no way to keep Stet from proving that for each of them.
-  - One whose records are 4 MB each doesn't build, since the stack has room for 30 to 60 records.
-    Unrolling fewer swaps would shrink that, but they're unrolled for the speed of small records.
-- Should `sort` and `sort_by` be faster for keys that are long lists? They look for a NaN at each
-  comparison. One look at the start would do, but the order of `<` on floats would then only be tested.
-
 ## Rules that must always hold
 1. No record is lost, duplicated or altered, even if my comparison isn't a valid order.
 2. I get exactly what an ordinary stable sort gives. Records with equal keys stay in the order that
@@ -24,7 +9,13 @@
 4. A few million records sort in seconds, whatever their order and however few keys they have.
 5. A program that imports the package can be released, whatever records it sorts and whatever key or
    comparison it gives. I add no proof, setting or trust, and a small program takes about a minute at
-   most, on a machine that has never built it.
+   most, on a machine that has never built it. Where the records' type has a claim, it may take about
+   a minute for each sort, whatever the key or comparison. There are two limits: a program that says
+   `must not panic` needn't be releasable, and records of several megabytes needn't build.
 
 ## Other rules
 - The sort may compare a record with itself, so a comparison has to allow that, and answer false.
+- Users needn't be able to prove their own claims about the order. Shipping comes first, so
+  src/stable.stet stays private.
+- There's one copy of the package, and no second one for programs that say `must not panic`.
+- The order on float keys stays proved, even though that means a search for NaNs at each comparison.

@@ -29,13 +29,15 @@ fn main() {
 | `sort_with(edit records, before)` | `a` goes ahead of `b` if `before(a, b)`. Use `<` or `>`, and not `<=` or `>=` |
 
 Each takes a list, an array or a slice, of any type of record, even one that can't be copied. `key`
-is called at every comparison, so keep it cheap, and borrow a text key, as in `row => row.name[..]`.
-In `sort` and `sort_by`, a key that is or contains a NaN goes last. If `before` isn't a valid order,
-the records end up in an unspecified order, but all of them are still there.
+is called at every comparison, so keep it cheap. In `sort` and `sort_by`, a key that is or contains a
+NaN goes last. If `before` isn't a valid order, the records end up in an unspecified order, but all of
+them are still there.
 
-To find NaNs, `sort` and `sort_by` read the whole of both keys at each comparison. If a key is a long
-list of floats or texts with no NaN, use `sort_with` and `<`. For lists of 100, that's about 15 times
-as fast.
+Borrow a text key, as in `row => row.name[..]`, or for speed, use `sort_with` and
+`(a, b) => a.name < b.name`. To find NaNs, `sort` and `sort_by` read the whole of both keys at each
+comparison, and plain text keys pay for that too. A million records with 13-digit text barcodes take
+620 to 670 ms by `sort_by`, and 320 to 390 ms by `sort_with` and `<`. Use those for a long list of
+floats or texts with no NaN as well. For lists of 100, that's about 15 times as fast.
 
 ## The demo
 
@@ -97,9 +99,9 @@ empty cache.
 | Has a claim that needs "no record is lost" | That, for your records | About 15 s more for each such sort |
 | Has any claim on a function that, directly or not, sorts by a closure that captures a variable | It tries the same, but doesn't need it to pass | About 10 s more for each such sort |
 | Says `must terminate` | That each of its loops ends | About 15 s more for each sort |
-| Sorts records whose type has a claim, and not just a `where` | That the sort keeps that claim | 30 to 70 s in all for one such sort, and 90 to 120 s for three |
+| Sorts records whose type has a claim, and not just a `where` | That the sort keeps that claim | 15 to 25 s in all for one such sort, and about 30 s for three |
 
-None of that depends on what your key or comparison does. Your own claims can rely on
+Your key or comparison makes little difference to those times. Your own claims can rely on
 `is_permutation(records, old records)`, but not on the order, so make one about that a `tested claim`.
 Nor can you put a sort under `must not panic` or `claim never panics`, but `must only panic explicitly`
 is fine.
@@ -123,8 +125,8 @@ float key, and a few other records with Int, text and list keys. The proofs say 
   and records with equal keys stay in the order that they came in.
 - `sort_with` does too, if `before` is a valid order (a strict weak one) on all values of its type.
 
-The calls that you make pass your key or comparison on to that code, in a closure that hides it from
-the prover. That's what keeps the proof of the order out of your release.
+The calls that you make pass your key or comparison on to that code, in a closure that keeps state, so
+Stet leaves out every claim about its answers. That keeps the proof of the order out of your release.
 
 **Checked by the compiler:** the sort never allocates, though a `key` or `before` of your own might.
 That includes texts and records that own memory, for which it also never frees anything.
@@ -132,8 +134,9 @@ That includes texts and records that own memory, for which it also never frees a
 **Only tested:**
 - That `sort` and `sort_by` never panic, and that `sort_with` doesn't on other records.
 - That the order is the same through those closures, which are a few lines of blocksort.stet.
-- That programs outside the package can be released. test/release_*.sh release some in fresh projects,
-  and slow/release_kinds.sh tries more kinds of record, key and claim, with about a minute for each.
+- That programs outside the package can be released, and how long that takes. test/release_*.sh
+  release some in fresh projects, and slow/release_*.sh try more kinds of record, key and claim, with a
+  minute for each. All of them fail if any proof in a release takes a long search.
 - `sort_with`'s order when `before` is valid only on the records at hand, as `<` is on floats with no
   NaN, or when it has side effects, such as counting its calls.
 - Keys that hold a NaN inside a tuple.
@@ -154,6 +157,10 @@ still make the same of the records (src/proofs/order.stet). The lemmas are in sr
   comparison that keeps state.
 - Write no `proved require`, and no claim below a type, since users' releases would have to prove it.
   Use `require` for a quick condition and `claim if` for a slow one. test/nothing_to_prove.sh checks.
+- A user's release may prove the claims that don't name `before`, with their comparison in view, and
+  without the steps that name it. Those proofs have to be quick, or a float key can stall them. If a
+  script reports a long search, add a step that doesn't name `before`, with a comment so that
+  `--prune` keeps it.
 - If a helper would panic without a slow condition, also put that in a comment that starts "Callers
   ensure:". slow/never_panics.sh proves those, so run it after any change to the sort.
 - `stet prove` proves the sort again for each program here, which takes about a minute each. A

@@ -5,7 +5,7 @@ outside=$(mktemp -d)
 trap 'rm -rf "$outside"' EXIT
 
 # How many seconds a release may take. This leaves room for the scripts that run beside it, and
-# slow/release_kinds.sh holds it to a minute.
+# the scripts in slow/ hold it to a minute.
 time_limit=240
 
 # Adding the package is slow, so each program gets a copy of this project.
