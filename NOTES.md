@@ -12,6 +12,17 @@
    most, on a machine that has never built it. Where the records' type has a claim, it may take about
    a minute for each sort, whatever the key or comparison. There are two limits: a program that says
    `must not panic` needn't be releasable, and records of several megabytes needn't build.
+6. Those rules cover a sort in steps too. Rule 1 holds at every pause, and rule 2 whenever a step says
+   that the sort has finished, however I cut up the work and whenever I added the records. What I keep
+   between steps has a fixed size of a few kilobytes at most, and holds no record.
+7. A step makes no more comparisons than its allowance, and leaves a different record in no more places
+   than that, however many records there are and whatever my comparison answers. Its time follows its
+   allowance, and not the number of records.
+8. A sort in steps finishes once records stop coming, even if my comparison is invalid, or I change keys
+   or the order between steps.
+9. A step that's given fewer records than an earlier one is refused, and changes nothing.
+10. The progress starts at 0, and falls only when records have been added. It's 100 exactly when the
+    latest step that wasn't refused said that the sort had finished.
 
 ## Other rules
 - The sort may compare a record with itself, so a comparison has to allow that, and answer false.
@@ -19,3 +30,6 @@
   src/stable.stet stays private.
 - There's one copy of the package, and no second one for programs that say `must not panic`.
 - The order on float keys stays proved, even though that means a search for NaNs at each comparison.
+- With an allowance of 100,000, a step on 16-byte scans takes a few milliseconds at most. 4,000,000 of
+  any shape take about two seconds and 20,000 steps at most, and taking in 1,000 more takes well under
+  half as long as sorting them did when shuffled.
