@@ -8,6 +8,7 @@
 pub module
 
 import ./src/stable { may_precede }
+import ./src/steps
 
 // Sorts the records in place, in ascending order.
 pub fn sort<T: Any + Ordered>(edit records: [T]) {
@@ -54,6 +55,51 @@ pub fn sort_with<T: Any>(edit records: [T], before: fn(T, T) -> Bool) {
 
   var state = State {}
   stable.sort_with(edit records, (a, b) => {
+    state.touch()
+    before(a, b)
+  })
+}
+
+// The most comparisons that a step may make, and the most places that it may change. It's 100 or
+// more.
+pub type Allowance = steps.Allowance
+
+// A sort that's done a step at a time. It holds only positions, so give each step the same memory
+// and the same order. Between steps, each record is there once, in an unspecified order.
+pub type Sorting { sorter: steps.Sorter }
+
+pub fn Sorting.new() -> Sorting { Sorting { sorter: steps.Sorter() } }
+
+// Does some of the work of `sort`. Returns true if the sort has finished.
+pub fn Sorting.step<T: Any + Ordered>(edit self, edit records: [T], allowance: Allowance) -> Bool {
+  claim never allocates
+
+  @step_with(edit records, allowance, stable.ascending)
+}
+
+// Does some of the work of `sort_by`. Returns true if the sort has finished.
+pub fn Sorting.step_by<T: Any, K: Ordered>(
+  edit self,
+  edit records: [T],
+  allowance: Allowance,
+  key: fn(T) -> K,
+) -> Bool {
+  claim never allocates
+
+  @step_with(edit records, allowance, (a, b) => stable.ascending(key(a), key(b)))
+}
+
+// Does some of the work of `sort_with`. Returns true if the sort has finished.
+pub fn Sorting.step_with<T: Any>(
+  edit self,
+  edit records: [T],
+  allowance: Allowance,
+  before: fn(T, T) -> Bool,
+) -> Bool {
+  claim never allocates
+
+  var state = State {}
+  @sorter.step(edit records, allowance, (a, b) => {
     state.touch()
     before(a, b)
   })

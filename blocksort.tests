@@ -266,3 +266,177 @@ test "a sorted start of any length is merged with the rest" {
     expect sorts_like_plain(keys[..count].sorted() + keys[count..])
   }
 }
+
+// Takes one step, and checks it against its allowance. The records' serials have to differ.
+fn checked_step(
+  edit sorting: Sorting,
+  edit records: [Record],
+  allowance: Allowance,
+  before: fn(Record, Record) -> Bool,
+) -> Bool {
+  was = records.list()
+  var comparisons = 0
+  is_finished = sorting.step_with(edit records, allowance, (a, b) => {
+    comparisons += 1
+    before(a, b)
+  })
+
+  var departed = List<Record>(), arrived = List<Record>()
+  for at, record in records {
+    if record != was[at] {
+      departed.push(was[at])
+      arrived.push(record)
+    }
+  }
+
+  expect comparisons <= allowance and arrived.size <= allowance
+  expect arrived.sorted_by(record => record.serial) == departed.sorted_by(record => record.serial)
+  is_finished
+}
+
+fn by_key(a: Record, b: Record) -> Bool { a.key < b.key }
+
+// Steps until the sort has finished, with each of the allowances in turn.
+fn finish(
+  edit sorting: Sorting,
+  edit records: [Record],
+  allowances: [Allowance],
+  before: fn(Record, Record) -> Bool,
+) {
+  var turn = 0
+  while not checked_step(edit sorting, edit records, allowances[turn % allowances.size], before) {
+    turn += 1
+  }
+}
+
+// Low allowances are the likeliest to be overdrawn, so they come up most.
+fn random_allowance(edit rng: random.Rng) -> Allowance { 100 + rng.below(1 << rng.below(14)) }
+
+test "three scans sort in steps, and a further step compares nothing" {
+  var scans: List<(Int, Int)> = [(7, 10), (3, 1), (7, 4)], sorting = Sorting(), readings = 0
+  while not sorting.step_by(edit scans, 100, scan => scan.0) {}
+  expect scans.map(scan => scan.1) == [1, 10, 4]
+
+  is_finished = sorting.step_by(edit scans, 100, scan => {
+    readings += 1
+    scan.0
+  })
+
+  expect is_finished and readings == 0 and scans.map(scan => scan.1) == [1, 10, 4]
+}
+
+test "with no records, the first step finishes" {
+  var numbers = List<Int>(), sorting = Sorting()
+  expect sorting.step(edit numbers, 100)
+}
+
+test "plain numbers sort in steps, with the least allowance or the greatest" {
+  var numbers = [5, 3, 9, 3], sorting = Sorting()
+  while not sorting.step(edit numbers, each(100, Int.max_value())) {}
+  expect numbers == [3, 3, 5, 9]
+}
+
+expect Allowance.of(99) is none
+
+test "steps put NaNs last, and keep the order of floats that tie" {
+  weights = [0.0 / 0.0, 0.0, -0.0, 0.0 / 0.0, -1.0]
+  var serials = [0, 1, 2, 3, 4], by_weight = Sorting()
+  while not by_weight.step_by(edit serials, 100, serial => weights[serial]) {}
+  expect serials == [4, 1, 2, 0, 3]
+
+  var floats = random_keys(500, signed_floats.size, 1).map(key => signed_floats[key])
+  var ascending = Sorting()
+  expected = floats.filter(x => x == 0.0) + floats.filter(x => x > 0.0) + floats.filter(F64.is_nan)
+  while not ascending.step(edit floats, 100) {}
+  expect floats.map(F64.bits) == expected.map(F64.bits)
+}
+
+fn ten_thousand_scans() -> List<Record> { numbered(List.filled_by(10_000, at => 7 * at % 10)) }
+
+test "10,000 scans sort in steps by a comparison, with one allowance or several" {
+  set_time_limit(120s)
+  var scans = ten_thousand_scans(), sorting = Sorting()
+  allowances: List<Allowance> = if each(false, true) { [100, 5000, 137] } else { [100] }
+  finish(edit sorting, edit scans, allowances, by_key)
+  expect [0, 1, 2, 1000, 9999].map(at => scans[at].serial) == [0, 10, 20, 3, 9997]
+  expect scans == plain_sort(ten_thousand_scans())
+}
+
+test "a step by a key reads it twice for each comparison at most" {
+  var scans = ten_thousand_scans(), sorting = Sorting(), is_finished = false
+  while not is_finished {
+    var readings = 0
+    is_finished = sorting.step_by(edit scans, 100, scan => {
+      readings += 1
+      scan.key
+    })
+
+    expect readings <= 200
+  }
+
+  expect scans == plain_sort(ten_thousand_scans())
+}
+
+test "every small size sorts in steps" {
+  key_count = each(1, 2, 5, 1000)
+  for size in 0..260 {
+    var records = numbered(random_keys(size, key_count, size)), sorting = Sorting()
+    expected = plain_sort(records)
+    finish(edit sorting, edit records, [100], by_key)
+    expect records == expected
+  }
+}
+
+test "generated shapes sort in steps of generated allowances" (shape: Shape, seed: Int) {
+  var rng = random.new(seed), sorting = Sorting()
+  size = rng.between(1, 1 << rng.between(1, 11))
+  var records = numbered(shaped_keys(shape, size, rng.between(1, 1 << rng.between(1, 12)), seed))
+  expected = plain_sort(records)
+  finish(edit sorting, edit records, List.filled_by(7, _ => random_allowance(edit rng)), by_key)
+  expect records == expected
+}
+
+test "steps finish if the comparison always answers yes, or answers at random" {
+  set_time_limit(120s)
+  var scans = ten_thousand_scans(), sorting = Sorting(), rng = random.new(1)
+  is_random = each(false, true)
+  finish(edit sorting, edit scans, [100], (_, _) => not is_random or rng.chance(0.5))
+  expect scans.sorted_by(scan => scan.serial) == ten_thousand_scans()
+}
+
+test "steps finish despite generated mistakes" (shape: Shape, mistake: Mistake, seed: Int) {
+  var rng = random.new(seed), sorting = Sorting(), calls = 0
+  var records = numbered(shaped_keys(shape, rng.between(1, 1 << rng.between(1, 11)), 300, seed))
+  rarity = rng.between(2, 200)
+  finish(edit sorting, edit records, List.filled_by(7, _ => random_allowance(edit rng)), (a, b) => {
+    calls += 1
+    mistake.compare(a, b, calls - 1, rarity)
+  })
+}
+
+test "steps finish if the keys and the order change between them" {
+  var records = numbered(random_keys(1000, 50, 1)), sorting = Sorting(), rng = random.new(1)
+  while not checked_step(edit sorting, edit records, 100, by_key) {
+    records[rng.below(1000)].key = rng.below(50)
+    records.swap(rng.below(1000), rng.below(1000))
+  }
+
+  expect records.map(record => record.serial).sorted() == List.filled_by(1000, serial => serial)
+}
+
+test "two sorts can take turns, while other parts of their records change" {
+  keys = random_keys(600, 20, 1)
+  var lines = numbered(keys).map(record => ("item {record.key}", record.serial, 0))
+  var vouchers = List.filled_by(900, index => Voucher { number: 899 - index })
+  var by_name = Sorting(), by_number = Sorting(), turns = 0, is_finished = false
+  expected = lines.sorted_by(line => line.0[..])
+  while not is_finished {
+    has_lines = by_name.step_by(edit lines, 100, line => line.0[..])
+    is_finished = by_number.step_by(edit vouchers, 100, voucher => voucher.number) and has_lines
+    for edit line in lines { line.2 += 1 }
+    turns += 1
+  }
+
+  expect lines == expected.map(line => (line.0, line.1, turns))
+  for index, voucher in vouchers { expect voucher.number == index }
+}

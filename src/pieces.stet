@@ -1,0 +1,165 @@
+// Does one piece of a sort in steps. A task that fits the allowance is done at once, and any other
+// is replaced by smaller ones.
+//
+// Each piece returns its cost, which covers both its comparisons and the places that it changed.
+// That's at least 1, so a step's time follows its allowance even if there's nothing to move.
+
+import ./merges { Pair }
+import ./moves
+import ./tasks { Task, Tasks }
+
+// This is enough for any task to get further. It pays for a binary search of 2^56 records.
+pub const min_allowance = 64
+
+// A sort of up to this many records is done by insertion.
+const max_inserted = 8
+
+// The longest merge that's done at once. A step's stack takes two bytes for each of these records.
+pub const max_merged = 4096
+
+// Does all or some of the top task.
+pub inline fn do_next<T: Any>(
+  edit records: [T],
+  edit to_do: Tasks,
+  allowance: Int,
+  edit places: [u16; max_merged],
+  before: fn(T, T) -> Bool,
+) -> Int {
+  require allowance >= min_allowance
+
+  Task { kind, pair } = to_do.pop()
+  match kind {
+    :sort => sort(edit records, pair, edit to_do, before)
+    :merge => merge(edit records, pair, edit to_do, allowance, edit places, before)
+    :reverse => reverse(edit records, pair, edit to_do, allowance)
+  }
+}
+
+inline fn sort<T: Any>(
+  edit records: [T],
+  pair: Pair,
+  edit to_do: Tasks,
+  before: fn(T, T) -> Bool,
+) -> Int {
+  Pair { start, middle, end } = pair
+  if start < middle {
+    to_do.push(Task { kind: :merge, pair })
+    to_do.push(Task.sorting(middle, end))
+    return 1
+  }
+
+  if pair.size() > max_inserted {
+    half_way = start + pair.size() / 2
+    to_do.push(Task { kind: :sort, pair: Pair { start, middle: half_way, end } })
+    to_do.push(Task.sorting(start, half_way))
+    return 1
+  }
+
+  max(insertion_sort(edit records[start..end], before), pair.size()) + 1
+}
+
+// Returns how many comparisons it made.
+inline fn insertion_sort<T: Any>(edit records: [T], before: fn(T, T) -> Bool) -> Int {
+  var comparisons = 0
+  for next in 1..records.size {
+    for at in reverse 1..next + 1 {
+      comparisons += 1
+      if not before(records[at], records[at - 1]) { break }
+      records.swap(at - 1, at)
+    }
+  }
+
+  comparisons
+}
+
+inline fn merge<T: Any>(
+  edit records: [T],
+  pair: Pair,
+  edit to_do: Tasks,
+  allowance: Int,
+  edit places: [u16; max_merged],
+  before: fn(T, T) -> Bool,
+) -> Int {
+  Pair { start, middle, end } = pair
+  if start == middle or middle == end or not before(records[middle], records[middle - 1]) {
+    return 1
+  }
+
+  if pair.size() < min(allowance, max_merged + 1) {
+    merge_at_once(edit records[start..end], pair.left_size(), edit places[..pair.size()], before)
+    return pair.size() + 1
+  }
+
+  // The first half of the result is the left run up to `left`, and the right run up to `right`.
+  // Rotating what lies between those, by three reversals, leaves a merge in each half.
+  half_way = start + pair.size() / 2
+  left = find_cut(records, pair, half_way, before)
+  right = middle + half_way - left
+  to_do.push(Task { kind: :merge, pair: Pair { start: half_way, middle: right, end } })
+  to_do.push(Task { kind: :merge, pair: Pair { start, middle: left, end: half_way } })
+  if left < middle < right {
+    to_do.push(Task.reversing(left, right))
+    to_do.push(Task.reversing(middle, right))
+    to_do.push(Task.reversing(left, middle))
+  }
+
+  pair.size().bit_width() + 1
+}
+
+// Merges the runs on either side of `middle`. It works out where each record belongs first, and
+// then moves each only once.
+fn merge_at_once<T: Any>(
+  edit records: [T],
+  middle: Size,
+  edit places: [u16],
+  before: fn(T, T) -> Bool,
+) {
+  require middle <= records.size <= max_merged, places.size == records.size
+
+  var left = 0, right: Int = middle
+  while left < middle and right < records.size {
+    // Writing both saves a branch. The record that isn't taken is given a later place.
+    places[left] = u16(left + right - middle)
+    places[right] = u16(left + right - middle)
+    is_right_first = before(records[right], records[left])
+    right += Int(is_right_first)
+    left = left + 1 - Int(is_right_first)
+  }
+
+  for at in left..middle { places[at] = u16(at + right - middle) }
+  for at in right..records.size { places[at] = u16(at) }
+  moves.permute(edit records, edit places)
+}
+
+// Returns the position of the first record of the left run that the merge puts at `border` or
+// later.
+inline fn find_cut<T: Any>(records: [T], pair: Pair, border: Int, before: fn(T, T) -> Bool) -> Int {
+  var low = max(pair.start, border - pair.right_size()), high = min(pair.middle, border)
+  while low < high {
+    left = low + (high - low) / 2
+    if before(records[pair.middle + border - left - 1], records[left]) {
+      high = left
+    } else {
+      low = left + 1
+    }
+  }
+
+  low
+}
+
+// Swaps as many records from each end as the allowance pays for.
+inline fn reverse<T: Any>(edit records: [T], pair: Pair, edit to_do: Tasks, allowance: Int) -> Int {
+  count = min(pair.size(), allowance - 1) / 2
+  swap_ends(edit records[pair.start..pair.end], count)
+  if count < pair.size() / 2 {
+    to_do.push(Task.reversing(pair.start + count, pair.end - count))
+  }
+
+  2 * count + 1
+}
+
+fn swap_ends<T: Any>(edit records: [T], count: Size) {
+  require count <= records.size / 2
+
+  for at in 0..count { records.swap(at, records.size - 1 - at) }
+}
