@@ -64,14 +64,19 @@ pub fn sort_with<T: Any>(edit records: [T], before: fn(T, T) -> Bool) {
 // more.
 pub type Allowance = steps.Allowance
 
+// A step fails with this, and changes nothing, if it's given fewer records than an earlier one was.
+pub type TooFewRecords = steps.TooFewRecords
+
 // A sort that's done a step at a time. It holds only positions, so give each step the same memory
-// and the same order. Between steps, each record is there once, in an unspecified order.
+// and the same order. Between steps, each record is there once, in an unspecified order. Records
+// may be added at the end, even after the sort has finished, and later steps take them in.
 pub type Sorting { sorter: steps.Sorter }
 
 pub fn Sorting.new() -> Sorting { Sorting { sorter: steps.Sorter() } }
 
 // Does some of the work of `sort`. Returns true if the sort has finished.
-pub fn Sorting.step<T: Any + Ordered>(edit self, edit records: [T], allowance: Allowance) -> Bool {
+pub fn Sorting.step<T: Any + Ordered>(edit self, edit records: [T], allowance: Allowance) -> Bool
+    fails TooFewRecords {
   claim never allocates
 
   @step_with(edit records, allowance, stable.ascending)
@@ -83,7 +88,7 @@ pub fn Sorting.step_by<T: Any, K: Ordered>(
   edit records: [T],
   allowance: Allowance,
   key: fn(T) -> K,
-) -> Bool {
+) -> Bool fails TooFewRecords {
   claim never allocates
 
   @step_with(edit records, allowance, (a, b) => stable.ascending(key(a), key(b)))
@@ -95,7 +100,7 @@ pub fn Sorting.step_with<T: Any>(
   edit records: [T],
   allowance: Allowance,
   before: fn(T, T) -> Bool,
-) -> Bool {
+) -> Bool fails TooFewRecords {
   claim never allocates
 
   var state = State {}

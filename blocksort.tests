@@ -440,3 +440,63 @@ test "two sorts can take turns, while other parts of their records change" {
   expect lines == expected.map(line => (line.0, line.1, turns))
   for index, voucher in vouchers { expect voucher.number == index }
 }
+
+test "scans that are added during the sort, and after it, are taken in" {
+  set_time_limit(120s)
+  var scans = ten_thousand_scans(), sorting = Sorting()
+  for _ in 0..3 {
+    expect not checked_step(edit sorting, edit scans, 100, by_key)
+  }
+
+  scans.push(Record { key: 0, serial: 10_000 })
+  finish(edit sorting, edit scans, [100], by_key)
+  scans.push(Record { key: 9, serial: 10_001 })
+  scans.push(Record { key: 0, serial: 10_002 })
+  finish(edit sorting, edit scans, [100], by_key)
+  expect scans[999..=1002].map(scan => scan.serial) == [9990, 10_000, 10_002, 3]
+  expect scans.last_items(2).map(scan => scan.serial) == [9997, 10_001]
+}
+
+test "whenever a step finishes, all that has come is sorted" (shape: Shape, seed: Int) {
+  var rng = random.new(seed), sorting = Sorting(), records = List<Record>()
+  size = rng.between(1, 1 << rng.between(1, 10))
+  all = numbered(shaped_keys(shape, size, rng.between(1, 1 << rng.between(1, 10)), seed))
+  loop {
+    if rng.chance(0.3) {
+      records.extend(all[records.size..].first_items(rng.below(2 << rng.below(9))))
+    }
+
+    if checked_step(edit sorting, edit records, random_allowance(edit rng), by_key) {
+      expect records == plain_sort(all[..records.size])
+      if records.size == size { break }
+    }
+  }
+}
+
+test "a step that's given too few scans is refused, and the sort carries on" {
+  set_time_limit(120s)
+  var scans = ten_thousand_scans(), sorting = Sorting()
+  for _ in 0..3 {
+    expect not checked_step(edit sorting, edit scans, 100, by_key)
+  }
+
+  (scans_before, sorting_before) = (copy scans, copy sorting)
+  expect sorting.step_by(edit scans[..9999], 100, scan => scan.key) fails TooFewRecords {
+    given: 9999,
+    needed: 10_000,
+  }
+
+  expect scans == scans_before and sorting == sorting_before
+
+  finish(edit sorting, edit scans, [100], by_key)
+  expect scans == plain_sort(ten_thousand_scans())
+}
+
+test "too few records are refused while new ones wait, and after the sort has finished" {
+  var numbers = random_keys(300, 1000, 1), sorting = Sorting()
+  expect not sorting.step(edit numbers[..200], 100) and not sorting.step(edit numbers, 100)
+  expect sorting.step(edit numbers[..299], 100) fails TooFewRecords { given: 299, needed: 300 }
+  while not sorting.step(edit numbers, 100) {}
+  expect sorting.step(edit numbers[..0], 100) fails TooFewRecords { given: 0, needed: 300 }
+  expect sorting.step(edit numbers, 100) and numbers.is_sorted()
+}

@@ -3,13 +3,18 @@
 // It's a merge sort that keeps its recursion in a stack of tasks. It borrows no keys, so that all
 // it has to remember between steps is positions.
 
+import ./merges { Pair }
 import ./pieces
 import ./tasks { Task, Tasks }
 
 pub type Allowance = Int where it >= 100
 
-// The tasks sort the first `taken` records.
-pub type Sorter { to_do: Tasks = Tasks(), taken: Size = 0 }
+// A step was given fewer records than an earlier one was.
+pub data TooFewRecords { given: Size, needed: Size }
+
+// The tasks sort the first `taken` records. The rest, up to `size`, came later. They wait until the
+// tasks are done and are then taken in together, since even one costs a merge with all the others.
+pub type Sorter { to_do: Tasks = Tasks(), taken: Size = 0, size: Size = 0 }
 
 pub fn Sorter.new() -> Sorter { Sorter {} }
 
@@ -20,15 +25,25 @@ pub fn Sorter.step<T: Any>(
   allowance: Allowance,
   before: fn(T, T) -> Bool,
 ) -> Bool {
-  if @taken == 0 {
-    @to_do.push(Task.sorting(0, records.size))
-    @taken = records.size
-  }
+  if records.size < @size { fail TooFewRecords { given: records.size, needed: @size } }
+  @size = records.size
 
   var places: [u16; pieces.max_merged] = [0; pieces.max_merged], left: Int = allowance
-  while left >= pieces.min_allowance and not @to_do.is_empty() {
+  while left >= pieces.min_allowance and not @is_finished() {
+    if @to_do.is_empty() {
+      @to_do.push(@taking_in())
+      @taken = @size
+    }
+
     left -= pieces.do_next(edit records, edit @to_do, left, edit places, before)
   }
 
-  @to_do.is_empty()
+  @is_finished()
+}
+
+fn Sorter.is_finished(self) -> Bool { @to_do.is_empty() and @taken == @size }
+
+// The task that sorts the records that are waiting, and merges them with the others.
+fn Sorter.taking_in(self) -> Task {
+  Task { kind: :sort, pair: Pair { start: 0, middle: @taken, end: @size } }
 }
