@@ -74,6 +74,14 @@ pub type Sorting { sorter: steps.Sorter }
 
 pub fn Sorting.new() -> Sorting { Sorting { sorter: steps.Sorter() } }
 
+// How far the sort has got, as a percentage. It starts at 0, and falls only when records have been
+// added. It's 100 exactly when the latest step that wasn't refused returned true.
+pub fn Sorting.progress(self) -> Int {
+  claim never allocates
+
+  @sorter.progress()
+}
+
 // Does some of the work of `sort`. Returns true if the sort has finished.
 pub fn Sorting.step<T: Any + Ordered>(edit self, edit records: [T], allowance: Allowance) -> Bool
     fails TooFewRecords {

@@ -267,14 +267,15 @@ test "a sorted start of any length is merged with the rest" {
   }
 }
 
-// Takes one step, and checks it against its allowance. The records' serials have to differ.
+// Takes one step, and checks its allowance and its progress. The records' serials have to differ.
 fn checked_step(
   edit sorting: Sorting,
   edit records: [Record],
   allowance: Allowance,
   before: fn(Record, Record) -> Bool,
+  has_new: Bool = false,
 ) -> Bool {
-  was = records.list()
+  (was, progress) = (records.list(), sorting.progress())
   var comparisons = 0
   is_finished = sorting.step_with(edit records, allowance, (a, b) => {
     comparisons += 1
@@ -291,6 +292,8 @@ fn checked_step(
 
   expect comparisons <= allowance and arrived.size <= allowance
   expect arrived.sorted_by(record => record.serial) == departed.sorted_by(record => record.serial)
+  expect 0 <= sorting.progress() <= 100 and (sorting.progress() == 100) == is_finished
+  expect has_new or sorting.progress() >= progress
   is_finished
 }
 
@@ -314,8 +317,9 @@ fn random_allowance(edit rng: random.Rng) -> Allowance { 100 + rng.below(1 << rn
 
 test "three scans sort in steps, and a further step compares nothing" {
   var scans: List<(Int, Int)> = [(7, 10), (3, 1), (7, 4)], sorting = Sorting(), readings = 0
+  expect sorting.progress() == 0
   while not sorting.step_by(edit scans, 100, scan => scan.0) {}
-  expect scans.map(scan => scan.1) == [1, 10, 4]
+  expect scans.map(scan => scan.1) == [1, 10, 4] and sorting.progress() == 100
 
   is_finished = sorting.step_by(edit scans, 100, scan => {
     readings += 1
@@ -327,7 +331,8 @@ test "three scans sort in steps, and a further step compares nothing" {
 
 test "with no records, the first step finishes" {
   var numbers = List<Int>(), sorting = Sorting()
-  expect sorting.step(edit numbers, 100)
+  expect sorting.progress() == 0
+  expect sorting.step(edit numbers, 100) and sorting.progress() == 100
 }
 
 test "plain numbers sort in steps, with the least allowance or the greatest" {
@@ -449,9 +454,11 @@ test "scans that are added during the sort, and after it, are taken in" {
   }
 
   scans.push(Record { key: 0, serial: 10_000 })
+  _ = checked_step(edit sorting, edit scans, 100, by_key, has_new: true)
   finish(edit sorting, edit scans, [100], by_key)
   scans.push(Record { key: 9, serial: 10_001 })
   scans.push(Record { key: 0, serial: 10_002 })
+  _ = checked_step(edit sorting, edit scans, 100, by_key, has_new: true)
   finish(edit sorting, edit scans, [100], by_key)
   expect scans[999..=1002].map(scan => scan.serial) == [9990, 10_000, 10_002, 3]
   expect scans.last_items(2).map(scan => scan.serial) == [9997, 10_001]
@@ -462,11 +469,13 @@ test "whenever a step finishes, all that has come is sorted" (shape: Shape, seed
   size = rng.between(1, 1 << rng.between(1, 10))
   all = numbered(shaped_keys(shape, size, rng.between(1, 1 << rng.between(1, 10)), seed))
   loop {
+    earlier = records.size
     if rng.chance(0.3) {
       records.extend(all[records.size..].first_items(rng.below(2 << rng.below(9))))
     }
 
-    if checked_step(edit sorting, edit records, random_allowance(edit rng), by_key) {
+    allowance = random_allowance(edit rng)
+    if checked_step(edit sorting, edit records, allowance, by_key, records.size > earlier) {
       expect records == plain_sort(all[..records.size])
       if records.size == size { break }
     }
@@ -487,6 +496,7 @@ test "a step that's given too few scans is refused, and the sort carries on" {
   }
 
   expect scans == scans_before and sorting == sorting_before
+  expect sorting.progress() == sorting_before.progress()
 
   finish(edit sorting, edit scans, [100], by_key)
   expect scans == plain_sort(ten_thousand_scans())
@@ -498,5 +508,23 @@ test "too few records are refused while new ones wait, and after the sort has fi
   expect sorting.step(edit numbers[..299], 100) fails TooFewRecords { given: 299, needed: 300 }
   while not sorting.step(edit numbers, 100) {}
   expect sorting.step(edit numbers[..0], 100) fails TooFewRecords { given: 0, needed: 300 }
+  expect sorting.progress() == 100
   expect sorting.step(edit numbers, 100) and numbers.is_sorted()
+}
+
+test "the progress keeps within 20 points of the share of the steps that have been taken" {
+  set_time_limit(120s)
+  var numbers = random_keys(each(5000, 16_385, 30_000), each(12, 100_000), 1), sorting = Sorting()
+  allowance: Allowance = each(100, 1000)
+  var readings = List<Int>()
+  while not sorting.step(edit numbers, allowance) { readings.push(sorting.progress()) }
+  for turn, progress in readings { expect (progress - 100 * turn / readings.size).abs() <= 20 }
+}
+
+test "a new record sets the progress back only a little" {
+  var numbers = random_keys(5000, 1000, 1), sorting = Sorting()
+  while sorting.progress() < 60 { _ = sorting.step(edit numbers, 100) }
+  numbers.push(7)
+  _ = sorting.step(edit numbers, 100)
+  expect sorting.progress() >= 40
 }

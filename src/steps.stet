@@ -14,9 +14,16 @@ pub data TooFewRecords { given: Size, needed: Size }
 
 // The tasks sort the first `taken` records. The rest, up to `size`, came later. They wait until the
 // tasks are done and are then taken in together, since even one costs a merge with all the others.
-pub type Sorter { to_do: Tasks = Tasks(), taken: Size = 0, size: Size = 0 }
+// `most_work` is the most that has ever been left to do, which the progress is measured against.
+pub type Sorter { to_do: Tasks, taken: Size, size: Size, most_work: i128 }
 
-pub fn Sorter.new() -> Sorter { Sorter {} }
+// Its first task has nothing to sort, but means that it hasn't finished until a step says so.
+pub fn Sorter.new() -> Sorter {
+  to_do = Tasks()
+  Sorter { to_do, taken: 0, size: 0, most_work: to_do.work() }
+}
+
+pub fn Sorter.progress(self) -> Int { Int(100 * (@most_work - @work_left()) / @most_work) }
 
 // Sorts until the allowance runs low. Returns true if the sort has finished.
 pub fn Sorter.step<T: Any>(
@@ -26,7 +33,10 @@ pub fn Sorter.step<T: Any>(
   before: fn(T, T) -> Bool,
 ) -> Bool {
   if records.size < @size { fail TooFewRecords { given: records.size, needed: @size } }
-  @size = records.size
+  if records.size > @size {
+    @size = records.size
+    @most_work = max(@most_work, @work_left())
+  }
 
   var places: [u16; pieces.max_merged] = [0; pieces.max_merged], left: Int = allowance
   while left >= pieces.min_allowance and not @is_finished() {
@@ -42,6 +52,10 @@ pub fn Sorter.step<T: Any>(
 }
 
 fn Sorter.is_finished(self) -> Bool { @to_do.is_empty() and @taken == @size }
+
+fn Sorter.work_left(self) -> i128 {
+  @to_do.work() + if @taken < @size { @taking_in().work() } else { 0 }
+}
 
 // The task that sorts the records that are waiting, and merges them with the others.
 fn Sorter.taking_in(self) -> Task {
