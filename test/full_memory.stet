@@ -1,4 +1,5 @@
-// Sorts four million records in each of several shapes, and checks the results and the times.
+// Sorts four million records in each of several shapes, in one call and in steps, and checks the
+// results and the times.
 import blocksort
 
 const size = 4_000_000
@@ -27,6 +28,20 @@ fn check(name: Str, key_at: fn(Int) -> Int) {
       panic("{name}: record {at} is out of order")
     }
   }
+
+  check_steps(name, records, key_at)
+}
+
+fn check_steps(name: Str, expected: [Record], key_at: fn(Int) -> Int) {
+  var records = List.filled_by(size, serial => Record { key: key_at(serial), serial })
+  var sorting = blocksort.Sorting(), steps = 1
+  start = Clock.monotonic()
+  while not sorting.step_by(edit records, 100_000, record => record.key) { steps += 1 }
+  elapsed = Clock.monotonic() - start
+  Console.print("{name}: {elapsed.ms()} ms in {steps} steps")
+
+  if elapsed > time_limit or steps > 20_000 { panic("{name} took too long in steps") }
+  if records != expected { panic("{name}: the steps gave another order") }
 }
 
 fn main() {

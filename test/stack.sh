@@ -34,6 +34,19 @@ export fn downward(edit numbers: [Int]) { blocksort.sort_with(edit numbers, (a, 
 export fn by_item(edit scans: [Scan]) { blocksort.sort_by(edit scans, scan => scan.item) }
 END
 
+# A step's positions take 8 KB. The figure includes the Sorting itself, so that can't pass 3 KB.
+check small_steps $((11 * 1024)) <<'END'
+import blocksort
+
+pub data Scan { item: Int, quantity: Int }
+
+export fn by_item(edit scans: [Scan]) -> Int fails blocksort.TooFewRecords {
+  var sorting = blocksort.Sorting()
+  while not sorting.step_by(edit scans, 100_000, scan => scan.item) {}
+  sorting.progress()
+}
+END
+
 # A buffer of records would hardly show with small ones, so these are a kilobyte each. Each swap of
 # one has a temporary in its function's frame. The deepest call has 60 to 80 of those, depending on
 # what the compiler inlines.
@@ -43,4 +56,9 @@ import blocksort
 pub data Wide { key: Int, rest: [Int; 127] }
 
 export fn by_key(edit records: [Wide]) { blocksort.sort_by(edit records, record => record.key) }
+
+export fn in_steps(edit records: [Wide]) fails blocksort.TooFewRecords {
+  var sorting = blocksort.Sorting()
+  while not sorting.step_by(edit records, 100_000, record => record.key) {}
+}
 END
