@@ -85,6 +85,7 @@ pub fn Sorting.progress(self) -> Int {
 // Does some of the work of `sort`. Returns true if the sort has finished.
 pub fn Sorting.step<T: Any + Ordered>(edit self, edit records: [T], allowance: Allowance) -> Bool
     fails TooFewRecords {
+  claim is_permutation(records, old records)
   claim never allocates
 
   @step_with(edit records, allowance, stable.ascending)
@@ -97,6 +98,7 @@ pub fn Sorting.step_by<T: Any, K: Ordered>(
   allowance: Allowance,
   key: fn(T) -> K,
 ) -> Bool fails TooFewRecords {
+  claim is_permutation(records, old records)
   claim never allocates
 
   @step_with(edit records, allowance, (a, b) => stable.ascending(key(a), key(b)))
@@ -109,6 +111,7 @@ pub fn Sorting.step_with<T: Any>(
   allowance: Allowance,
   before: fn(T, T) -> Bool,
 ) -> Bool fails TooFewRecords {
+  claim is_permutation(records, old records)
   claim never allocates
 
   var state = State {}

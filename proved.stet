@@ -5,7 +5,9 @@
 // A user's program may say this, and it then covers each of the sort's loops.
 must terminate
 
-import ./blocksort
+import ./blocksort { Allowance, Sorting, TooFewRecords }
+import ./src/pieces
+import ./src/proofs/changes { changed }
 import ./src/proofs/order { is_order }
 import ./src/stable
 
@@ -101,6 +103,36 @@ pub fn sort_by_any_answers(edit records: [Int], answers: [Bool]) {
 
   var asked = 0
   blocksort.sort_with(edit records, (_, _) => {
+    answer = answers.get(asked) else return false
+    asked += 1
+    answer
+  })
+}
+
+pub fn step_rows(edit sorting: Sorting, edit rows: [Row], edit texts: [Text]) fails TooFewRecords {
+  claim never allocates
+  claim never frees
+
+  _ = sorting.step(edit texts, 100)
+  _ = sorting.step_by(edit rows, 100, row => row.name[..])
+  _ = sorting.step_with(edit rows, 100, (a, b) => a.tags < b.tags)
+}
+
+// This holds for any records at all, so it doesn't matter what was done to them since the last
+// step.
+pub fn step_by_any_answers(
+  edit sorting: Sorting,
+  edit records: [Int],
+  allowance: Allowance,
+  answers: [Bool],
+) -> Bool fails TooFewRecords {
+  claim terminates
+  claim is_permutation(records, old records)
+  claim changed(records, old records) <= allowance, pieces.compare.calls.size <= allowance
+  claim if fails { identical(sorting, old sorting) and records == old records }
+
+  var asked = 0
+  sorting.step_with(edit records, allowance, (_, _) => {
     answer = answers.get(asked) else return false
     asked += 1
     answer

@@ -6,6 +6,7 @@
 
 import ./merges { Pair }
 import ./moves
+import ./proofs/changes { changed }
 import ./tasks { Task, Tasks }
 
 // This is enough for any task to get further. It pays for a binary search of 2^56 records.
@@ -26,6 +27,9 @@ pub inline fn do_next<T: Any>(
   before: fn(T, T) -> Bool,
 ) -> Int {
   require allowance >= min_allowance
+  claim is_permutation(records, old records)
+  claim 1 <= result <= allowance, changed(records, old records) <= result
+  claim compare.calls.size <= result except [before]
 
   Task { kind, pair } = to_do.pop()
   match kind {
@@ -35,12 +39,21 @@ pub inline fn do_next<T: Any>(
   }
 }
 
+// Every comparison goes through this, so that claims can count them.
+pub inline fn compare<T: Any>(a: T, b: T, before: fn(T, T) -> Bool) -> Bool { before(a, b) }
+
 inline fn sort<T: Any>(
   edit records: [T],
   pair: Pair,
   edit to_do: Tasks,
   before: fn(T, T) -> Bool,
 ) -> Int {
+  require pair.is_within(records.size)
+  claim is_permutation(records, old records)
+  claim 1 <= result <= min_allowance, changed(records, old records) <= result
+  claim compare.calls.size <= result except [before]
+
+  proof changes.only_within(records, records, 0, 0)
   Pair { start, middle, end } = pair
   if start < middle {
     to_do.push(Task { kind: :merge, pair })
@@ -55,16 +68,29 @@ inline fn sort<T: Any>(
     return 1
   }
 
-  max(insertion_sort(edit records[start..end], before), pair.size()) + 1
+  comparisons = insertion_sort(edit records[start..end], before)
+  proof changes.only_within(records, old records, start, end)
+  max(comparisons, pair.size()) + 1
 }
 
 // Returns how many comparisons it made.
 inline fn insertion_sort<T: Any>(edit records: [T], before: fn(T, T) -> Bool) -> Int {
+  require records.size <= max_inserted
+  claim is_permutation(records, old records)
+  claim 0 <= result < min_allowance
+  claim compare.calls.size <= result except [before]
+
   var comparisons = 0
   for next in 1..records.size {
+    invariant is_permutation(records, old records)
+    invariant compare.calls.size == comparisons and comparisons <= (next - 1) * max_inserted
+
     for at in reverse 1..next + 1 {
+      invariant is_permutation(records, old records)
+      invariant compare.calls.size == comparisons and comparisons <= next * max_inserted - at
+
       comparisons += 1
-      if not before(records[at], records[at - 1]) { break }
+      if not compare(records[at], records[at - 1], before) { break }
       records.swap(at - 1, at)
     }
   }
@@ -80,13 +106,20 @@ inline fn merge<T: Any>(
   edit places: [u16; max_merged],
   before: fn(T, T) -> Bool,
 ) -> Int {
+  require pair.is_within(records.size), allowance >= min_allowance
+  claim is_permutation(records, old records)
+  claim 1 <= result <= allowance, changed(records, old records) <= result
+  claim compare.calls.size <= result except [before]
+
+  proof changes.only_within(records, records, 0, 0)
   Pair { start, middle, end } = pair
-  if start == middle or middle == end or not before(records[middle], records[middle - 1]) {
+  if start == middle or middle == end or not compare(records[middle], records[middle - 1], before) {
     return 1
   }
 
   if pair.size() < min(allowance, max_merged + 1) {
     merge_at_once(edit records[start..end], pair.left_size(), edit places[..pair.size()], before)
+    proof changes.only_within(records, old records, start, end)
     return pair.size() + 1
   }
 
@@ -115,13 +148,19 @@ fn merge_at_once<T: Any>(
   before: fn(T, T) -> Bool,
 ) {
   require middle <= records.size <= max_merged, places.size == records.size
+  claim is_permutation(records, old records)
+  claim compare.calls.size <= records.size except [before]
 
   var left = 0, right: Int = middle
   while left < middle and right < records.size {
+    invariant 0 <= left <= middle <= right <= records.size
+    invariant compare.calls.size == left + right - middle
+    decreases middle + records.size - left - right
+
     // Writing both saves a branch. The record that isn't taken is given a later place.
     places[left] = u16(left + right - middle)
     places[right] = u16(left + right - middle)
-    is_right_first = before(records[right], records[left])
+    is_right_first = compare(records[right], records[left], before)
     right += Int(is_right_first)
     left = left + 1 - Int(is_right_first)
   }
@@ -134,10 +173,18 @@ fn merge_at_once<T: Any>(
 // Returns the position of the first record of the left run that the merge puts at `border` or
 // later.
 inline fn find_cut<T: Any>(records: [T], pair: Pair, border: Int, before: fn(T, T) -> Bool) -> Int {
+  require pair.is_within(records.size), pair.start <= border <= pair.end
+  claim pair.start <= result <= pair.middle, 0 <= border - result <= pair.right_size()
+  claim compare.calls.size <= pair.size().bit_width() except [before]
+
   var low = max(pair.start, border - pair.right_size()), high = min(pair.middle, border)
   while low < high {
+    invariant max(pair.start, border - pair.right_size()) <= low <= high <= min(pair.middle, border)
+    invariant compare.calls.size + (high - low).bit_width() <= pair.size().bit_width()
+    decreases high - low
+
     left = low + (high - low) / 2
-    if before(records[pair.middle + border - left - 1], records[left]) {
+    if compare(records[pair.middle + border - left - 1], records[left], before) {
       high = left
     } else {
       low = left + 1
@@ -149,8 +196,20 @@ inline fn find_cut<T: Any>(records: [T], pair: Pair, border: Int, before: fn(T, 
 
 // Swaps as many records from each end as the allowance pays for.
 inline fn reverse<T: Any>(edit records: [T], pair: Pair, edit to_do: Tasks, allowance: Int) -> Int {
+  require pair.is_within(records.size), allowance >= min_allowance
+  claim is_permutation(records, old records)
+  claim 1 <= result <= allowance, changed(records, old records) <= result
+
   count = min(pair.size(), allowance - 1) / 2
   swap_ends(edit records[pair.start..pair.end], count)
+  proof changes.only_at_ends(
+    records,
+    old records,
+    pair.start,
+    pair.start + count,
+    pair.end - count,
+    pair.end,
+  )
   if count < pair.size() / 2 {
     to_do.push(Task.reversing(pair.start + count, pair.end - count))
   }
@@ -160,6 +219,18 @@ inline fn reverse<T: Any>(edit records: [T], pair: Pair, edit to_do: Tasks, allo
 
 fn swap_ends<T: Any>(edit records: [T], count: Size) {
   require count <= records.size / 2
+  claim is_permutation(records, old records), are_ends_swapped(records, old records, count)
 
-  for at in 0..count { records.swap(at, records.size - 1 - at) }
+  for at in 0..count {
+    invariant is_permutation(records, old records), are_ends_swapped(records, old records, at)
+
+    records.swap(at, records.size - 1 - at)
+  }
+}
+
+spec fn are_ends_swapped<T: Exact>(now: [T], was: [T], count: Int) -> Bool {
+  last = was.size - 1
+  now.size == was.size and every i in 0..was.size {
+    identical(now[i], was[if i < count or i > last - count { last - i } else { i }])
+  }
 }

@@ -5,6 +5,7 @@
 
 import ./merges { Pair }
 import ./pieces
+import ./proofs/changes { changed }
 import ./tasks { Task, Tasks }
 
 pub type Allowance = Int where it >= 100
@@ -32,6 +33,15 @@ pub fn Sorter.step<T: Any>(
   allowance: Allowance,
   before: fn(T, T) -> Bool,
 ) -> Bool {
+  claim is_permutation(records, old records)
+  claim changed(records, old records) <= allowance
+  claim pieces.compare.calls.size <= allowance except [before]
+  claim fails == (records.size < old @size)
+  claim if fails {
+    identical(self, old self) and identical(records, old records)
+  }
+
+  proof changes.only_within(records, records, 0, 0)
   if records.size < @size { fail TooFewRecords { given: records.size, needed: @size } }
   if records.size > @size {
     @size = records.size
@@ -40,12 +50,19 @@ pub fn Sorter.step<T: Any>(
 
   var places: [u16; pieces.max_merged] = [0; pieces.max_merged], left: Int = allowance
   while left >= pieces.min_allowance and not @is_finished() {
+    invariant is_permutation(records, old records) and 0 <= left <= allowance
+    invariant changed(records, old records) <= allowance - left
+    invariant pieces.compare.calls.size <= allowance - left
+    decreases left
+
+    spec was = records
     if @to_do.is_empty() {
       @to_do.push(@taking_in())
       @taken = @size
     }
 
     left -= pieces.do_next(edit records, edit @to_do, left, edit places, before)
+    proof changes.adding_up(records, was, old records)
   }
 
   @is_finished()

@@ -8,7 +8,8 @@ rule='claim @quantity >= 0'
 time_for_each_sort=150
 
 # Releases a program that sorts some scans in each of the given ways, in turn, and prints the
-# quantities after each. The scans are written as (item, quantity, weight).
+# quantities after each. The scans are written as (item, quantity, weight). One of the ways may be a
+# step, which is repeated until the sort has finished.
 release_scans() {
   name=$1 expected=$2 scans=$3
   shift 3
@@ -17,7 +18,8 @@ release_scans() {
   records=$(echo "$scans" | sed \
     -e 's/(\([^,]*\), \([^,]*\), \([^)]*\))/Scan { item: \1, quantity: \2, weight: \3 }/g' \
     -e 's|NaN|0.0 / 0.0|g')
-  sorts=$(printf '  blocksort.%s\n  quantities.push(scans.map(scan => scan.quantity))\n' "$@")
+  sorts=$(printf '  blocksort.%s\n  quantities.push(scans.map(scan => scan.quantity))\n' "$@" | sed \
+    's/^  blocksort\.\(step.*\)/  var sorting = blocksort.Sorting()\n  while not sorting.\1 {}/')
 
   release "$name" "$expected" <<END
 import shop/blocksort
