@@ -70,7 +70,7 @@ pub type TooFewRecords = steps.TooFewRecords
 // A sort that's done a step at a time. It holds only positions, so give each step the same memory
 // and the same order. Between steps, each record is there once, in an unspecified order. Records
 // may be added at the end, even after the sort has finished, and later steps take them in.
-pub type Sorting { sorter: steps.Sorter }
+pub type Sorting { internal sorter: steps.Sorter }
 
 pub fn Sorting.new() -> Sorting { Sorting { sorter: steps.Sorter() } }
 

@@ -10,6 +10,7 @@ import ./src/pieces
 import ./src/proofs/changes { changed }
 import ./src/proofs/order { is_order }
 import ./src/stable
+import ./src/steps
 
 // A record that owns memory, so copying or dropping one would use the heap.
 pub data Row { name: Text, tags: List<Text> }
@@ -130,6 +131,27 @@ pub fn step_by_any_answers(
   claim is_permutation(records, old records)
   claim changed(records, old records) <= allowance, pieces.compare.calls.size <= allowance
   claim if fails { identical(sorting, old sorting) and records == old records }
+  claim fails == (records.size < old sorting.sorter.size)
+  claim if succeeds { sorting.sorter.size == records.size }
+
+  // A new Sorting is valid, so these hold at every step.
+  spec was = (old sorting).sorter
+  spec is_valid = was.is_valid()
+  spec has_new = records.size > was.size
+  claim if is_valid { sorting.sorter.is_valid() }
+  claim if is_valid and succeeds { result == (sorting.sorter.percentage() == 100) }
+  claim if is_valid and not has_new { sorting.sorter.percentage() >= was.percentage() } by {
+    steps.percentage_rises(sorting.sorter, was)
+  }
+
+  claim if is_valid and not has_new and was.percentage() == 100 {
+    records == old records and pieces.compare.calls.size == 0
+  }
+
+  // The work that's left is a whole number, so it can't fall forever.
+  claim if is_valid and not has_new and succeeds {
+    result or sorting.sorter.weight() < was.weight()
+  }
 
   var asked = 0
   sorting.step_with(edit records, allowance, (_, _) => {
@@ -137,4 +159,18 @@ pub fn step_by_any_answers(
     asked += 1
     answer
   })
+}
+
+pub fn begin() -> Sorting {
+  claim result.sorter.is_valid(), result.sorter.size == 0, result.sorter.percentage() == 0
+
+  Sorting()
+}
+
+pub fn progress(sorting: Sorting) -> Int {
+  claim if sorting.sorter.is_valid() {
+    result == sorting.sorter.percentage() and 0 <= result <= 100
+  }
+
+  sorting.progress()
 }

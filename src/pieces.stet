@@ -30,6 +30,9 @@ pub inline fn do_next<T: Any>(
   claim is_permutation(records, old records)
   claim 1 <= result <= allowance, changed(records, old records) <= result
   claim compare.calls.size <= result except [before]
+  claim if (old to_do).is_valid(records.size) {
+    to_do.is_valid(records.size) and to_do.weight() < (old to_do).weight()
+  }
 
   Task { kind, pair } = to_do.pop()
   match kind {
@@ -52,10 +55,12 @@ inline fn sort<T: Any>(
   claim is_permutation(records, old records)
   claim 1 <= result <= min_allowance, changed(records, old records) <= result
   claim compare.calls.size <= result except [before]
+  claim to_do.has_advanced(old to_do, Task { kind: :sort, pair }, records.size)
 
   proof changes.only_within(records, records, 0, 0)
   Pair { start, middle, end } = pair
   if start < middle {
+    proof tasks.sorting_the_rest(pair)
     to_do.push(Task { kind: :merge, pair })
     to_do.push(Task.sorting(middle, end))
     return 1
@@ -63,6 +68,7 @@ inline fn sort<T: Any>(
 
   if pair.size() > max_inserted {
     half_way = start + pair.size() / 2
+    proof tasks.halving_a_sort(start, half_way, end)
     to_do.push(Task { kind: :sort, pair: Pair { start, middle: half_way, end } })
     to_do.push(Task.sorting(start, half_way))
     return 1
@@ -110,6 +116,7 @@ inline fn merge<T: Any>(
   claim is_permutation(records, old records)
   claim 1 <= result <= allowance, changed(records, old records) <= result
   claim compare.calls.size <= result except [before]
+  claim to_do.has_advanced(old to_do, Task { kind: :merge, pair }, records.size)
 
   proof changes.only_within(records, records, 0, 0)
   Pair { start, middle, end } = pair
@@ -128,8 +135,11 @@ inline fn merge<T: Any>(
   half_way = start + pair.size() / 2
   left = find_cut(records, pair, half_way, before)
   right = middle + half_way - left
-  to_do.push(Task { kind: :merge, pair: Pair { start: half_way, middle: right, end } })
-  to_do.push(Task { kind: :merge, pair: Pair { start, middle: left, end: half_way } })
+  low = Pair { start, middle: left, end: half_way }
+  high = Pair { start: half_way, middle: right, end }
+  proof tasks.halving_a_merge(pair, low, high)
+  to_do.push(Task { kind: :merge, pair: high })
+  to_do.push(Task { kind: :merge, pair: low })
   if left < middle < right {
     to_do.push(Task.reversing(left, right))
     to_do.push(Task.reversing(middle, right))
@@ -199,6 +209,7 @@ inline fn reverse<T: Any>(edit records: [T], pair: Pair, edit to_do: Tasks, allo
   require pair.is_within(records.size), allowance >= min_allowance
   claim is_permutation(records, old records)
   claim 1 <= result <= allowance, changed(records, old records) <= result
+  claim to_do.has_advanced(old to_do, Task { kind: :reverse, pair }, records.size)
 
   count = min(pair.size(), allowance - 1) / 2
   swap_ends(edit records[pair.start..pair.end], count)

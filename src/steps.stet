@@ -16,15 +16,48 @@ pub data TooFewRecords { given: Size, needed: Size }
 // The tasks sort the first `taken` records. The rest, up to `size`, came later. They wait until the
 // tasks are done and are then taken in together, since even one costs a merge with all the others.
 // `most_work` is the most that has ever been left to do, which the progress is measured against.
-pub type Sorter { to_do: Tasks, taken: Size, size: Size, most_work: i128 }
+pub type Sorter { to_do: Tasks, taken: Size, pub readonly size: Size, most_work: i128 }
 
 // Its first task has nothing to sort, but means that it hasn't finished until a step says so.
 pub fn Sorter.new() -> Sorter {
+  claim result.is_valid(), result.size == 0, result.percentage() == 0
+
   to_do = Tasks()
   Sorter { to_do, taken: 0, size: 0, most_work: to_do.work() }
 }
 
-pub fn Sorter.progress(self) -> Int { Int(100 * (@most_work - @work_left()) / @most_work) }
+// This is true of a new sorter, and each step keeps it so, whatever the records and the answers
+// are.
+pub spec fn Sorter.is_valid(self) -> Bool {
+  @taken <= @size and @to_do.is_valid(@taken) and max(@weight(), 1) <= @most_work <= 1 << 80
+}
+
+// The work that's left. The sort has finished when there's none.
+pub spec fn Sorter.weight(self) -> Int {
+  claim result >= 0
+
+  @to_do.weight() + if @taken < @size { @taking_in().weight() } else { 0 }
+}
+
+pub spec fn Sorter.percentage(self) -> Int {
+  opaque
+
+  claim if @is_valid() { 0 <= result <= 100 and (result == 100) == (@weight() == 0) }
+
+  100 * (@most_work - @weight()) / max(@most_work, 1)
+}
+
+pub proof fn percentage_rises(now: Sorter, was: Sorter) {
+  claim if was.is_valid() and now.most_work == was.most_work and now.weight() <= was.weight() {
+    now.percentage() >= was.percentage()
+  }
+}
+
+pub fn Sorter.progress(self) -> Int {
+  claim if @is_valid() { result == @percentage() }
+
+  Int(100 * (@most_work - @work_left()) / @most_work)
+}
 
 // Sorts until the allowance runs low. Returns true if the sort has finished.
 pub fn Sorter.step<T: Any>(
@@ -48,11 +81,18 @@ pub fn Sorter.step<T: Any>(
     @most_work = max(@most_work, @work_left())
   }
 
+  spec first = self
   var places: [u16; pieces.max_merged] = [0; pieces.max_merged], left: Int = allowance
   while left >= pieces.min_allowance and not @is_finished() {
     invariant is_permutation(records, old records) and 0 <= left <= allowance
     invariant changed(records, old records) <= allowance - left
     invariant pieces.compare.calls.size <= allowance - left
+    invariant @size == first.size and @most_work == first.most_work
+    invariant if first.is_valid() {
+      @is_valid() and @weight() <= first.weight() - Int(left < allowance)
+    }
+
+    invariant left < allowance or identical(records, old records)
     decreases left
 
     spec was = records
@@ -61,16 +101,23 @@ pub fn Sorter.step<T: Any>(
       @taken = @size
     }
 
-    left -= pieces.do_next(edit records, edit @to_do, left, edit places, before)
+    left -= pieces.do_next(edit records[..@taken], edit @to_do, left, edit places, before)
+    proof changes.same_in_part(records, was, @taken)
     proof changes.adding_up(records, was, old records)
   }
 
   @is_finished()
 }
 
-fn Sorter.is_finished(self) -> Bool { @to_do.is_empty() and @taken == @size }
+fn Sorter.is_finished(self) -> Bool {
+  claim if @is_valid() { result == (@weight() == 0) }
+
+  @to_do.is_empty() and @taken == @size
+}
 
 fn Sorter.work_left(self) -> i128 {
+  claim if @to_do.is_valid(@taken) { result == @weight() and result <= 1 << 80 }
+
   @to_do.work() + if @taken < @size { @taking_in().work() } else { 0 }
 }
 

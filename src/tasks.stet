@@ -2,6 +2,10 @@
 
 import ./merges { Pair }
 
+part proofs/tasks
+
+const max_size = 1 << 56
+
 // What's to be done with a pair:
 // - `sort` sorts all of it, given that its left run is sorted already. That run may be empty.
 // - `merge` merges its runs, which are both sorted.
@@ -22,6 +26,8 @@ pub fn Task.reversing(start: Int, end: Int) -> Task {
 // Roughly how much work the task is, in proportion to others. It's more than the work of the tasks
 // that replace it, so the total only falls.
 pub fn Task.work(self) -> i128 {
+  claim if @pair.fits(max_size) { result == @weight() }
+
   1 + match @kind {
     :sort if @pair.start == @pair.middle => sorting_work(@pair.size())
     :sort => 2 + sorting_work(@pair.right_size()) + merging_work(@pair.size())
@@ -31,7 +37,11 @@ pub fn Task.work(self) -> i128 {
 }
 
 // How many times a size has to be halved, rounding up, to get to 1.
-fn levels(size: Size) -> Int { max(size - 1, 0).bit_width() }
+fn levels(size: Size) -> Int {
+  claim 0 <= result <= 56
+
+  max(size - 1, 0).bit_width()
+}
 
 // Each level of a merge moves a record twice at most. The rest pays for the tasks themselves.
 fn merging_work(size: Size) -> i128 { i128(size) * (4 * levels(size)) }
@@ -48,16 +58,67 @@ pub type Tasks { slots: [Task; max_tasks] = [Task.sorting(0, 0); max_tasks], cou
 // Starts with one task, which has no records to sort.
 pub fn Tasks.new() -> Tasks { Tasks { count: 1 } }
 
+// The tasks, from the last that will be done to the next.
+pub spec fn Tasks.list(self) -> [Task] {
+  if 0 <= @count <= max_tasks { @slots[..@count] } else { [] }
+}
+
+pub spec fn Tasks.weight(self) -> Int {
+  opaque
+
+  claim @list().size <= result
+
+  @list().sum(task => task.weight())
+}
+
+// Each task is within `size` records, and has room for the ones that will replace it.
+pub spec fn Tasks.is_valid(self, size: Int) -> Bool {
+  0 <= @count <= max_tasks and every k in 0..@count {
+    @slots[k].pair.fits(size) and k + @slots[k].depth() <= max_tasks
+  }
+}
+
+// They'd still be valid with this task on top.
+pub spec fn Tasks.has_room(self, task: Task, size: Int) -> Bool {
+  @is_valid(size) and task.pair.fits(size) and @count + task.depth() <= max_tasks
+}
+
+// The task has been done, or replaced by less work, on top of the ones that there were.
+pub spec fn Tasks.has_advanced(self, was: Tasks, task: Task, size: Int) -> Bool {
+  not was.has_room(task, size) or (@is_valid(size) and @weight() < was.weight() + task.weight())
+}
+
 pub fn Tasks.is_empty(self) -> Bool { @count == 0 }
 
-pub fn Tasks.work(self) -> i128 { @slots[..@count].sum(Task.work) }
+pub fn Tasks.work(self) -> i128 {
+  claim if @is_valid(max_size) { result == @weight() and result <= max_tasks * (1 << 70) }
+
+  var total: i128 = 0
+  for k in 0..@count {
+    invariant if @is_valid(max_size) {
+      total == @slots[..k].sum(task => task.weight()) and 0 <= total <= k * (1 << 70)
+    }
+
+    total += @slots[k].work()
+  }
+
+  total
+}
 
 pub fn Tasks.push(edit self, task: Task) {
+  claim @list() == (old self).list() + [task]
+  claim @weight() == (old self).weight() + task.weight()
+  claim every size: Int { not (old self).has_room(task, size) or @is_valid(size) }
+
   @slots[@count] = task
   @count += 1
 }
 
 pub fn Tasks.pop(edit self) -> Task {
+  claim (old self).list() == @list() + [result]
+  claim (old self).weight() == @weight() + result.weight()
+  claim every size: Int { not (old self).is_valid(size) or @has_room(result, size) }
+
   @count -= 1
   @slots[@count]
 }

@@ -35,3 +35,11 @@ pub proof fn only_at_ends<T: Exact>(now: [T], was: [T], start: Int, low: Int, hi
       <= size.clamp(start, low) - start + size.clamp(high, end) - high
   }
 }
+
+pub proof fn same_in_part<T: Exact>(now: [T], was: [T], size: Int) {
+  require is_same_outside(now, was, 0, size)
+  claim changed(now, was) == changed(now[..size], was[..size])
+
+  unfold changed(now, was)
+  unfold changed(now[..size], was[..size])
+}

@@ -1,0 +1,100 @@
+part of tasks
+
+// This is `Task.work` for proofs, whose numbers have no limit.
+pub spec fn Task.weight(self) -> Int {
+  opaque
+
+  claim result >= 1
+  claim if @pair.fits(max_size) { result <= 1 << 70 }
+
+  if not @pair.fits(max_size) { return 1 }
+  (size, right_size) = (@pair.end - @pair.start, @pair.end - @pair.middle)
+  1 + match @kind {
+    :sort if @pair.start == @pair.middle => sorting_weight(size)
+    :sort => 2 + sorting_weight(right_size) + merging_weight(size)
+    :merge => merging_weight(size)
+    :reverse => size
+  }
+}
+
+spec fn merging_weight(size: Size) -> Int {
+  claim 0 <= result <= 1 << 64
+
+  size * (4 * levels(size))
+}
+
+spec fn sorting_weight(size: Size) -> Int {
+  claim 0 <= result <= 1 << 69
+
+  size * (levels(size) * (2 * levels(size) + 3))
+}
+
+// How many slots the task needs, counting its own.
+pub spec fn Task.depth(self) -> Int {
+  opaque
+
+  claim 1 <= result <= max_tasks
+
+  if not @pair.fits(max_size) { return 1 }
+  (size, right_size) = (@pair.end - @pair.start, @pair.end - @pair.middle)
+  match @kind {
+    :sort if @pair.start < @pair.middle => 4 + max(levels(size), 1 + levels(right_size))
+    :sort | :merge => 4 + levels(size)
+    :reverse => 1
+  }
+}
+
+proof fn halving(size: Size, half: Size) {
+  require size >= 2, size / 2 <= half <= size - size / 2
+  claim levels(half) < levels(size)
+  claim merging_weight(half) <= half * (4 * (levels(size) - 1))
+  claim sorting_weight(half) <= half * ((levels(size) - 1) * (2 * levels(size) + 1))
+}
+
+// Each of these lemmas says that the tasks that replace one have room, and less work in all.
+
+pub proof fn sorting_the_rest(pair: Pair) {
+  require pair.fits(max_size), pair.start < pair.middle
+
+  spec whole = Task { kind: :sort, pair }
+  spec merge = Task { kind: :merge, pair }
+  spec rest = Task.sorting(pair.middle, pair.end)
+  claim merge.depth() <= whole.depth(), rest.depth() < whole.depth()
+  claim merge.weight() + rest.weight() < whole.weight()
+}
+
+pub proof fn halving_a_sort(start: Int, middle: Int, end: Int) {
+  require 0 <= start, start + 4 <= end <= max_size, middle == start + (end - start) / 2
+
+  spec whole = Task.sorting(start, end)
+  spec first = Task.sorting(start, middle)
+  spec rest = Task { kind: :sort, pair: Pair { start, middle, end } }
+  claim rest.depth() <= whole.depth(), first.depth() < whole.depth()
+  claim first.weight() + rest.weight() < whole.weight()
+
+  halving(end - start, middle - start)
+  halving(end - start, end - middle)
+}
+
+pub proof fn halving_a_merge(pair: Pair, low: Pair, high: Pair) {
+  require pair.fits(max_size), pair.start + 3 <= pair.end, low.is_inside(pair), high.is_inside(pair)
+  require low.start == pair.start, high.end == pair.end
+  require low.end == high.start == pair.start + (pair.end - pair.start) / 2
+  require low.middle <= pair.middle <= high.middle
+
+  spec whole = Task { kind: :merge, pair }
+  spec first = Task { kind: :merge, pair: low }
+  spec second = Task { kind: :merge, pair: high }
+  claim second.depth() <= whole.depth(), first.depth() < whole.depth(), whole.depth() >= 5
+  claim first.weight() + second.weight() + 2 * (pair.end - pair.start) + 3 < whole.weight()
+
+  halving(pair.end - pair.start, low.end - low.start)
+  halving(pair.end - pair.start, high.end - high.start)
+}
+
+proof fn reversing(task: Task) {
+  about task.depth()
+  claim if task.kind == :reverse and task.pair.fits(max_size) {
+    task.depth() == 1 and task.weight() == 1 + task.pair.end - task.pair.start
+  }
+}
