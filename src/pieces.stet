@@ -7,7 +7,14 @@
 import ./merges { Pair }
 import ./moves
 import ./proofs/changes { changed }
+import ./proofs/merging { can_merge, is_cut, merged }
+import ./proofs/order { is_order, sort_alike }
+import ./proofs/outcomes { can_do_all, leads_to, stands_for }
+import ./proofs/shuffles { is_shuffle }
+import ./rotations
 import ./tasks { Task, Tasks }
+
+part proofs/pieces
 
 // This is enough for any task to get further. It pays for a binary search of 2^56 records.
 pub const min_allowance = 64
@@ -34,11 +41,29 @@ pub inline fn do_next<T: Any>(
     to_do.is_valid(records.size) and to_do.weight() < (old to_do).weight()
   }
 
+  claim if is_order(before) and can_do_all(old records, (old to_do).list(), before) {
+    leads_to(records, to_do.list(), old records, (old to_do).list(), before)
+  }
+
   Task { kind, pair } = to_do.pop()
+  proof outcomes.stacking(records, to_do.list(), Task { kind, pair }, before)
   match kind {
     :sort => sort(edit records, pair, edit to_do, before)
     :merge => merge(edit records, pair, edit to_do, allowance, edit places, before)
-    :reverse => reverse(edit records, pair, edit to_do, allowance)
+    :reverse => {
+      spec rest = to_do.list()
+      cost = reverse(edit records, pair, edit to_do, allowance)
+      proof outcomes.reversing_the_ends(
+        records,
+        to_do.list(),
+        old records,
+        rest,
+        pair,
+        cost / 2,
+        before,
+      )
+      cost
+    }
   }
 }
 
@@ -55,12 +80,18 @@ inline fn sort<T: Any>(
   claim is_permutation(records, old records)
   claim 1 <= result <= min_allowance, changed(records, old records) <= result
   claim compare.calls.size <= result except [before]
-  claim to_do.has_advanced(old to_do, Task { kind: :sort, pair }, records.size)
+  spec task = Task { kind: :sort, pair }
+  claim to_do.has_advanced(old to_do, task, records.size)
+  claim stands_for(records, to_do.list(), old records, (old to_do).list(), task, before)
 
   proof changes.only_within(records, records, 0, 0)
   Pair { start, middle, end } = pair
   if start < middle {
-    proof tasks.sorting_the_rest(pair)
+    proof {
+      tasks.sorting_the_rest(pair)
+      outcomes.sorting_the_rest(records, to_do.list(), pair, before)
+    }
+
     to_do.push(Task { kind: :merge, pair })
     to_do.push(Task.sorting(middle, end))
     return 1
@@ -68,14 +99,22 @@ inline fn sort<T: Any>(
 
   if pair.size() > max_inserted {
     half_way = start + pair.size() / 2
-    proof tasks.halving_a_sort(start, half_way, end)
+    proof {
+      tasks.halving_a_sort(start, half_way, end)
+      outcomes.halving_a_sort(records, to_do.list(), Pair { start, middle: half_way, end }, before)
+    }
+
     to_do.push(Task { kind: :sort, pair: Pair { start, middle: half_way, end } })
     to_do.push(Task.sorting(start, half_way))
     return 1
   }
 
   comparisons = insertion_sort(edit records[start..end], before)
-  proof changes.only_within(records, old records, start, end)
+  proof {
+    changes.only_within(records, old records, start, end)
+    outcomes.sorting_at_once(records, old records, pair, before)
+  }
+
   max(comparisons, pair.size()) + 1
 }
 
@@ -85,18 +124,30 @@ inline fn insertion_sort<T: Any>(edit records: [T], before: fn(T, T) -> Bool) ->
   claim is_permutation(records, old records)
   claim 0 <= result < min_allowance
   claim compare.calls.size <= result except [before]
+  claim if is_order(before) {
+    records.sorted(before) and sort_alike(records, old records, before)
+  }
 
+  proof unfold is_order(before)
   var comparisons = 0
   for next in 1..records.size {
     invariant is_permutation(records, old records)
     invariant compare.calls.size == comparisons and comparisons <= (next - 1) * max_inserted
+    invariant if is_order(before) {
+      records[..min(next, records.size)].sorted(before) and sort_alike(records, old records, before)
+    }
 
     for at in reverse 1..next + 1 {
       invariant is_permutation(records, old records)
       invariant compare.calls.size == comparisons and comparisons <= next * max_inserted - at
+      invariant if is_order(before) {
+        order.is_inserting(records, at - 1, next, before)
+          and sort_alike(records, old records, before)
+      }
 
       comparisons += 1
       if not compare(records[at], records[at - 1], before) { break }
+      proof order.swapping_neighbors(records, at, before)
       records.swap(at - 1, at)
     }
   }
@@ -116,17 +167,28 @@ inline fn merge<T: Any>(
   claim is_permutation(records, old records)
   claim 1 <= result <= allowance, changed(records, old records) <= result
   claim compare.calls.size <= result except [before]
-  claim to_do.has_advanced(old to_do, Task { kind: :merge, pair }, records.size)
+  spec task = Task { kind: :merge, pair }
+  claim to_do.has_advanced(old to_do, task, records.size)
+  claim stands_for(records, to_do.list(), old records, (old to_do).list(), task, before)
 
-  proof changes.only_within(records, records, 0, 0)
+  proof {
+    changes.only_within(records, records, 0, 0)
+    outcomes.as_a_merge(records, pair, before)
+  }
+
   Pair { start, middle, end } = pair
   if start == middle or middle == end or not compare(records[middle], records[middle - 1], before) {
+    proof rotations.crossing_over(records, records, pair, middle, middle, before)
     return 1
   }
 
   if pair.size() < min(allowance, max_merged + 1) {
     merge_at_once(edit records[start..end], pair.left_size(), edit places[..pair.size()], before)
-    proof changes.only_within(records, old records, start, end)
+    proof {
+      changes.only_within(records, old records, start, end)
+      outcomes.merging_at_once(records, old records, pair, before)
+    }
+
     return pair.size() + 1
   }
 
@@ -137,7 +199,11 @@ inline fn merge<T: Any>(
   right = middle + half_way - left
   low = Pair { start, middle: left, end: half_way }
   high = Pair { start: half_way, middle: right, end }
-  proof tasks.halving_a_merge(pair, low, high)
+  proof {
+    tasks.halving_a_merge(pair, low, high)
+    outcomes.halving_a_merge(records, to_do.list(), pair, low, high, before)
+  }
+
   to_do.push(Task { kind: :merge, pair: high })
   to_do.push(Task { kind: :merge, pair: low })
   if left < middle < right {
@@ -160,12 +226,26 @@ fn merge_at_once<T: Any>(
   require middle <= records.size <= max_merged, places.size == records.size
   claim is_permutation(records, old records)
   claim compare.calls.size <= records.size except [before]
+  spec first = (old records)[..middle]
+  spec second = (old records)[middle..]
+  spec goal = merged(first, second, before)
+  spec valid = can_merge(first, second, before)
+  claim if valid { identical(records, goal) }
 
   var left = 0, right: Int = middle
   while left < middle and right < records.size {
-    invariant 0 <= left <= middle <= right <= records.size
+    invariant have_places(places, left, middle, right)
     invariant compare.calls.size == left + right - middle
+    invariant if valid {
+      is_cut(first, second, left, right - middle, before)
+        and are_placed(goal, records, places, left, middle, right)
+    }
+
     decreases middle + records.size - left - right
+
+    proof if valid {
+      merging.stepping(first, second, left, right - middle, before)
+    }
 
     // Writing both saves a branch. The record that isn't taken is given a later place.
     places[left] = u16(left + right - middle)
@@ -175,9 +255,25 @@ fn merge_at_once<T: Any>(
     left = left + 1 - Int(is_right_first)
   }
 
-  for at in left..middle { places[at] = u16(at + right - middle) }
-  for at in right..records.size { places[at] = u16(at) }
+  proof if valid { merging.cutting(first, second, left, right - middle, before) }
+  for at in left..middle {
+    invariant have_places(places, at, middle, right)
+    invariant if valid { are_placed(goal, records, places, at, middle, right) }
+
+    places[at] = u16(at + right - middle)
+  }
+
+  for at in right..records.size {
+    invariant have_places(places, middle, middle, at)
+    invariant if valid { are_placed(goal, records, places, middle, middle, at) }
+
+    places[at] = u16(at)
+  }
+
+  spec chosen = places
+  prove is_shuffle(chosen)
   moves.permute(edit records, edit places)
+  proof if valid { reaching_the_goal(goal, records, old records, chosen) }
 }
 
 // Returns the position of the first record of the left run that the merge puts at `border` or
@@ -186,11 +282,16 @@ inline fn find_cut<T: Any>(records: [T], pair: Pair, border: Int, before: fn(T, 
   require pair.is_within(records.size), pair.start <= border <= pair.end
   claim pair.start <= result <= pair.middle, 0 <= border - result <= pair.right_size()
   claim compare.calls.size <= pair.size().bit_width() except [before]
+  claim rotations.is_cut_at(records, pair, result, pair.middle + border - result, before)
 
   var low = max(pair.start, border - pair.right_size()), high = min(pair.middle, border)
   while low < high {
     invariant max(pair.start, border - pair.right_size()) <= low <= high <= min(pair.middle, border)
     invariant compare.calls.size + (high - low).bit_width() <= pair.size().bit_width()
+    invariant low == max(pair.start, border - pair.right_size())
+      or not before(records[pair.middle + border - low], records[low - 1])
+    invariant high == min(pair.middle, border)
+      or before(records[pair.middle + border - high - 1], records[high])
     decreases high - low
 
     left = low + (high - low) / 2
@@ -209,7 +310,16 @@ inline fn reverse<T: Any>(edit records: [T], pair: Pair, edit to_do: Tasks, allo
   require pair.is_within(records.size), allowance >= min_allowance
   claim is_permutation(records, old records)
   claim 1 <= result <= allowance, changed(records, old records) <= result
-  claim to_do.has_advanced(old to_do, Task { kind: :reverse, pair }, records.size)
+  spec task = Task { kind: :reverse, pair }
+  claim to_do.has_advanced(old to_do, task, records.size)
+  claim outcomes.is_reversing(
+    records,
+    to_do.list(),
+    old records,
+    (old to_do).list(),
+    pair,
+    result / 2,
+  )
 
   count = min(pair.size(), allowance - 1) / 2
   swap_ends(edit records[pair.start..pair.end], count)
@@ -236,12 +346,5 @@ fn swap_ends<T: Any>(edit records: [T], count: Size) {
     invariant is_permutation(records, old records), are_ends_swapped(records, old records, at)
 
     records.swap(at, records.size - 1 - at)
-  }
-}
-
-spec fn are_ends_swapped<T: Exact>(now: [T], was: [T], count: Int) -> Bool {
-  last = was.size - 1
-  now.size == was.size and every i in 0..was.size {
-    identical(now[i], was[if i < count or i > last - count { last - i } else { i }])
   }
 }

@@ -157,7 +157,7 @@ pub proof fn sorted_is_plain<T: Any>(items: [T], before: fn(T, T) -> Bool) {
   }
 }
 
-proof fn sorting_a_part<T: Any>(ahead: [T], part: [T], behind: [T], before: fn(T, T) -> Bool) {
+pub proof fn sorting_a_part<T: Any>(ahead: [T], part: [T], behind: [T], before: fn(T, T) -> Bool) {
   require is_order(before)
   claim sort_alike(ahead + plain(part, before) + behind, ahead + part + behind, before)
 

@@ -1,7 +1,7 @@
 part of rotations
 
 // The records once the pair has been merged.
-spec fn finished<T: Any>(records: [T], pair: Pair, before: fn(T, T) -> Bool) -> [T] {
+pub spec fn finished<T: Any>(records: [T], pair: Pair, before: fn(T, T) -> Bool) -> [T] {
   opaque
 
   claim result.size == records.size
@@ -11,18 +11,18 @@ spec fn finished<T: Any>(records: [T], pair: Pair, before: fn(T, T) -> Bool) -> 
   records[..pair.start] + whole + records[pair.end..]
 }
 
-spec fn can_finish<T: Any>(records: [T], pair: Pair, before: fn(T, T) -> Bool) -> Bool {
+pub spec fn can_finish<T: Any>(records: [T], pair: Pair, before: fn(T, T) -> Bool) -> Bool {
   opaque
   pair.fits(records.size) and can_merge(pair.left_of(records), pair.right_of(records), before)
 }
 
 // Merging the pair would give the goal.
-spec fn gives<T: Any>(records: [T], pair: Pair, goal: [T], before: fn(T, T) -> Bool) -> Bool {
+pub spec fn gives<T: Any>(records: [T], pair: Pair, goal: [T], before: fn(T, T) -> Bool) -> Bool {
   can_finish(records, pair, before) and identical(finished(records, pair, before), goal)
 }
 
 // Merging one pair and then the other would give the goal.
-spec fn both_give<T: Any>(
+pub spec fn both_give<T: Any>(
   records: [T],
   first: Pair,
   second: Pair,
@@ -60,7 +60,7 @@ spec fn work_in(waiting: [Pair]) -> Int {
 }
 
 // The merge starts with the left run up to `left`, and the right run up to `right`.
-spec fn is_cut_at<T: Any>(
+pub spec fn is_cut_at<T: Any>(
   records: [T],
   pair: Pair,
   left: Int,
@@ -103,7 +103,7 @@ proof fn nothing_to_merge<T: Any>(records: [T], pair: Pair, before: fn(T, T) -> 
 }
 
 // Rotating the records between the two ends of a cut leaves two merges, to be done in either order.
-proof fn crossing_over<T: Any>(
+pub proof fn crossing_over<T: Any>(
   now: [T],
   was: [T],
   pair: Pair,
@@ -190,7 +190,7 @@ proof fn narrowing<T: Any>(records: [T], pair: Pair, inner: Pair, before: fn(T, 
   )
 }
 
-proof fn finishing<T: Any>(records: [T], pair: Pair, before: fn(T, T) -> Bool) {
+pub proof fn finishing<T: Any>(records: [T], pair: Pair, before: fn(T, T) -> Bool) {
   require pair.fits(records.size)
 
   spec left = pair.left_of(records)
