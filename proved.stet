@@ -174,3 +174,51 @@ pub fn progress(sorting: Sorting) -> Int {
 
   sorting.progress()
 }
+
+// One turn of a main loop, which adds any number of records and then takes a step.
+pub data Turn { added: List<Int>, allowance: Allowance }
+
+// Returns the records if the last step said that the sort had finished. No step is refused.
+pub fn sort_in_turns(turns: [Turn], before: fn(Int, Int) -> Bool) -> List<Int>?
+    fails TooFewRecords {
+  claim succeeds
+  claim if is_order(before) and succeeds and result is some(records) {
+    records.sorted(before) and keeps_ties(records, arrivals(turns), before)
+  }
+
+  var sorter = steps.Sorter(), records = List<Int>(), is_finished = false
+  proof steps.beginning(sorter, records, before)
+  for at, turn in turns {
+    invariant sorter.size == records.size
+    invariant if is_order(before) {
+      sorter.is_sorting(records, arrivals(turns[..at]), before)
+        and (not is_finished or identical(records, order.plain(arrivals(turns[..at]), before)))
+    }
+
+    spec (held, arrived) = (records, arrivals(turns[..at]))
+    proof steps.adding(sorter, held, arrived, turn.added, before)
+    prove identical(arrivals(turns[..at + 1]), arrived + turn.added)
+    records.extend(turn.added)
+    prove identical(records, held + turn.added)
+    is_finished = sorter.step(edit records, turn.allowance, before)
+  }
+
+  prove identical(turns[..turns.size], turns)
+  proof if is_order(before) { order.plain_is_stable_sort(arrivals(turns), before) }
+  if is_finished { records } else { none }
+}
+
+spec fn arrivals(turns: [Turn]) -> [Int] { turns.flat_map(turn => turn.added) }
+
+// In steps too, a NaN goes last, and records of one weight stay in the order that they came in.
+pub fn sort_in_turns_by_weight(turns: [Turn], weight: fn(Int) -> F64) -> List<Int>?
+    fails TooFewRecords {
+  claim if succeeds and result is some(records) {
+    keeps_ties(records, arrivals(turns), (a, b) => not stable.may_precede(weight(b), weight(a)))
+      and every j in 0..records.size, i in 0..j {
+        weight(records[j]).is_nan() or weight(records[i]) <= weight(records[j])
+      }
+  }
+
+  sort_in_turns(turns, (a, b) => stable.ascending(weight(a), weight(b)))
+}

@@ -6,7 +6,11 @@
 import ./merges { Pair }
 import ./pieces
 import ./proofs/changes { changed }
+import ./proofs/order { is_order, plain, sort_alike }
+import ./proofs/outcomes
 import ./tasks { Task, Tasks }
+
+part proofs/steps
 
 pub type Allowance = Int where it >= 100
 
@@ -20,10 +24,14 @@ pub type Sorter { to_do: Tasks, taken: Size, pub readonly size: Size, most_work:
 
 // Its first task has nothing to sort, but means that it hasn't finished until a step says so.
 pub fn Sorter.new() -> Sorter {
-  claim result.is_valid(), result.size == 0, result.percentage() == 0
+  claim result.is_new(), result.is_valid(), result.percentage() == 0
 
   to_do = Tasks()
   Sorter { to_do, taken: 0, size: 0, most_work: to_do.work() }
+}
+
+pub spec fn Sorter.is_new(self) -> Bool {
+  @size == 0 and @taken == 0 and @to_do.list() == [Task.sorting(0, 0)]
 }
 
 // This is true of a new sorter, and each step keeps it so, whatever the records and the answers
@@ -74,13 +82,37 @@ pub fn Sorter.step<T: Any>(
     identical(self, old self) and identical(records, old records)
   }
 
+  claim if succeeds { @size == records.size }
+  claim if (old self).is_valid() { @is_valid() }
+  claim if (old self).is_valid() and succeeds { result == (@weight() == 0) }
+
+  // Unless records have been added, it gets nearer to the end, and does nothing once it's there.
+  spec is_steady = (old self).is_valid() and records.size == old @size
+  claim if is_steady {
+    @most_work == old @most_work and @weight() <= max((old self).weight() - 1, 0)
+  }
+
+  claim if is_steady and (old self).weight() == 0 {
+    identical(records, old records) and pieces.compare.calls.size == 0
+  } except [before]
+
+  spec goal = (old self).outcome(old records, before)
+  spec is_on_course = is_order(before) and (old self).is_on_course(old records, before)
+  claim if is_on_course { succeeds and @is_sorting(records, goal, before) }
+  claim if is_on_course and succeeds and result { identical(records, plain(goal, before)) }
+
   proof changes.only_within(records, records, 0, 0)
-  if records.size < @size { fail TooFewRecords { given: records.size, needed: @size } }
+  if records.size < @size {
+    proof unfold @is_on_course(records, before)
+    fail TooFewRecords { given: records.size, needed: @size }
+  }
+
   if records.size > @size {
     @size = records.size
     @most_work = max(@most_work, @work_left())
   }
 
+  proof noticing(self, old self, records, before)
   spec first = self
   var places: [u16; pieces.max_merged] = [0; pieces.max_merged], left: Int = allowance
   while left >= pieces.min_allowance and not @is_finished() {
@@ -93,20 +125,36 @@ pub fn Sorter.step<T: Any>(
     }
 
     invariant left < allowance or identical(records, old records)
+    invariant if is_on_course { @is_sorting(records, goal, before) }
     decreases left
 
-    spec was = records
-    if @to_do.is_empty() {
-      @to_do.push(@taking_in())
-      @taken = @size
-    }
+    spec (was, earlier) = (records, self)
+    if @to_do.is_empty() { @take_in() }
+    proof taking_in(self, earlier, records, before)
 
+    spec ready = self
     left -= pieces.do_next(edit records[..@taken], edit @to_do, left, edit places, before)
-    proof changes.same_in_part(records, was, @taken)
-    proof changes.adding_up(records, was, old records)
+    proof {
+      changes.same_in_part(records, was, @taken)
+      changes.adding_up(records, was, old records)
+      advancing(self, records, ready, was, before)
+    }
   }
 
+  proof finishing(self, records, before)
   @is_finished()
+}
+
+// Starts on the records that are waiting.
+inline fn Sorter.take_in(edit self) {
+  claim @taken == @size == old @size and @most_work == old @most_work
+  claim @to_do.list() == (old @to_do).list() + [(old self).taking_in()]
+  claim if (old self).is_valid() and (old @to_do).list().size == 0 and old @taken < @size {
+    @is_valid() and @weight() == (old self).weight()
+  }
+
+  @to_do.push(@taking_in())
+  @taken = @size
 }
 
 fn Sorter.is_finished(self) -> Bool {

@@ -1,0 +1,153 @@
+part of steps
+
+// What the records will be once the tasks are done. The new ones are still at the end.
+pub spec fn Sorter.outcome<T: Any>(self, records: [T], before: fn(T, T) -> Bool) -> [T] {
+  opaque
+
+  if @taken > records.size { return records }
+  outcomes.outcome(records[..@taken], @to_do.list(), before) + records[@taken..]
+}
+
+// The tasks can be done, and will sort the records that have been taken in.
+pub spec fn Sorter.is_on_course<T: Any>(self, records: [T], before: fn(T, T) -> Bool) -> Bool {
+  opaque
+  @taken <= @size <= records.size
+    and outcomes.can_do_all(records[..@taken], @to_do.list(), before)
+    and outcomes.outcome(records[..@taken], @to_do.list(), before).sorted(before)
+}
+
+// The sort is on course to give what a stable sort would make of the records that have arrived.
+pub spec fn Sorter.is_sorting<T: Any>(
+  self,
+  records: [T],
+  arrived: [T],
+  before: fn(T, T) -> Bool,
+) -> Bool {
+  is_order(before)
+    and @is_on_course(records, before)
+    and sort_alike(@outcome(records, before), arrived, before)
+}
+
+pub proof fn beginning<T: Any>(sorter: Sorter, records: [T], before: fn(T, T) -> Bool) {
+  require sorter.is_new()
+  claim if is_order(before) { sorter.is_sorting(records, records, before) }
+
+  task = Task.sorting(0, 0)
+  outcomes.stacking(records[..0], [], task, before)
+  outcomes.having_no_tasks(outcomes.done(records[..0], task, before), [], before)
+  unfold outcomes.can_do(records[..0], task, before)
+  unfold sorter.is_on_course(records, before)
+  prove identical(sorter.outcome(records, before), records)
+}
+
+pub proof fn adding<T: Any>(
+  sorter: Sorter,
+  records: [T],
+  arrived: [T],
+  more: [T],
+  before: fn(T, T) -> Bool,
+) {
+  claim if sorter.is_sorting(records, arrived, before) {
+    sorter.is_sorting(records + more, arrived + more, before)
+  }
+
+  if sorter.is_sorting(records, arrived, before) {
+    unfold sorter.is_on_course(records, before)
+    prove identical((records + more)[..sorter.taken], records[..sorter.taken])
+    unfold sorter.is_on_course(records + more, before)
+    order.alike_between([], sorter.outcome(records, before), arrived, more, before)
+    prove identical(
+      sorter.outcome(records + more, before),
+      [] + sorter.outcome(records, before) + more,
+    )
+    prove identical(arrived + more, [] + arrived + more)
+  }
+}
+
+// With no tasks left, the records that have been taken in are sorted.
+proof fn being_idle<T: Any>(sorter: Sorter, records: [T], before: fn(T, T) -> Bool) {
+  claim if sorter.to_do.list().size == 0 and sorter.is_on_course(records, before) {
+    sorter.taken <= records.size
+      and records[..sorter.taken].sorted(before)
+      and identical(sorter.outcome(records, before), records)
+  }
+
+  unfold sorter.is_on_course(records, before)
+  unfold sorter.outcome(records, before)
+  if sorter.taken <= records.size {
+    outcomes.having_no_tasks(records[..sorter.taken], sorter.to_do.list(), before)
+  }
+}
+
+// Seeing that there are new records makes no difference until they're taken in.
+proof fn noticing<T: Any>(now: Sorter, was: Sorter, records: [T], before: fn(T, T) -> Bool) {
+  require now.to_do == was.to_do, now.taken == was.taken, was.size <= now.size == records.size
+  claim if is_order(before) and was.is_on_course(records, before) {
+    now.is_sorting(records, was.outcome(records, before), before)
+  }
+
+  unfold was.is_on_course(records, before)
+  unfold now.is_on_course(records, before)
+  unfold was.outcome(records, before)
+  unfold now.outcome(records, before)
+}
+
+proof fn taking_in<T: Any>(now: Sorter, was: Sorter, records: [T], before: fn(T, T) -> Bool) {
+  spec has_begun = now.taken == now.size == was.size == records.size
+    and was.to_do.list().size == 0
+    and now.to_do.list() == [was.taking_in()]
+  claim if has_begun and is_order(before) and was.is_on_course(records, before) {
+    now.is_sorting(records, was.outcome(records, before), before)
+  }
+
+  if has_begun and is_order(before) and was.is_on_course(records, before) {
+    task = was.taking_in()
+    sorted = plain(records, before)
+    being_idle(was, records, before)
+    order.plain_is_stable_sort(records, before)
+    order.sorted_is_plain(sorted, before)
+    prove identical(records[..now.taken], records)
+    unfold outcomes.can_do(records, task, before)
+    prove identical(outcomes.done(records, task, before), sorted)
+    outcomes.stacking(records, [], task, before)
+    outcomes.having_no_tasks(sorted, [], before)
+    prove identical(now.outcome(records, before), sorted)
+    unfold now.is_on_course(records, before)
+  }
+}
+
+proof fn advancing<T: Any>(
+  now: Sorter,
+  records: [T],
+  was: Sorter,
+  earlier: [T],
+  before: fn(T, T) -> Bool,
+) {
+  require now.taken == was.taken, now.size == was.size
+  require order.is_same_outside(records, earlier, 0, was.taken)
+
+  spec (part, earlier_part) = (records[..was.taken], earlier[..was.taken])
+  spec can_do_all = outcomes.can_do_all(earlier_part, was.to_do.list(), before)
+  claim if was.is_on_course(earlier, before) { can_do_all }
+  claim if was.is_on_course(earlier, before)
+      and outcomes.leads_to(part, now.to_do.list(), earlier_part, was.to_do.list(), before) {
+    now.is_on_course(records, before)
+      and identical(now.outcome(records, before), was.outcome(earlier, before))
+  }
+
+  unfold was.is_on_course(earlier, before)
+  unfold now.is_on_course(records, before)
+  unfold was.outcome(earlier, before)
+  unfold now.outcome(records, before)
+  prove identical(records[was.taken..], earlier[was.taken..])
+}
+
+proof fn finishing<T: Any>(sorter: Sorter, records: [T], before: fn(T, T) -> Bool) {
+  spec is_finished = sorter.to_do.list().size == 0 and sorter.taken == records.size
+  claim if is_finished and is_order(before) and sorter.is_on_course(records, before) {
+    identical(records, plain(sorter.outcome(records, before), before))
+  }
+
+  being_idle(sorter, records, before)
+  order.sorted_is_plain(records, before)
+}
