@@ -1,6 +1,6 @@
 #!/bin/sh
-# Proves that no comparison can make the sort panic. Run it at the top of the package, after any
-# change to the sort. It takes about four minutes with an empty cache.
+# Proves that no comparison can make the sort panic, in one call or in steps. Run it at the top of
+# the package, after any change to the sort. It takes about four minutes with an empty cache.
 #
 # The proof needs some helpers to have a `proved require`, which the package can't ship, since users'
 # releases would have to prove it too. So each is a comment that starts "Callers ensure:", and this
@@ -28,6 +28,26 @@ pub fn sort_by_any_answers(edit records: [Int], answers: [Bool]) {
     asked += 1
     answer
   })
+}
+
+// proved.stet shows that a Sorting is always valid.
+pub fn step_by_any_answers(
+  edit sorting: blocksort.Sorting,
+  edit records: [Int],
+  allowance: blocksort.Allowance,
+  answers: [Bool],
+) -> Int fails blocksort.TooFewRecords {
+  proved require sorting.sorter.is_valid()
+  claim never panics
+
+  var asked = 0
+  _ = sorting.step_with(edit records, allowance, (_, _) => {
+    answer = answers.get(asked) else return false
+    asked += 1
+    answer
+  })
+
+  sorting.progress()
 }
 END
 

@@ -61,14 +61,14 @@ pub proof fn percentage_rises(now: Sorter, was: Sorter) {
   }
 }
 
-pub fn Sorter.progress(self) -> Int {
+pub inline fn Sorter.progress(self) -> Int {
   claim if @is_valid() { result == @percentage() }
 
   Int(100 * (@most_work - @work_left()) / @most_work)
 }
 
 // Sorts until the allowance runs low. Returns true if the sort has finished.
-pub fn Sorter.step<T: Any>(
+pub inline fn Sorter.step<T: Any>(
   edit self,
   edit records: [T],
   allowance: Allowance,
@@ -163,7 +163,7 @@ fn Sorter.is_finished(self) -> Bool {
   @to_do.is_empty() and @taken == @size
 }
 
-fn Sorter.work_left(self) -> i128 {
+inline fn Sorter.work_left(self) -> i128 {
   claim if @to_do.is_valid(@taken) { result == @weight() and result <= 1 << 80 }
 
   @to_do.work() + if @taken < @size { @taking_in().work() } else { 0 }

@@ -26,7 +26,8 @@ pub fn Task.reversing(start: Int, end: Int) -> Task {
 // Roughly how much work the task is, in proportion to others. It's more than the work of the tasks
 // that replace it, so the total only falls.
 pub fn Task.work(self) -> i128 {
-  claim if @pair.fits(max_size) { result == @weight() }
+  require @pair.is_within(max_size)
+  claim result == @weight()
 
   1 + match @kind {
     :sort if @pair.start == @pair.middle => sorting_work(@pair.size())
@@ -90,7 +91,7 @@ pub spec fn Tasks.has_advanced(self, was: Tasks, task: Task, size: Int) -> Bool 
 
 pub fn Tasks.is_empty(self) -> Bool { @count == 0 }
 
-pub fn Tasks.work(self) -> i128 {
+pub inline fn Tasks.work(self) -> i128 {
   claim if @is_valid(max_size) { result == @weight() and result <= max_tasks * (1 << 70) }
 
   var total: i128 = 0
@@ -106,6 +107,7 @@ pub fn Tasks.work(self) -> i128 {
 }
 
 pub fn Tasks.push(edit self, task: Task) {
+  require 0 <= @count < max_tasks
   claim @list() == (old self).list() + [task]
   claim @weight() == (old self).weight() + task.weight()
   claim every size: Int { not (old self).has_room(task, size) or @is_valid(size) }
@@ -115,6 +117,7 @@ pub fn Tasks.push(edit self, task: Task) {
 }
 
 pub fn Tasks.pop(edit self) -> Task {
+  require 0 < @count <= max_tasks
   claim (old self).list() == @list() + [result]
   claim (old self).weight() == @weight() + result.weight()
   claim every size: Int { not (old self).is_valid(size) or @has_room(result, size) }
