@@ -1,5 +1,9 @@
 # Notes
 
+## Open questions
+- Should an allowance below 100 be a failure that I can catch, as too few records is? For now a literal
+  doesn't build and any other number panics, since the ticket only says "refused".
+
 ## Rules that must always hold
 1. No record is lost, duplicated or altered, even if my comparison isn't a valid order.
 2. I get exactly what an ordinary stable sort gives. Records with equal keys stay in the order that

@@ -1,7 +1,8 @@
 # blocksort
 
 A stable sort for when memory is full. It gives exactly the result of an ordinary stable sort, in
-O(n log n) time, with nothing on the heap and a small stack that doesn't grow with the input.
+O(n log n) time, with nothing on the heap and a small stack that doesn't grow with the input. It
+can also [sort in short steps](#sorting-in-steps), so that your program carries on meanwhile.
 
 Add it to your project with `stet add PATH/TO/THIS/FOLDER shop/blocksort`, and then:
 
@@ -39,6 +40,70 @@ comparison, and plain text keys pay for that too. A million records with 13-digi
 620 to 670 ms by `sort_by`, and 320 to 390 ms by `sort_with` and `<`. Use those for a long list of
 floats or texts with no NaN as well. For lists of 100, that's about 15 times as fast.
 
+## Sorting in steps
+
+Make a `Sorting`, and advance it from your main loop. This one scans and sorts by turns:
+
+```stet
+import shop/blocksort
+
+data Scan { item: Int, quantity: Int }
+
+// This stands for the scanner, which has a scan ready on some turns.
+fn take_scan(turn: Int) -> Scan? {
+  if turn < 3000 and turn % 3 == 0 { Scan { item: turn % 7, quantity: turn } } else { none }
+}
+
+fn main() {
+  var scans = List<Scan>(), sorting = blocksort.Sorting(), turn = 0
+  loop {
+    if take_scan(turn) is some(scan) { scans.push(scan) }
+    is_sorted = sorting.step_by(edit scans, 1000, scan => scan.item)
+
+    // Draw sorting.progress() and feed the watchdog here.
+    turn += 1
+    if turn >= 3000 and is_sorted { break }
+  }
+
+  Console.print("{scans[..3].map(scan => scan.quantity)}")  // [0, 21, 42]
+}
+```
+
+| Call | What it does |
+|-|-|
+| `sorting.step(edit records, allowance)` | Some of the work of `sort`. It returns true if the sort has finished |
+| `sorting.step_by(edit records, allowance, key)` | The same, for `sort_by` |
+| `sorting.step_with(edit records, allowance, before)` | The same, for `sort_with` |
+| `sorting.progress()` | How far the sort has got, from 0 to 100 |
+
+- **The allowance** is the most comparisons that a step makes, and the most places that it changes.
+  Two readings of a key are one comparison. It may differ from step to step, and has to be 100 or
+  more. A lower literal doesn't build, and any other lower number panics, so check one that you
+  compute with `blocksort.Allowance.of(n)`.
+- **Between steps,** each record is there once, in an unspecified order. You may read them, and change
+  any part that the order doesn't depend on. A `Sorting` takes 2 KB and holds no record. Use one for
+  each memory, and a new one to sort by another order.
+- **New records** go at the end, even after the sort has finished. They wait until the work under way
+  is done, and are then sorted together and merged in. The sort needn't finish while they keep coming.
+  When a step returns true, all the records are sorted, and ties are in the order that they came in.
+  If none has been added since, a further step compares nothing, changes nothing and returns true.
+- **The progress** starts at 0, and is 100 exactly when the latest step that wasn't refused returned
+  true. It falls only when a step finds new records. It compares the work that's left with the most
+  that ever was, so a few new records set it back by about 10 points in a large memory, and not to 0.
+- **Mistakes.** A step that's given fewer records than an earlier one fails with
+  `blocksort.TooFewRecords`. It changes nothing, so you can `catch` that and carry on. If `before` is
+  invalid, or you change keys or the order between steps, the final order is unspecified. The sort still
+  finishes, keeps to each allowance and loses nothing.
+
+These are times for 16-byte scans and an allowance of 100,000, on one core of a 2.6 GHz EPYC
+(test/long_steps.stet). All the steps together take five or six times as long as one call.
+
+| Scans | Steps | In all | Longest step |
+|-|-:|-:|-:|
+| 4,000,000, shuffled | 3,100 | 0.7 s | About 1 ms |
+| 1,000 more after those | 400 | 26 ms | |
+| 40,000,000, shuffled | 52,400 | 8.9 s | About 1 ms |
+
 ## The demo
 
 demo/main.stet is a stocktaking wand that fills its memory with scans, sorts them by item, and
@@ -64,6 +129,11 @@ rotation (src/blocks.stet, src/rotations.stet). It borrows nothing for 8,192 rec
 for records that are sorted or strictly descend. A long start that's sorted is only merged with the
 rest.
 
+A sort in steps borrows nothing. It's a merge sort that keeps its recursion in a stack of tasks
+(src/steps.stet, src/tasks.stet). A merge that fits the allowance, up to 4,096 records, is done at once.
+A longer one is cut in half by a binary search and three reversals, which can stop at any swap
+(src/pieces.stet). That makes O(n log n) comparisons and O(n log² n) swaps.
+
 ## Speed and memory
 
 bench/day.stet sorts a day of ten full wands, each with 4,000,000 scans of 16 bytes. These are its
@@ -87,6 +157,7 @@ less than 300 KB beyond the scans themselves. For 8-byte records, the compiler p
 at about 20 KB. Of that, 16 KB holds positions within a short run, and never any records. Large
 records take more, since each swap in the code has room for one: about 80 KB for records of 1 KB,
 1 MB for 16 KB and 30 MB for 1 MB. At 4 MB the program doesn't build, so put such records in a `Box`.
+A step on small records takes about 8 KB of stack.
 
 ## What a release costs you
 
@@ -100,6 +171,8 @@ empty cache.
 | Has any claim on a function that, directly or not, sorts by a closure that captures a variable | It tries the same, but doesn't need it to pass | About 10 s more for each such sort |
 | Says `must terminate` | That each of its loops ends | About 15 s more for each sort |
 | Sorts records whose type has a claim, and not just a `where` | That the sort keeps that claim | 15 to 25 s in all for one such sort, and about 30 s for three |
+
+A sort in steps costs no more than those, and usually about half as much.
 
 Your key or comparison makes little difference to those times. Your own claims can rely on
 `is_permutation(records, old records)`, but not on the order, so make one about that a `tested claim`.
@@ -128,11 +201,29 @@ float key, and a few other records with Int, text and list keys. The proofs say 
 The calls that you make pass your key or comparison on to that code, in a closure that keeps state, so
 Stet leaves out every claim about its answers. That keeps the proof of the order out of your release.
 
+**Proved of each step,** on Int records, for any comparison and whatever you did to them since the last:
+- No record is lost, duplicated or altered.
+- It changes no more places than its allowance, and makes no more comparisons. The proof counts calls
+  of `compare` in src/pieces.stet. That no comparison goes round that helper is only tested.
+- It's refused exactly when it has fewer records than an earlier step, and then changes nothing.
+- It ends. Unless records were added, it also finishes the sort or leaves less work, so the sort
+  finishes. Once it has, a step with no new records compares nothing, changes nothing and says so.
+- The progress starts at 0, falls only when records were added, and is 100 exactly when the latest
+  step that wasn't refused said that the sort had finished.
+- `step_with` and `progress` never panic, unless the comparison does. That's slow/never_panics.sh again.
+
+**Proved of the steps in src/steps.stet,** for a valid comparison or a float key with no side effects:
+whenever a step says that the sort has finished, the records are exactly a stable sort of all that have
+come. That's for any allowances, with any records added before any step (`sort_in_turns` in
+proved.stet). Your calls reach that code through a closure that keeps state, as above.
+
 **Checked by the compiler:** the sort never allocates, though a `key` or `before` of your own might.
-That includes texts and records that own memory, for which it also never frees anything.
+That includes texts and records that own memory, for which it also never frees anything. The same goes
+for a step.
 
 **Only tested:**
-- That `sort` and `sort_by` never panic, and that `sort_with` doesn't on other records.
+- That `sort`, `sort_by`, `step` and `step_by` never panic, and that `sort_with` and `step_with` don't on
+  other records.
 - That the order is the same through those closures, which are a few lines of blocksort.stet.
 - That programs outside the package can be released, and how long that takes. test/release_*.sh
   release some in fresh projects, and slow/release_*.sh try more kinds of record, key and claim, with a
@@ -142,17 +233,23 @@ That includes texts and records that own memory, for which it also never frees a
 - Keys that hold a NaN inside a tuple.
 - Time, and the number of comparisons. test/full_memory.stet sorts 4,000,000 records of many shapes.
   test/invalid_orders.stet sorts 1,000,000 by invalid comparisons, including nearly right ones.
+- Of the steps: that the order is right if you change other parts of the records between them, that a
+  key is read just twice for each comparison, and that the progress rises roughly with the work. So
+  are their times and their number, for up to 40,000,000 records (test/long_steps.stet).
 - The stack. test/stack.sh fails if anything is recursive, or if the compiler's figure for the deepest
   call passes 21 KB for small records, or 101 KB for records of 1 KB. That figure covers every input.
+  For a step and its `Sorting` together, the limit is 11 KB.
 
 The tests also compare the sort with a plain merge sort, for every small size and every count of keys
 up to more than it borrows. They use short runs of 16 too, so that small inputs reach the block merges.
 
 ### Changing the code
 
-Each step claims that it leaves a permutation and, for a valid order, that a plain stable sort would
-still make the same of the records (src/proofs/order.stet). The lemmas are in src/proofs/, and
-`stet doc FILE --code` prints a file without its proofs.
+Each stage claims that it leaves a permutation and, for a valid order, that a plain stable sort would
+still make the same of the records (src/proofs/order.stet). In a sort in steps, each piece claims that
+the tasks that are left still have the same outcome (src/proofs/outcomes.stet). The lemmas are in
+src/proofs/, and `stet doc FILE --code` prints a file without its proofs.
+- In src/pieces.stet, call `compare` and never `before` itself, or the claims won't count the call.
 - Keep `before` out of any invariant that an index depends on. One that names it is left out for a
   comparison that keeps state.
 - Write no `proved require`, and no claim below a type, since users' releases would have to prove it.

@@ -1,9 +1,9 @@
 // A stable sort that needs no spare memory.
 //
-// Each call here hands its work to src/stable.stet, where its order is proved. It does so through a
-// closure that keeps state, for which Stet leaves out every claim about a comparison's answers. So
-// a user's release never has to prove the order again for their key, which takes many minutes and
-// may fail.
+// Each call here hands its work to src/stable.stet or src/steps.stet, where its order is proved. It
+// does so through a closure that keeps state, for which Stet leaves out every claim about a
+// comparison's answers. So a user's release never has to prove the order again for their key, which
+// takes many minutes and may fail.
 
 pub module
 

@@ -1,8 +1,12 @@
 #!/bin/sh
-# Programs that sort in steps can be released: one with no claims, one that says `must terminate`,
-# and one whose own claim needs ours.
+# Programs that sort in steps can be released: README.md's, one with no claims, one that says
+# `must terminate`, and one whose own claim needs ours.
 set -eu
 . test/lib/release.sh
+
+awk '/^## Sorting in steps/ { is_section = 1 } is_code && /^```/ { exit } is_code { print }
+  is_section && /^```stet/ { is_code = 1 }' README.md > "$outside/program"
+release main_loop '[0, 21, 42]' < "$outside/program"
 
 release three_steps '[13, 21, 32] [21, 32, 13] [32, 21, 13] 100 refused' <<'END'
 import shop/blocksort { Sorting }
