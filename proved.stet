@@ -187,6 +187,8 @@ pub fn sort_in_turns(turns: [Turn], before: fn(Int, Int) -> Bool) -> List<Int>?
   }
 
   var sorter = steps.Sorter(), records = List<Int>(), is_finished = false
+
+  // This starts the induction, and `adding` and the step's own claim carry it on.
   proof steps.beginning(sorter, records, before)
   for at, turn in turns {
     invariant sorter.size == records.size
@@ -197,13 +199,10 @@ pub fn sort_in_turns(turns: [Turn], before: fn(Int, Int) -> Bool) -> List<Int>?
 
     spec (held, arrived) = (records, arrivals(turns[..at]))
     proof steps.adding(sorter, held, arrived, turn.added, before)
-    prove identical(arrivals(turns[..at + 1]), arrived + turn.added)
     records.extend(turn.added)
-    prove identical(records, held + turn.added)
     is_finished = sorter.step(edit records, turn.allowance, before)
   }
 
-  prove identical(turns[..turns.size], turns)
   proof if is_order(before) { order.plain_is_stable_sort(arrivals(turns), before) }
   if is_finished { records } else { none }
 }

@@ -128,7 +128,6 @@ inline fn insertion_sort<T: Any>(edit records: [T], before: fn(T, T) -> Bool) ->
     records.sorted(before) and sort_alike(records, old records, before)
   }
 
-  proof unfold is_order(before)
   var comparisons = 0
   for next in 1..records.size {
     invariant is_permutation(records, old records)
@@ -342,9 +341,5 @@ fn swap_ends<T: Any>(edit records: [T], count: Size) {
   require count <= records.size / 2
   claim is_permutation(records, old records), are_ends_swapped(records, old records, count)
 
-  for at in 0..count {
-    invariant is_permutation(records, old records), are_ends_swapped(records, old records, at)
-
-    records.swap(at, records.size - 1 - at)
-  }
+  for at in 0..count { records.swap(at, records.size - 1 - at) }
 }

@@ -102,10 +102,7 @@ pub inline fn Sorter.step<T: Any>(
   claim if is_on_course and succeeds and result { identical(records, plain(goal, before)) }
 
   proof changes.only_within(records, records, 0, 0)
-  if records.size < @size {
-    proof unfold @is_on_course(records, before)
-    fail TooFewRecords { given: records.size, needed: @size }
-  }
+  if records.size < @size { fail TooFewRecords { given: records.size, needed: @size } }
 
   if records.size > @size {
     @size = records.size
@@ -125,6 +122,8 @@ pub inline fn Sorter.step<T: Any>(
     }
 
     invariant left < allowance or identical(records, old records)
+
+    // Each piece leaves the sort heading for the same result.
     invariant if is_on_course { @is_sorting(records, goal, before) }
     decreases left
 

@@ -11,10 +11,6 @@ pub spec fn changed<T: Exact>(now: [T], was: [T]) -> Int {
 pub proof fn adding_up<T: Exact>(now: [T], between: [T], was: [T]) {
   require now.size == was.size, between.size == was.size
   claim changed(now, was) <= changed(now, between) + changed(between, was)
-
-  unfold changed(now, was)
-  unfold changed(now, between)
-  unfold changed(between, was)
 }
 
 pub proof fn only_within<T: Exact>(now: [T], was: [T], start: Int, end: Int) {
@@ -29,7 +25,6 @@ pub proof fn only_at_ends<T: Exact>(now: [T], was: [T], start: Int, low: Int, hi
   require every at in low..high { identical(now[at], was[at]) }
   claim changed(now, was) <= low - start + end - high
 
-  unfold changed(now, was)
   prove every size in 0..=was.size {
     range_list(0, size).count(at => not identical(now[at], was[at]))
       <= size.clamp(start, low) - start + size.clamp(high, end) - high

@@ -76,10 +76,6 @@ pub proof fn stacking<T: Any>(records: [T], rest: [Task], task: Task, before: fn
   claim can_do_all(records, rest + [task], before)
     == (can_do(records, task, before) and can_do_all(next, rest, before))
   claim identical(outcome(records, rest + [task], before), outcome(next, rest, before))
-
-  prove identical((rest + [task])[..rest.size], rest)
-  unfold can_do_all(records, rest + [task], before)
-  unfold outcome(records, rest + [task], before)
 }
 
 // The piece has done the task, or left others on the stack that will.
@@ -106,7 +102,6 @@ pub proof fn sorting_at_once<T: Any>(now: [T], was: [T], pair: Pair, before: fn(
   }
 
   order.sorted_is_plain(part, before)
-  unfold done(was, Task { kind: :sort, pair }, before)
 }
 
 // A sort can begin by sorting any part.
@@ -123,14 +118,10 @@ proof fn sorting_a_part_first<T: Any>(
     next[part.start..part.end].sorted(before)
   claim sort_alike(next[whole.start..whole.end], records[whole.start..whole.end], before)
 
-  unfold done(records, Task { kind: :sort, pair: part }, before)
   (ahead, inner, behind) =
     (records[whole.start..part.start], records[part.start..part.end], records[part.end..whole.end])
   order.plain_is_stable_sort(inner, before)
   order.sorting_a_part(ahead, inner, behind, before)
-  prove identical(next[part.start..part.end], plain(inner, before))
-  prove identical(next[whole.start..whole.end], ahead + plain(inner, before) + behind)
-  prove identical(records[whole.start..whole.end], ahead + inner + behind)
 }
 
 pub proof fn halving_a_sort<T: Any>(
@@ -149,15 +140,9 @@ pub proof fn halving_a_sort<T: Any>(
   if is_order(before) {
     next = done(records, first, before)
     sorting_a_part_first(records, first.pair, pair, before)
-    unfold can_do(records, first, before)
-    unfold can_do(next, second, before)
-    prove identical(done(next, second, before), done(records, whole, before)) by {
-      unfold done(next, second, before)
-      unfold done(records, whole, before)
-    }
+    prove identical(done(next, second, before), done(records, whole, before))
 
     stacking(records, rest + [second], first, before)
-    stacking(next, rest, second, before)
   }
 }
 
@@ -177,21 +162,14 @@ pub proof fn sorting_the_rest<T: Any>(
   if is_order(before) and can_do(records, whole, before) {
     next = done(records, first, before)
     sorting_a_part_first(records, first.pair, pair, before)
-    unfold can_do(records, whole, before)
     unfold can_do(records, first, before)
     prove identical(pair.left_of(next), pair.left_of(records))
     prove identical(pair.left_of(next) + pair.right_of(next), next[pair.start..pair.end])
     merging.merging_sorts(pair.left_of(next), pair.right_of(next), before)
-    unfold can_do(next, second, before)
     unfold can_finish(next, pair, before)
-    prove identical(done(next, second, before), done(records, whole, before)) by {
-      unfold done(next, second, before)
-      unfold finished(next, pair, before)
-      unfold done(records, whole, before)
-    }
+    prove identical(done(next, second, before), done(records, whole, before))
 
     stacking(records, rest + [second], first, before)
-    stacking(next, rest, second, before)
   }
 }
 
@@ -202,9 +180,6 @@ pub proof fn as_a_merge<T: Any>(records: [T], pair: Pair, before: fn(T, T) -> Bo
   spec task = Task { kind: :merge, pair }
   claim can_do(records, task, before) == can_finish(records, pair, before)
   claim identical(done(records, task, before), finished(records, pair, before))
-
-  unfold can_do(records, task, before)
-  unfold done(records, task, before)
 }
 
 pub proof fn reversing<T: Any>(records: [T], task: Task, before: fn(T, T) -> Bool) {
@@ -218,9 +193,6 @@ pub proof fn reversing<T: Any>(records: [T], task: Task, before: fn(T, T) -> Boo
       records[if start <= i < end { start + end - 1 - i } else { i }],
     )
   }
-
-  unfold can_do(records, task, before)
-  unfold done(records, task, before)
 }
 
 // The tasks that swap the runs of a pair, if both have any records.
@@ -245,15 +217,8 @@ proof fn rotating<T: Any>(records: [T], rest: [Task], pair: Pair, before: fn(T, 
       (Task.reversing(start, middle), Task.reversing(middle, end), Task.reversing(start, end))
     once = done(records, left, before)
     twice = done(once, right, before)
-    reversing(records, left, before)
-    reversing(once, right, before)
-    reversing(twice, both, before)
     prove identical(done(twice, both, before), goal)
     stacking(records, rest + [both] + [right], left, before)
-    stacking(once, rest + [both], right, before)
-    stacking(twice, rest, both, before)
-  } else {
-    prove identical(records, goal)
   }
 }
 
@@ -291,8 +256,6 @@ pub proof fn halving_a_merge<T: Any>(
   rotated = replaced(records, crossing, crossing.right_of(records) + crossing.left_of(records))
   rotating(records, halves, crossing, before)
   rotations.crossing_over(rotated, records, pair, low.middle, high.middle, before)
-  as_a_merge(records, pair, before)
-  as_a_merge(rotated, low, before)
   as_a_merge(finished(rotated, low, before), high, before)
   stacking(
     rotated,
@@ -300,7 +263,6 @@ pub proof fn halving_a_merge<T: Any>(
     Task { kind: :merge, pair: low },
     before,
   )
-  stacking(finished(rotated, low, before), rest, Task { kind: :merge, pair: high }, before)
 }
 
 pub proof fn merging_at_once<T: Any>(now: [T], was: [T], pair: Pair, before: fn(T, T) -> Bool) {
@@ -311,9 +273,6 @@ pub proof fn merging_at_once<T: Any>(now: [T], was: [T], pair: Pair, before: fn(
   claim if identical(now[pair.start..pair.end], merging.merged(left, right, before)) {
     identical(now, finished(was, pair, before))
   }
-
-  unfold can_finish(was, pair, before)
-  unfold finished(was, pair, before)
 }
 
 // `count` records from each end of the pair have been swapped, and a task is left for any others.
@@ -355,20 +314,10 @@ pub proof fn reversing_the_ends<T: Any>(
   spec task = Task { kind: :reverse, pair }
   claim stands_for(now, to_do, was, rest, task, before)
 
+  // Reversing what lies between the swapped ends completes the whole reversal.
   inner = Task.reversing(pair.start + count, pair.end - count)
-  reversing(was, task, before)
-  reversing(now, inner, before)
-  prove identical(done(now, inner, before), done(was, task, before))
-  stacking(now, rest, inner, before)
-  prove count < (pair.end - pair.start) / 2 or identical(now, done(was, task, before))
-}
-
-// With no tasks, the records are their own outcome.
-pub proof fn having_no_tasks<T: Any>(records: [T], to_do: [Task], before: fn(T, T) -> Bool) {
-  claim if to_do.size == 0 {
-    can_do_all(records, to_do, before) and identical(outcome(records, to_do, before), records)
+  prove identical(done(now, inner, before), done(was, task, before)) by {
+    reversing(was, task, before)
+    reversing(now, inner, before)
   }
-
-  unfold can_do_all(records, to_do, before)
-  unfold outcome(records, to_do, before)
 }

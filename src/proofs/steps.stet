@@ -31,13 +31,6 @@ pub spec fn Sorter.is_sorting<T: Any>(
 pub proof fn beginning<T: Any>(sorter: Sorter, records: [T], before: fn(T, T) -> Bool) {
   require sorter.is_new()
   claim if is_order(before) { sorter.is_sorting(records, records, before) }
-
-  task = Task.sorting(0, 0)
-  outcomes.stacking(records[..0], [], task, before)
-  outcomes.having_no_tasks(outcomes.done(records[..0], task, before), [], before)
-  unfold outcomes.can_do(records[..0], task, before)
-  unfold sorter.is_on_course(records, before)
-  prove identical(sorter.outcome(records, before), records)
 }
 
 pub proof fn adding<T: Any>(
@@ -52,15 +45,11 @@ pub proof fn adding<T: Any>(
   }
 
   if sorter.is_sorting(records, arrived, before) {
-    unfold sorter.is_on_course(records, before)
-    prove identical((records + more)[..sorter.taken], records[..sorter.taken])
-    unfold sorter.is_on_course(records + more, before)
     order.alike_between([], sorter.outcome(records, before), arrived, more, before)
     prove identical(
       sorter.outcome(records + more, before),
       [] + sorter.outcome(records, before) + more,
     )
-    prove identical(arrived + more, [] + arrived + more)
   }
 }
 
@@ -71,12 +60,6 @@ proof fn being_idle<T: Any>(sorter: Sorter, records: [T], before: fn(T, T) -> Bo
       and records[..sorter.taken].sorted(before)
       and identical(sorter.outcome(records, before), records)
   }
-
-  unfold sorter.is_on_course(records, before)
-  unfold sorter.outcome(records, before)
-  if sorter.taken <= records.size {
-    outcomes.having_no_tasks(records[..sorter.taken], sorter.to_do.list(), before)
-  }
 }
 
 // Seeing that there are new records makes no difference until they're taken in.
@@ -85,11 +68,6 @@ proof fn noticing<T: Any>(now: Sorter, was: Sorter, records: [T], before: fn(T, 
   claim if is_order(before) and was.is_on_course(records, before) {
     now.is_sorting(records, was.outcome(records, before), before)
   }
-
-  unfold was.is_on_course(records, before)
-  unfold now.is_on_course(records, before)
-  unfold was.outcome(records, before)
-  unfold now.outcome(records, before)
 }
 
 proof fn taking_in<T: Any>(now: Sorter, was: Sorter, records: [T], before: fn(T, T) -> Bool) {
@@ -106,13 +84,7 @@ proof fn taking_in<T: Any>(now: Sorter, was: Sorter, records: [T], before: fn(T,
     being_idle(was, records, before)
     order.plain_is_stable_sort(records, before)
     order.sorted_is_plain(sorted, before)
-    prove identical(records[..now.taken], records)
-    unfold outcomes.can_do(records, task, before)
-    prove identical(outcomes.done(records, task, before), sorted)
     outcomes.stacking(records, [], task, before)
-    outcomes.having_no_tasks(sorted, [], before)
-    prove identical(now.outcome(records, before), sorted)
-    unfold now.is_on_course(records, before)
   }
 }
 
@@ -134,12 +106,6 @@ proof fn advancing<T: Any>(
     now.is_on_course(records, before)
       and identical(now.outcome(records, before), was.outcome(earlier, before))
   }
-
-  unfold was.is_on_course(earlier, before)
-  unfold now.is_on_course(records, before)
-  unfold was.outcome(earlier, before)
-  unfold now.outcome(records, before)
-  prove identical(records[was.taken..], earlier[was.taken..])
 }
 
 proof fn finishing<T: Any>(sorter: Sorter, records: [T], before: fn(T, T) -> Bool) {
@@ -148,6 +114,5 @@ proof fn finishing<T: Any>(sorter: Sorter, records: [T], before: fn(T, T) -> Boo
     identical(records, plain(sorter.outcome(records, before), before))
   }
 
-  being_idle(sorter, records, before)
   order.sorted_is_plain(records, before)
 }

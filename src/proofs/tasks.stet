@@ -72,6 +72,7 @@ pub proof fn halving_a_sort(start: Int, middle: Int, end: Int) {
   claim rest.depth() <= whole.depth(), first.depth() < whole.depth()
   claim first.weight() + rest.weight() < whole.weight()
 
+  // Each half is a level lower, and that level pays for the merge.
   halving(end - start, middle - start)
   halving(end - start, end - middle)
 }
@@ -88,6 +89,7 @@ pub proof fn halving_a_merge(pair: Pair, low: Pair, high: Pair) {
   claim second.depth() <= whole.depth(), first.depth() < whole.depth(), whole.depth() >= 5
   claim first.weight() + second.weight() + 2 * (pair.end - pair.start) + 3 < whole.weight()
 
+  // Each half is a level lower, and that level pays for the reversals.
   halving(pair.end - pair.start, low.end - low.start)
   halving(pair.end - pair.start, high.end - high.start)
 }
