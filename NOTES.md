@@ -1,8 +1,7 @@
 # Notes
 
 ## Open questions
-- Should an allowance below 100 be a failure that I can catch, as too few records is? For now a literal
-  doesn't build and any other number panics, since the ticket only says "refused".
+None.
 
 ## Rules that must always hold
 1. No record is lost, duplicated or altered, even if my comparison isn't a valid order.
@@ -24,9 +23,15 @@
    allowance, and not the number of records.
 8. A sort in steps finishes once records stop coming, even if my comparison is invalid, or I change keys
    or the order between steps.
-9. A step that's given fewer records than an earlier one is refused, and changes nothing.
+9. A step or a finish that's given fewer records than an earlier step or finish is refused, and changes
+   nothing.
 10. The progress starts at 0, and falls only when records have been added. It's 100 exactly when the
     latest step that wasn't refused said that the sort had finished.
+11. I can finish a sort in steps at any time, with no allowance. After a finish that wasn't refused, all
+    the records are in order, as in rule 2, and the progress is 100. Otherwise it counts as a step that
+    said that the sort had finished, and rules 1, 3 and 5 cover it too.
+12. However far the steps had got, finishing takes at most about one and a half times as long as the
+    one-call sort takes on that many shuffled records.
 
 ## Other rules
 - The sort may compare a record with itself, so a comparison has to allow that, and answer false.
@@ -34,6 +39,7 @@
   src/stable.stet stays private.
 - There's one copy of the package, and no second one for programs that say `must not panic`.
 - The order on float keys stays proved, even though that means a search for NaNs at each comparison.
+- An allowance below 100 is a programmer's mistake, and not a failure that I can catch.
 - With an allowance of 100,000, a step on 16-byte scans takes a few milliseconds at most. 4,000,000 of
   any shape take about two seconds and 20,000 steps at most, and taking in 1,000 more takes well under
   half as long as sorting them did when shuffled.
