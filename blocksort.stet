@@ -64,7 +64,8 @@ pub fn sort_with<T: Any>(edit records: [T], before: fn(T, T) -> Bool) {
 // more.
 pub type Allowance = steps.Allowance
 
-// A step fails with this, and changes nothing, if it's given fewer records than an earlier one was.
+// A step or a finish fails with this, and changes nothing, if it's given fewer records than an
+// earlier step or finish was.
 pub type TooFewRecords = steps.TooFewRecords
 
 // A sort that's done a step at a time. It holds only positions, so give each step the same memory
@@ -75,7 +76,8 @@ pub type Sorting { internal sorter: steps.Sorter }
 pub fn Sorting.new() -> Sorting { Sorting { sorter: steps.Sorter() } }
 
 // How far the sort has got, as a percentage. It starts at 0, and falls only when records have been
-// added. It's 100 exactly when the latest step that wasn't refused returned true.
+// added. It's 100 exactly when the latest call that wasn't refused was a finish, or a step that
+// returned true.
 pub fn Sorting.progress(self) -> Int {
   claim never allocates
 
@@ -116,6 +118,37 @@ pub fn Sorting.step_with<T: Any>(
 
   var state = State {}
   @sorter.step(edit records, allowance, (a, b) => {
+    state.touch()
+    before(a, b)
+  })
+}
+
+// Does all the work that `step` has left, at about the speed of `sort`. It counts as a step that
+// returned true.
+pub fn Sorting.finish<T: Any + Ordered>(edit self, edit records: [T]) fails TooFewRecords {
+  claim is_permutation(records, old records)
+  claim never allocates
+
+  @finish_with(edit records, stable.ascending)
+}
+
+// Does the same for `step_by`.
+pub fn Sorting.finish_by<T: Any, K: Ordered>(edit self, edit records: [T], key: fn(T) -> K)
+    fails TooFewRecords {
+  claim is_permutation(records, old records)
+  claim never allocates
+
+  @finish_with(edit records, (a, b) => stable.ascending(key(a), key(b)))
+}
+
+// Does the same for `step_with`.
+pub fn Sorting.finish_with<T: Any>(edit self, edit records: [T], before: fn(T, T) -> Bool)
+    fails TooFewRecords {
+  claim is_permutation(records, old records)
+  claim never allocates
+
+  var state = State {}
+  @sorter.finish(edit records, (a, b) => {
     state.touch()
     before(a, b)
   })

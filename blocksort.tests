@@ -528,3 +528,165 @@ test "a new record sets the progress back only a little" {
   _ = sorting.step(edit numbers, 100)
   expect sorting.progress() >= 40
 }
+
+test "three scans are finished before any step, and then nothing is compared" {
+  var scans: List<(Int, Int)> = [(7, 10), (3, 1), (5, 4)], sorting = Sorting(), readings = 0
+  sorting.finish_by(edit scans, scan => scan.0)
+  expect scans.map(scan => scan.1) == [1, 4, 10] and sorting.progress() == 100
+
+  finished = copy sorting
+  is_finished = sorting.step_by(edit scans, 100, scan => {
+    readings += 1
+    scan.0
+  })
+
+  sorting.finish_by(edit scans, scan => {
+    readings += 1
+    scan.0
+  })
+
+  expect is_finished and readings == 0 and sorting == finished
+  expect scans.map(scan => scan.1) == [1, 4, 10]
+  expect sorting.step_by(edit scans[..2], 100, scan => scan.0) fails TooFewRecords {
+    given: 2,
+    needed: 3,
+  }
+}
+
+test "with no records, a finish leaves the progress at 100" {
+  var numbers = List<Int>(), sorting = Sorting()
+  sorting.finish(edit numbers)
+  expect sorting.progress() == 100
+}
+
+test "plain numbers are finished in ascending order, and a NaN goes last" {
+  var numbers = [5, 3, 9, 1], ascending = Sorting()
+  ascending.finish(edit numbers)
+  expect numbers == [1, 3, 5, 9]
+
+  weights = [2.5, 0.0 / 0.0, -1.0]
+  var serials = [0, 1, 2], by_weight = Sorting()
+  by_weight.finish_by(edit serials, serial => weights[serial])
+  expect serials == [2, 0, 1]
+}
+
+test "a finish keeps the order of floats that tie, and puts NaNs last" {
+  var floats = random_keys(500, signed_floats.size, 1).map(key => signed_floats[key])
+  var sorting = Sorting()
+  expected = floats.filter(x => x == 0.0) + floats.filter(x => x > 0.0) + floats.filter(F64.is_nan)
+  for _ in 0..each(0..60) { _ = sorting.step(edit floats, 100) }
+  sorting.finish(edit floats)
+  expect floats.map(F64.bits) == expected.map(F64.bits)
+}
+
+fn distinct_scans() -> List<Record> { numbered(List.filled_by(10_000, at => 7919 * at % 10_007)) }
+
+// Returns a sort that has taken this many steps, each with an allowance of 100.
+fn begun(edit records: [Record], step_count: Int) -> Sorting {
+  var sorting = Sorting()
+  for _ in 0..step_count { _ = sorting.step_by(edit records, 100, record => record.key) }
+  sorting
+}
+
+test "10,000 scans are finished part of the way, by a key or a comparison" {
+  set_time_limit(120s)
+  var scans = distinct_scans(), sorting = begun(edit scans, each(1, 50, 500))
+  if each(false, true) {
+    sorting.finish_with(edit scans, by_key)
+  } else {
+    sorting.finish_by(edit scans, scan => scan.key)
+  }
+
+  expect [0, 1, 2, 3, 9999].map(at => scans[at].serial) == [0, 8967, 7927, 6887, 1040]
+  expect scans == plain_sort(distinct_scans()) and sorting.progress() == 100
+}
+
+test "scans that are added just before a finish, and after it, are taken in" {
+  set_time_limit(120s)
+  var scans = distinct_scans(), sorting = begun(edit scans, 500)
+  scans.push(Record { key: 20_000, serial: 10_000 })
+  sorting.finish_by(edit scans, scan => scan.key)
+  scans.push(Record { key: -1, serial: 10_001 })
+  while not sorting.step_by(edit scans, 100, scan => scan.key) {}
+  expect scans[..3].map(scan => scan.serial) == [10_001, 0, 8967]
+  expect scans.last_items(2).map(scan => scan.serial) == [1040, 10_000]
+}
+
+test "a finish that's given too few scans is refused, and the sort carries on" {
+  set_time_limit(120s)
+  var scans = distinct_scans(), sorting = begun(edit scans, 500)
+  (scans_before, sorting_before) = (copy scans, copy sorting)
+  expect sorting.finish_by(edit scans[..9999], scan => scan.key) fails TooFewRecords {
+    given: 9999,
+    needed: 10_000,
+  }
+
+  expect scans == scans_before and sorting == sorting_before
+  expect sorting.progress() == sorting_before.progress()
+
+  sorting.finish_by(edit scans, scan => scan.key)
+  expect scans == plain_sort(distinct_scans())
+  expect sorting.finish_by(edit scans[..9999], scan => scan.key) fails TooFewRecords { .. }
+  expect sorting.progress() == 100
+}
+
+// Many of these steps stop in the middle of a rotation, when ties are out of order.
+test "a finish after any number of steps keeps ties in order" {
+  set_time_limit(120s)
+  all = numbered(random_keys(1000, each(2, 12, 300), 1))
+  expected = plain_sort(all)
+  var stepped = copy all[..each(700, 1000)], sorting = Sorting(), is_finished = false
+  while not is_finished {
+    is_finished = sorting.step_with(edit stepped, 100, by_key)
+    var records = stepped + all[stepped.size..], docked = copy sorting
+    docked.finish_with(edit records, by_key)
+    expect records == expected and docked.progress() == 100
+  }
+}
+
+test "steps, finishes and new records can come in any order" (shape: Shape, seed: Int) {
+  var rng = random.new(seed), sorting = Sorting(), records = List<Record>()
+  size = rng.between(1, 1 << rng.between(1, 10))
+  all = numbered(shaped_keys(shape, size, rng.between(1, 1 << rng.between(1, 10)), seed))
+  loop {
+    earlier = records.size
+    if rng.chance(0.3) {
+      records.extend(all[records.size..].first_items(rng.below(2 << rng.below(9))))
+    }
+
+    if rng.chance(0.1) {
+      sorting.finish_with(edit records, by_key)
+    } else if not checked_step(edit sorting, edit records, 100, by_key, records.size > earlier) {
+      continue
+    }
+
+    expect records == plain_sort(all[..records.size]) and sorting.progress() == 100
+    if records.size == size { break }
+  }
+}
+
+test "a finish loses no record despite generated mistakes" (mistake: Mistake, seed: Int) {
+  var rng = random.new(seed), calls = 0
+  all = numbered(random_keys(rng.between(1, 1 << rng.between(1, 11)), 300, seed))
+  var records = copy all, sorting = begun(edit records, rng.below(1 + all.size / 5))
+  rarity = rng.between(2, 200)
+  sorting.finish_with(edit records, (a, b) => {
+    calls += 1
+    mistake.compare(a, b, calls - 1, rarity)
+  })
+
+  expect records.sorted_by(record => record.serial) == all and sorting.progress() == 100
+}
+
+test "after a finish, a new record sets the progress back as far as it would after steps" {
+  var stepped = numbered(random_keys(3000, 1000, 1)), docked = copy stepped
+  var by_steps = Sorting(), at_once = Sorting()
+  while not by_steps.step_with(edit stepped, 1000, by_key) {}
+  at_once.finish_with(edit docked, by_key)
+
+  stepped.push(Record { key: 7, serial: 3000 })
+  docked.push(Record { key: 7, serial: 3000 })
+  expect not by_steps.step_with(edit stepped, 100, by_key)
+  expect not at_once.step_with(edit docked, 100, by_key)
+  expect at_once.progress() == by_steps.progress() and at_once.progress() >= 70
+}

@@ -67,6 +67,17 @@ pub inline fn do_next<T: Any>(
   }
 }
 
+// Completes the rotation that's under way, if there is one. Until its three reversals are done,
+// records that tie may be out of order, and no sort could tell.
+pub inline fn finish_rotation<T: Any>(edit records: [T], edit to_do: Tasks) {
+  claim is_permutation(records, old records)
+
+  while to_do.is_reversal_next() {
+    pair = to_do.pop().pair
+    swap_ends(edit records[pair.start..pair.end], pair.size() / 2)
+  }
+}
+
 // Every comparison goes through this, so that claims can count them.
 pub inline fn compare<T: Any>(a: T, b: T, before: fn(T, T) -> Bool) -> Bool { before(a, b) }
 

@@ -8,13 +8,14 @@ import ./pieces
 import ./proofs/changes { changed }
 import ./proofs/order { is_order, plain, sort_alike }
 import ./proofs/outcomes
+import ./stable
 import ./tasks { Task, Tasks }
 
 part proofs/steps
 
 pub type Allowance = Int where it >= 100
 
-// A step was given fewer records than an earlier one was.
+// A step or a finish was given fewer records than an earlier one was.
 pub data TooFewRecords { given: Size, needed: Size }
 
 // The tasks sort the first `taken` records. The rest, up to `size`, came later. They wait until the
@@ -102,13 +103,7 @@ pub inline fn Sorter.step<T: Any>(
   claim if is_on_course and succeeds and result { identical(records, plain(goal, before)) }
 
   proof changes.only_within(records, records, 0, 0)
-  if records.size < @size { fail TooFewRecords { given: records.size, needed: @size } }
-
-  if records.size > @size {
-    @size = records.size
-    @most_work = max(@most_work, @work_left())
-  }
-
+  @notice(records.size)
   proof noticing(self, old self, records, before)
   spec first = self
   var places: [u16; pieces.max_merged] = [0; pieces.max_merged], left: Int = allowance
@@ -142,6 +137,29 @@ pub inline fn Sorter.step<T: Any>(
 
   proof finishing(self, records, before)
   @is_finished()
+}
+
+// Does all that's left, at the speed of the one-call sort.
+pub inline fn Sorter.finish<T: Any>(edit self, edit records: [T], before: fn(T, T) -> Bool) {
+  claim is_permutation(records, old records)
+
+  @notice(records.size)
+  if @is_finished() { return }
+
+  pieces.finish_rotation(edit records[..@taken], edit @to_do)
+  stable.sort_with(edit records, before)
+  @to_do.clear()
+  @taken = @size
+}
+
+// Notes how many records there are now, or fails if that's fewer than there were.
+inline fn Sorter.notice(edit self, size: Size) {
+  if size < @size { fail TooFewRecords { given: size, needed: @size } }
+
+  if size > @size {
+    @size = size
+    @most_work = max(@most_work, @work_left())
+  }
 }
 
 // Starts on the records that are waiting.

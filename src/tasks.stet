@@ -91,6 +91,8 @@ pub spec fn Tasks.has_advanced(self, was: Tasks, task: Task, size: Int) -> Bool 
 
 pub fn Tasks.is_empty(self) -> Bool { @count == 0 }
 
+pub fn Tasks.is_reversal_next(self) -> Bool { @count > 0 and @slots[@count - 1].kind == :reverse }
+
 pub inline fn Tasks.work(self) -> i128 {
   claim if @is_valid(max_size) { result == @weight() and result <= max_tasks * (1 << 70) }
 
@@ -125,3 +127,5 @@ pub fn Tasks.pop(edit self) -> Task {
   @count -= 1
   @slots[@count]
 }
+
+pub fn Tasks.clear(edit self) { @count = 0 }
