@@ -1,7 +1,7 @@
 import random
 import ./src/buffered
 import ./src/short
-import ./src/stable { sort_in_runs }
+import ./src/stable { sort_after_runs, sort_in_runs }
 
 // The serial number tells apart records with equal keys.
 data Record { key: Int, serial: Int }
@@ -689,4 +689,20 @@ test "after a finish, a new record sets the progress back as far as it would aft
   expect not by_steps.step_with(edit stepped, 100, by_key)
   expect not at_once.step_with(edit docked, 100, by_key)
   expect at_once.progress() == by_steps.progress() and at_once.progress() >= 70
+}
+
+// A finish has this work left. With short runs, these sizes reach both of its ways to merge.
+test "records that start with a few sorted runs sort stably" (shape: Shape, seed: Int) {
+  var rng = random.new(seed), count = 0
+  size = rng.between(1, 2500)
+  var records = numbered(shaped_keys(shape, size, rng.between(1, 1 << rng.between(1, 14)), seed))
+  expected = plain_sort(records)
+  for _ in 0..rng.below(4) {
+    end = rng.between(count, size)
+    records[count..end].sort_by_int(record => record.key)
+    count = end
+  }
+
+  sort_after_runs(edit records, count, small_run, by_key)
+  expect records == expected
 }

@@ -76,6 +76,47 @@ pub fn sort_in_runs<T: Any>(edit records: [T], run_size: Int, before: fn(T, T) -
   rotations.merge(edit records, Pair { start: 0, middle: kept, end: records.size }, before)
 }
 
+// This is `sort_in_runs`, for when the first `count` records are a few sorted runs. That would
+// borrow only their least keys, which make poor buckets for the others, and take twice as long as
+// usual. So the others are sorted first, among keys of their own.
+pub fn sort_after_runs<T: Any>(
+  edit records: [T],
+  count: Int,
+  run_size: Int,
+  before: fn(T, T) -> Bool,
+) {
+  require 0 <= count <= records.size
+  require 1 <= run_size <= short.max_run, run_size & (run_size - 1) == 0
+  claim is_permutation(records, old records)
+
+  // One short run needs no keys and no merges.
+  if records.size <= run_size { return sort_in_runs(edit records, run_size, before) }
+
+  middle = count + runs.sorted_count(records[count..], before)
+  sort_in_runs(edit records[middle..], run_size, before)
+
+  // Only merges are left. Rotation is the faster way to do those, unless both sides have many keys.
+  wanted = buffered.keys_needed(records.size, buffered.ideal_block_size(records.size, run_size))
+  if starts_with_keys(records[middle..], wanted, before)
+      and starts_with_keys(records[..middle], wanted, before) {
+    return block_sort(edit records, run_size, before)
+  }
+
+  sort_in_runs(edit records[..middle], run_size, before)
+  rotations.merge(edit records, Pair { start: 0, middle, end: records.size }, before)
+}
+
+// Returns true if the records start with a sorted run that has `wanted` distinct keys.
+fn starts_with_keys<T: Any>(records: [T], wanted: Int, before: fn(T, T) -> Bool) -> Bool {
+  var found = 1
+  for at in 1..records.size {
+    if found >= wanted or before(records[at], records[at - 1]) { break }
+    found += Int(before(records[at - 1], records[at]))
+  }
+
+  found >= wanted
+}
+
 // If each record comes before the previous one, reverses them and returns true. It reverses as it
 // checks, to go over the memory only once, so it has to undo that if it finds one that doesn't.
 fn reverse_if_descending<T: Any>(edit records: [T], before: fn(T, T) -> Bool) -> Bool {

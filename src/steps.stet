@@ -8,6 +8,7 @@ import ./pieces
 import ./proofs/changes { changed }
 import ./proofs/order { is_order, plain, sort_alike }
 import ./proofs/outcomes
+import ./short
 import ./stable
 import ./tasks { Task, Tasks }
 
@@ -147,7 +148,7 @@ pub inline fn Sorter.finish<T: Any>(edit self, edit records: [T], before: fn(T, 
   if @is_finished() { return }
 
   pieces.finish_rotation(edit records[..@taken], edit @to_do)
-  stable.sort_with(edit records, before)
+  stable.sort_after_runs(edit records, @to_do.reached(@taken), short.max_run, before)
   @to_do.clear()
   @taken = @size
 }

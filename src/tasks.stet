@@ -93,6 +93,16 @@ pub fn Tasks.is_empty(self) -> Bool { @count == 0 }
 
 pub fn Tasks.is_reversal_next(self) -> Bool { @count > 0 and @slots[@count - 1].kind == :reverse }
 
+// Returns how many of the `size` records the work so far has reached. Those are a few sorted runs,
+// apart from any rotation, and the rest haven't been touched.
+pub inline fn Tasks.reached(self, size: Size) -> Int {
+  for k in reverse 0..@count {
+    if @slots[k].kind == :sort { return @slots[k].pair.middle }
+  }
+
+  size
+}
+
 pub inline fn Tasks.work(self) -> i128 {
   claim if @is_valid(max_size) { result == @weight() and result <= max_tasks * (1 << 70) }
 
