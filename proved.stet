@@ -119,6 +119,16 @@ pub fn step_rows(edit sorting: Sorting, edit rows: [Row], edit texts: [Text]) fa
   _ = sorting.step_with(edit rows, 100, (a, b) => a.tags < b.tags)
 }
 
+pub fn finish_rows(edit sorting: Sorting, edit rows: [Row], edit texts: [Text])
+    fails TooFewRecords {
+  claim never allocates
+  claim never frees
+
+  sorting.finish(edit texts)
+  sorting.finish_by(edit rows, row => row.name[..])
+  sorting.finish_with(edit rows, (a, b) => a.tags < b.tags)
+}
+
 // This holds for any records at all, so it doesn't matter what was done to them since the last
 // step.
 pub fn step_by_any_answers(
@@ -161,6 +171,32 @@ pub fn step_by_any_answers(
   })
 }
 
+// This too holds for any records at all.
+pub fn finish_by_any_answers(edit sorting: Sorting, edit records: [Int], answers: [Bool])
+    fails TooFewRecords {
+  claim terminates
+  claim is_permutation(records, old records)
+  claim if fails { identical(sorting, old sorting) and records == old records }
+  claim fails == (records.size < old sorting.sorter.size)
+  claim if succeeds { sorting.sorter.size == records.size }
+
+  spec was = (old sorting).sorter
+  claim if was.is_valid() and succeeds {
+    sorting.sorter.is_valid() and sorting.sorter.percentage() == 100
+  }
+
+  claim if was.is_valid() and records.size == was.size and was.percentage() == 100 {
+    identical(sorting, old sorting) and records == old records
+  }
+
+  var asked = 0
+  sorting.finish_with(edit records, (_, _) => {
+    answer = answers.get(asked) else return false
+    asked += 1
+    answer
+  })
+}
+
 pub fn begin() -> Sorting {
   claim result.sorter.is_valid(), result.sorter.size == 0, result.sorter.percentage() == 0
 
@@ -175,23 +211,27 @@ pub fn progress(sorting: Sorting) -> Int {
   sorting.progress()
 }
 
-// One turn of a main loop, which adds any number of records and then takes a step.
-pub data Turn { added: List<Int>, allowance: Allowance }
+// One turn of a main loop, which adds any number of records and then takes a step. With no
+// allowance, it finishes instead.
+pub data Turn { added: List<Int>, allowance: Allowance? }
 
-// Returns the records if the last step said that the sort had finished. No step is refused.
+// Returns the records if the last turn was a finish, or a step that said that the sort had
+// finished. No turn is refused.
 pub fn sort_in_turns(turns: [Turn], before: fn(Int, Int) -> Bool) -> List<Int>?
     fails TooFewRecords {
   claim succeeds
+  claim if succeeds and turns.last() is some(turn) and turn.allowance is none { result is not none }
   claim if is_order(before) and succeeds and result is some(records) {
     records.sorted(before) and keeps_ties(records, arrivals(turns), before)
   }
 
   var sorter = steps.Sorter(), records = List<Int>(), is_finished = false
 
-  // This starts the induction, and `adding` and the step's own claim carry it on.
+  // This starts the induction, and `adding` and each call's own claim carry it on.
   proof steps.beginning(sorter, records, before)
   for at, turn in turns {
-    invariant sorter.size == records.size
+    invariant sorter.size == records.size and sorter.is_valid()
+    invariant at == 0 or turns[at - 1].allowance is not none or is_finished
     invariant if is_order(before) {
       sorter.is_sorting(records, arrivals(turns[..at]), before)
         and (not is_finished or identical(records, order.plain(arrivals(turns[..at]), before)))
@@ -200,7 +240,12 @@ pub fn sort_in_turns(turns: [Turn], before: fn(Int, Int) -> Bool) -> List<Int>?
     spec (held, arrived) = (records, arrivals(turns[..at]))
     proof steps.adding(sorter, held, arrived, turn.added, before)
     records.extend(turn.added)
-    is_finished = sorter.step(edit records, turn.allowance, before)
+    if turn.allowance is some(allowance) {
+      is_finished = sorter.step(edit records, allowance, before)
+    } else {
+      sorter.finish(edit records, before)
+      is_finished = true
+    }
   }
 
   proof if is_order(before) { order.plain_is_stable_sort(arrivals(turns), before) }

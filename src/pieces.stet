@@ -68,13 +68,39 @@ pub inline fn do_next<T: Any>(
 }
 
 // Completes the rotation that's under way, if there is one. Until its three reversals are done,
-// records that tie may be out of order, and no sort could tell.
-pub inline fn finish_rotation<T: Any>(edit records: [T], edit to_do: Tasks) {
+// records that tie may be out of order, and no sort could tell. Only the claims use `before`.
+pub inline fn finish_rotation<T: Any>(
+  edit records: [T],
+  edit to_do: Tasks,
+  before: fn(T, T) -> Bool,
+) {
   claim is_permutation(records, old records)
+  spec is_valid = (old to_do).is_valid(records.size)
+  claim if is_valid {
+    to_do.is_valid(records.size) and tasks.have_no_reversal(to_do.list())
+  }
+
+  claim if is_order(before) and can_do_all(old records, (old to_do).list(), before) {
+    leads_to(records, to_do.list(), old records, (old to_do).list(), before)
+  }
 
   while to_do.is_reversal_next() {
+    invariant is_permutation(records, old records)
+    invariant if is_valid { to_do.is_valid(records.size) }
+    invariant if is_order(before) and can_do_all(old records, (old to_do).list(), before) {
+      leads_to(records, to_do.list(), old records, (old to_do).list(), before)
+    }
+
+    decreases to_do.list().size
+
+    spec was = records
     pair = to_do.pop().pair
     swap_ends(edit records[pair.start..pair.end], pair.size() / 2)
+    proof if pair.fits(records.size) {
+      rest = to_do.list()
+      outcomes.stacking(was, rest, Task { kind: :reverse, pair }, before)
+      outcomes.reversing_the_ends(records, rest, was, rest, pair, pair.size() / 2, before)
+    }
   }
 }
 

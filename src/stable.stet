@@ -88,12 +88,16 @@ pub fn sort_after_runs<T: Any>(
   require 0 <= count <= records.size
   require 1 <= run_size <= short.max_run, run_size & (run_size - 1) == 0
   claim is_permutation(records, old records)
+  claim if is_order(before) {
+    records.sorted(before) and sort_alike(records, old records, before)
+  }
 
   // One short run needs no keys and no merges.
   if records.size <= run_size { return sort_in_runs(edit records, run_size, before) }
 
   middle = count + runs.sorted_count(records[count..], before)
   sort_in_runs(edit records[middle..], run_size, before)
+  proof order.alike_within(records, old records, middle, records.size, before)
 
   // Only merges are left. Rotation is the faster way to do those, unless both sides have many keys.
   wanted = buffered.keys_needed(records.size, buffered.ideal_block_size(records.size, run_size))
@@ -102,7 +106,9 @@ pub fn sort_after_runs<T: Any>(
     return block_sort(edit records, run_size, before)
   }
 
+  spec was = records
   sort_in_runs(edit records[..middle], run_size, before)
+  proof order.alike_within(records, was, 0, middle, before)
   rotations.merge(edit records, Pair { start: 0, middle, end: records.size }, before)
 }
 

@@ -143,14 +143,43 @@ pub inline fn Sorter.step<T: Any>(
 // Does all that's left, at the speed of the one-call sort.
 pub inline fn Sorter.finish<T: Any>(edit self, edit records: [T], before: fn(T, T) -> Bool) {
   claim is_permutation(records, old records)
+  claim fails == (records.size < old @size)
+  claim if fails {
+    identical(self, old self) and identical(records, old records)
+  }
+
+  claim if succeeds { @size == records.size }
+  claim if (old self).is_valid() and succeeds { @is_valid() and @weight() == 0 }
+  claim if (old self).is_valid() and records.size == old @size and (old self).weight() == 0 {
+    identical(self, old self) and identical(records, old records)
+  }
+
+  spec goal = (old self).outcome(old records, before)
+  claim if is_order(before)
+      and (old self).is_valid()
+      and (old self).is_on_course(old records, before) {
+    succeeds and @is_sorting(records, goal, before) and identical(records, plain(goal, before))
+  }
 
   @notice(records.size)
+  proof {
+    noticing(self, old self, records, before)
+    finishing(self, records, before)
+  }
+
   if @is_finished() { return }
 
-  pieces.finish_rotation(edit records[..@taken], edit @to_do)
+  spec first = self
+  pieces.finish_rotation(edit records[..@taken], edit @to_do, before)
+  proof {
+    advancing(self, records, first, old records, before)
+    dropping_the_tasks(self, records, before)
+  }
+
   stable.sort_after_runs(edit records, @to_do.reached(@taken), short.max_run, before)
   @to_do.clear()
   @taken = @size
+  proof being_sorted(self, records, before)
 }
 
 // Notes how many records there are now, or fails if that's fewer than there were.

@@ -72,16 +72,25 @@ pub spec fn Tasks.weight(self) -> Int {
   @list().sum(task => task.weight())
 }
 
-// Each task is within `size` records, and has room for the ones that will replace it.
+// Each task is within `size` records, and has room for the ones that will replace it. Any reversals
+// are on top.
 pub spec fn Tasks.is_valid(self, size: Int) -> Bool {
   0 <= @count <= max_tasks and every k in 0..@count {
-    @slots[k].pair.fits(size) and k + @slots[k].depth() <= max_tasks
+    @slots[k].pair.fits(size) and k + @slots[k].depth() <= max_tasks and @can_lie_at(k, @slots[k])
   }
+}
+
+// Only a reversal may lie on top of another.
+spec fn Tasks.can_lie_at(self, k: Int, task: Task) -> Bool {
+  task.kind == :reverse or every below in 0..min(k, max_tasks) { @slots[below].kind != :reverse }
 }
 
 // They'd still be valid with this task on top.
 pub spec fn Tasks.has_room(self, task: Task, size: Int) -> Bool {
-  @is_valid(size) and task.pair.fits(size) and @count + task.depth() <= max_tasks
+  @is_valid(size)
+    and task.pair.fits(size)
+    and @count + task.depth() <= max_tasks
+    and @can_lie_at(@count, task)
 }
 
 // The task has been done, or replaced by less work, on top of the ones that there were.
@@ -91,11 +100,25 @@ pub spec fn Tasks.has_advanced(self, was: Tasks, task: Task, size: Int) -> Bool 
 
 pub fn Tasks.is_empty(self) -> Bool { @count == 0 }
 
-pub fn Tasks.is_reversal_next(self) -> Bool { @count > 0 and @slots[@count - 1].kind == :reverse }
+pub fn Tasks.is_reversal_next(self) -> Bool {
+  claim if result {
+    @list().size > 0 and @list()[@list().size - 1].kind == :reverse
+  }
+
+  claim if @is_valid(max_size) and not result { have_no_reversal(@list()) }
+
+  @count > 0 and @slots[@count - 1].kind == :reverse
+}
+
+pub spec fn have_no_reversal(to_do: [Task]) -> Bool {
+  every task in to_do { task.kind != :reverse }
+}
 
 // Returns how many of the `size` records the work so far has reached. Those are a few sorted runs,
 // apart from any rotation, and the rest haven't been touched.
 pub inline fn Tasks.reached(self, size: Size) -> Int {
+  claim if @is_valid(size) { 0 <= result <= size }
+
   for k in reverse 0..@count {
     if @slots[k].kind == :sort { return @slots[k].pair.middle }
   }
@@ -138,4 +161,9 @@ pub fn Tasks.pop(edit self) -> Task {
   @slots[@count]
 }
 
-pub fn Tasks.clear(edit self) { @count = 0 }
+pub fn Tasks.clear(edit self) {
+  claim @list().size == 0 and @weight() == 0
+  claim every size: Int { @is_valid(size) }
+
+  @count = 0
+}

@@ -116,3 +116,25 @@ proof fn finishing<T: Any>(sorter: Sorter, records: [T], before: fn(T, T) -> Boo
 
   order.sorted_is_plain(records, before)
 }
+
+// Without a rotation under way, a stable sort of the records would do all that the tasks would.
+proof fn dropping_the_tasks<T: Any>(sorter: Sorter, records: [T], before: fn(T, T) -> Bool) {
+  spec can_drop = is_order(before)
+    and sorter.is_on_course(records, before)
+    and tasks.have_no_reversal(sorter.to_do.list())
+  claim if can_drop { sort_alike(sorter.outcome(records, before), records, before) }
+
+  if can_drop {
+    outcomes.outcome_is_alike(records[..sorter.taken], sorter.to_do.list(), before)
+    order.alike_within(sorter.outcome(records, before), records, 0, sorter.taken, before)
+  }
+}
+
+proof fn being_sorted<T: Any>(sorter: Sorter, records: [T], before: fn(T, T) -> Bool) {
+  require sorter.to_do.list().size == 0, sorter.taken == sorter.size == records.size
+  claim if is_order(before) and records.sorted(before) {
+    sorter.is_sorting(records, records, before) and identical(records, plain(records, before))
+  }
+
+  order.sorted_is_plain(records, before)
+}
