@@ -1,6 +1,6 @@
 #!/bin/sh
-# Proves that no comparison can make the sort panic, in one call or in steps. Run it at the top of
-# the package, after any change to the sort. It takes about four minutes with an empty cache.
+# Proves that no comparison can make the sort panic, in one call, in steps or in a finish. Run it at
+# the top of the package, after any change to the sort. It takes about four minutes with an empty cache.
 #
 # The proof needs some helpers to have a `proved require`, which the package can't ship, since users'
 # releases would have to prove it too. So each is a comment that starts "Callers ensure:", and this
@@ -48,6 +48,19 @@ pub fn step_by_any_answers(
   })
 
   sorting.progress()
+}
+
+pub fn finish_by_any_answers(edit sorting: blocksort.Sorting, edit records: [Int], answers: [Bool])
+    fails blocksort.TooFewRecords {
+  proved require sorting.sorter.is_valid()
+  claim never panics
+
+  var asked = 0
+  sorting.finish_with(edit records, (_, _) => {
+    answer = answers.get(asked) else return false
+    asked += 1
+    answer
+  })
 }
 END
 
