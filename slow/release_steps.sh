@@ -1,6 +1,6 @@
 #!/bin/sh
-# Releases programs that sort in steps, with each kind of record, key and claim, and holds each to a
-# minute. Run it at the top of the package, on a quiet machine.
+# Releases programs that sort in steps, or finish such a sort, with each kind of record, key and claim,
+# and holds each to a minute. Run it at the top of the package, on a quiet machine.
 set -eu
 . test/lib/release.sh
 . test/lib/scans.sh
@@ -11,8 +11,15 @@ release_step() {
   release_scans "$1" '[1, 10, 4]' '(7, 10, 2.5), (3, 1, 0.5), (7, 4, 2.5)' "$2"
 }
 
-by_key() { release_step "$1" "step_by(edit scans, 100, scan => $2)"; }
-by_comparison() { release_step "$1" "step_with(edit scans, 100, (a, b) => $2)"; }
+by_key() {
+  release_step "$1" "step_by(edit scans, 100, scan => $2)"
+  release_step "$1_finished" "finish_by(edit scans, scan => $2)"
+}
+
+by_comparison() {
+  release_step "$1" "step_with(edit scans, 100, (a, b) => $2)"
+  release_step "$1_finished" "finish_with(edit scans, (a, b) => $2)"
+}
 
 by_key int 'scan.item'
 by_key text '"{scan.item}"'
@@ -79,6 +86,36 @@ fn main() {
   wand.scan(0, 1)
   wand.scan(1, 4)
   while not wand.sort_a_little([0.5, 2.5]) {}
+  Console.print("{wand.scans.map(scan => scan.quantity)} {wand.sorting.progress()}")
+}
+END
+
+release docked_wand '[1, 10, 4] 100' <<'END'
+import shop/blocksort { Sorting }
+
+unique type Scan { item: Int, quantity: Int, notes: Map<Text, F32> = Map() }
+  claim @quantity >= 0
+
+type Wand { scans: List<Scan> = [], sorting: Sorting = Sorting(), scan_count: Size = 0 }
+  claim @scan_count == @scans.size
+
+fn Wand.scan(edit self, item: Int, quantity: u8) {
+  @scans.push(Scan { item, quantity })
+  @scan_count += 1
+}
+
+fn Wand.dock(edit self, shelves: [F64]) {
+  claim is_permutation(@scans, old @scans)
+
+  @sorting.finish_by(edit @scans, scan => shelves[scan.item])
+}
+
+fn main() {
+  var wand = Wand {}
+  wand.scan(1, 10)
+  wand.scan(0, 1)
+  wand.scan(1, 4)
+  wand.dock([0.5, 2.5])
   Console.print("{wand.scans.map(scan => scan.quantity)} {wand.sorting.progress()}")
 }
 END

@@ -47,6 +47,18 @@ export fn by_item(edit scans: [Scan]) -> Int fails blocksort.TooFewRecords {
 }
 END
 
+# A finish takes what the one-call sort does. This figure includes the Sorting too.
+check small_finish $((24 * 1024)) <<'END'
+import blocksort
+
+pub data Scan { item: Int, quantity: Int }
+
+export fn by_item(edit scans: [Scan]) fails blocksort.TooFewRecords {
+  var sorting = blocksort.Sorting()
+  sorting.finish_by(edit scans, scan => scan.item)
+}
+END
+
 # A buffer of records would hardly show with small ones, so these are a kilobyte each. Each swap of
 # one has a temporary in its function's frame. The deepest call has 60 to 80 of those, depending on
 # what the compiler inlines.
@@ -60,5 +72,10 @@ export fn by_key(edit records: [Wide]) { blocksort.sort_by(edit records, record 
 export fn in_steps(edit records: [Wide]) fails blocksort.TooFewRecords {
   var sorting = blocksort.Sorting()
   while not sorting.step_by(edit records, 100_000, record => record.key) {}
+}
+
+export fn finished(edit records: [Wide]) fails blocksort.TooFewRecords {
+  var sorting = blocksort.Sorting()
+  sorting.finish_by(edit records, record => record.key)
 }
 END
