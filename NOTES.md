@@ -1,7 +1,10 @@
 # Notes
 
 ## Open questions
-None.
+- Does rule 12's limit hold for every shape of records, or only for every stage of the steps? The one-call
+  sort itself takes up to twice as long on a few shapes as on shuffled records, such as descending with
+  ties. An early finish on those takes about as long as it does. Doing better means changing the one-call
+  sort, which was to keep its speed, so I left that.
 
 ## Rules that must always hold
 1. No record is lost, duplicated or altered, even if my comparison isn't a valid order.

@@ -2,7 +2,8 @@
 
 A stable sort for when memory is full. It gives exactly the result of an ordinary stable sort, in
 O(n log n) time, with nothing on the heap and a small stack that doesn't grow with the input. It
-can also [sort in short steps](#sorting-in-steps), so that your program carries on meanwhile.
+can also [sort in short steps](#sorting-in-steps), so that your program carries on meanwhile, and
+[finish at once](#finishing-at-once) when there's nothing else to do.
 
 Add it to your project with `stet add PATH/TO/THIS/FOLDER shop/blocksort`, and then:
 
@@ -104,6 +105,27 @@ These are times for 16-byte scans and an allowance of 100,000, on one core of a 
 | 1,000 more after those | 400 | 26 ms | |
 | 40,000,000, shuffled | 52,400 | 8.9 s | About 1 ms |
 
+### Finishing at once
+
+When no more scans are coming, finish the sort at the one-call sort's speed. Give it the same order as
+the steps, and no allowance.
+
+| Call | What it does |
+|-|-|
+| `sorting.finish(edit records)` | All the work that `step` has left |
+| `sorting.finish_by(edit records, key)` | The same, for `step_by` |
+| `sorting.finish_with(edit records, before)` | The same, for `step_with` |
+
+You may call it before the first step, part of the way, or after the sort has finished. It returns when
+all the records are sorted, including any that were added since the last step. Otherwise it counts as a
+step that returned true. So the progress is 100, a further step or finish compares nothing unless you
+add records, and too few records fail with `TooFewRecords`.
+
+On 4,000,000 or 40,000,000 shuffled scans, it takes up to about 1.25 times as long as one call, and
+usually less than one call once the progress has passed 20 (test/long_finish.stet times the smaller).
+The records that the steps haven't reached take as long as they would in one call. For a few shapes,
+such as descending with ties, that's up to twice as long as for shuffled ones.
+
 ## The demo
 
 demo/main.stet is a stocktaking wand that fills its memory with scans, sorts them by item, and
@@ -134,6 +156,10 @@ A sort in steps borrows nothing. It's a merge sort that keeps its recursion in a
 A longer one is cut in half by a binary search and three reversals, which can stop at any swap
 (src/pieces.stet). That makes O(n log n) comparisons and O(n log² n) swaps.
 
+A finish first completes any reversals, since ties are out of order until then. It gives the records
+that the steps haven't reached to the one-call sort, and then merges those with the steps' runs
+(`sort_after_runs` in src/stable.stet).
+
 ## Speed and memory
 
 bench/day.stet sorts a day of ten full wands, each with 4,000,000 scans of 16 bytes. These are its
@@ -157,7 +183,7 @@ less than 300 KB beyond the scans themselves. For 8-byte records, the compiler p
 at about 20 KB. Of that, 16 KB holds positions within a short run, and never any records. Large
 records take more, since each swap in the code has room for one: about 80 KB for records of 1 KB,
 1 MB for 16 KB and 30 MB for 1 MB. At 4 MB the program doesn't build, so put such records in a `Box`.
-A step on small records takes about 8 KB of stack.
+A step on small records takes about 8 KB of stack, and a finish as much as one call.
 
 ## What a release costs you
 
@@ -172,7 +198,8 @@ empty cache.
 | Says `must terminate` | That each of its loops ends | About 15 s more for each sort |
 | Sorts records whose type has a claim, and not just a `where` | That the sort keeps that claim | 15 to 25 s in all for one such sort, and about 30 s for three |
 
-A sort in steps costs no more than those, and usually about half as much.
+A sort in steps costs no more than those, and usually about half as much. With a finish, it costs about
+as much as one sort.
 
 Your key or comparison makes little difference to those times. Your own claims can rely on
 `is_permutation(records, old records)`, but not on the order, so make one about that a `tested claim`.
@@ -212,17 +239,25 @@ Stet leaves out every claim about its answers. That keeps the proof of the order
   step that wasn't refused said that the sort had finished.
 - `step_with` and `progress` never panic, unless the comparison does. That's slow/never_panics.sh again.
 
-**Proved of the steps in src/steps.stet,** for a valid comparison or a float key with no side effects:
-whenever a step says that the sort has finished, the records are exactly a stable sort of all that have
-come. That's for any allowances, with any records added before any step (`sort_in_turns` in
-proved.stet). Your calls reach that code through a closure that keeps state, as above.
+**Proved of each finish,** on the same terms:
+- It ends, and no record is lost, duplicated or altered.
+- It's refused exactly when it has fewer records than an earlier step or finish, and then changes nothing.
+- Otherwise the progress is then 100, and what's proved of a step still holds for later ones. If the
+  sort had finished and no record was added, it changes nothing.
+- `finish_with` never panics, unless the comparison does (slow/never_panics.sh).
+
+**Proved of the steps and the finish in src/steps.stet,** for a valid comparison or a float key with no
+side effects: after a finish, or a step that says that the sort has finished, the records are exactly a
+stable sort of all that have come. That's for any allowances and any mix of steps and finishes, with any
+records added before any of them (`sort_in_turns` in proved.stet). Your calls reach that code through a
+closure that keeps state, as above.
 
 **Checked by the compiler:** the sort never allocates, though a `key` or `before` of your own might.
 That includes texts and records that own memory, for which it also never frees anything. The same goes
-for a step.
+for a step and a finish.
 
 **Only tested:**
-- That `sort`, `sort_by`, `step` and `step_by` never panic, and that `sort_with` and `step_with` don't on
+- That `sort`, `step`, `finish` and their `_by` forms never panic, and that the `_with` forms don't on
   other records.
 - That the order is the same through those closures, which are a few lines of blocksort.stet.
 - That programs outside the package can be released, and how long that takes. test/release_*.sh
@@ -236,9 +271,10 @@ for a step.
 - Of the steps: that the order is right if you change other parts of the records between them, that a
   key is read just twice for each comparison, and that the progress rises roughly with the work. So
   are their times and their number, for up to 40,000,000 records (test/long_steps.stet).
+- Of a finish: its time (test/long_finish.stet), and that it compares nothing if the sort had finished.
 - The stack. test/stack.sh fails if anything is recursive, or if the compiler's figure for the deepest
   call passes 21 KB for small records, or 101 KB for records of 1 KB. That figure covers every input.
-  For a step and its `Sorting` together, the limit is 11 KB.
+  For a step and its `Sorting` together, the limit is 11 KB, and for a finish it's 24 KB.
 
 The tests also compare the sort with a plain merge sort, for every small size and every count of keys
 up to more than it borrows. They use short runs of 16 too, so that small inputs reach the block merges.
