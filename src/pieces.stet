@@ -85,8 +85,9 @@ pub inline fn finish_rotation<T: Any>(
   }
 
   while to_do.is_reversal_next() {
-    invariant is_permutation(records, old records)
     invariant if is_valid { to_do.is_valid(records.size) }
+
+    // Each reversal leaves the tasks heading for the same result.
     invariant if is_order(before) and can_do_all(old records, (old to_do).list(), before) {
       leads_to(records, to_do.list(), old records, (old to_do).list(), before)
     }

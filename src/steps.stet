@@ -162,11 +162,6 @@ pub inline fn Sorter.finish<T: Any>(edit self, edit records: [T], before: fn(T, 
   }
 
   @notice(records.size)
-  proof {
-    noticing(self, old self, records, before)
-    finishing(self, records, before)
-  }
-
   if @is_finished() { return }
 
   spec first = self

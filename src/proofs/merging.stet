@@ -312,25 +312,21 @@ pub proof fn merged_is_alike<T: Any>(left: [T], right: [T], before: fn(T, T) -> 
   claim sort_alike(merged(left, right, before), left + right, before)
 
   if left.size > 0 and right.size > 0 {
-    unfold merged(left, right, before)
     if before(right[0], left[0]) {
       rest = right[1..]
-      parts_can_merge(left, right, 0, left.size, 1, right.size, before)
       merged_is_alike(left, rest, before)
       order.alike_between([right[0]], merged(left, rest, before), left + rest, [], before)
+
+      // It comes before all of the left run, so it ties with none of it.
       prove every i in 0..left.size { before(right[0], left[i]) } by {
         passes_too(left, right, 0, i, 0, 0, before)
       }
 
       order.passing([], left, [right[0]], rest, before)
-      prove identical([] + left + [right[0]] + rest, left + right)
-      prove identical([] + [right[0]] + left + rest, [right[0]] + (left + rest) + [])
     } else {
       rest = left[1..]
-      parts_can_merge(left, right, 1, left.size, 0, right.size, before)
       merged_is_alike(rest, right, before)
       order.alike_between([left[0]], merged(rest, right, before), rest + right, [], before)
-      prove identical([left[0]] + (rest + right) + [], left + right)
     }
   }
 }

@@ -330,18 +330,13 @@ proof fn done_is_alike<T: Any>(records: [T], task: Task, before: fn(T, T) -> Boo
   claim sort_alike(next, records, before)
 
   pair = task.pair
-  unfold can_do(records, task, before)
   unfold done(records, task, before)
   (ahead, part, behind) =
     (records[..pair.start], records[pair.start..pair.end], records[pair.end..])
-  prove identical(records, ahead + part + behind)
   if task.kind == :sort {
     order.sorting_a_part(ahead, part, behind, before)
   } else {
     (left, right) = (pair.left_of(records), pair.right_of(records))
-    unfold can_finish(records, pair, before)
-    unfold finished(records, pair, before)
-    prove identical(left + right, part)
     merging.merged_is_alike(left, right, before)
     order.alike_between(ahead, merging.merged(left, right, before), part, behind, before)
   }
@@ -352,8 +347,6 @@ pub proof fn outcome_is_alike<T: Any>(records: [T], to_do: [Task], before: fn(T,
   decreases to_do.size
   claim sort_alike(outcome(records, to_do, before), records, before)
 
-  unfold outcome(records, to_do, before)
-  unfold can_do_all(records, to_do, before)
   if to_do.last() is some(task) {
     done_is_alike(records, task, before)
     outcome_is_alike(done(records, task, before), to_do[..to_do.size - 1], before)
