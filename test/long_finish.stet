@@ -2,6 +2,7 @@
 // times.
 import blocksort { Sorting }
 import random
+import unix
 
 const size = 4_000_000
 const allowance = 100_000
@@ -23,17 +24,20 @@ fn sorted(take scans: List<Scan>) -> List<Scan> {
   scans
 }
 
+// This leaves out the time that goes to the scripts that run beside this one.
+fn cpu_time() -> Duration { 1us * (unix.Process.read_clock(:thread) / 1000) }
+
 fn time_one_call(take scans: List<Scan>) -> Duration {
-  start = Clock.monotonic()
+  start = cpu_time()
   blocksort.sort_by(edit scans, scan => scan.item)
-  Clock.monotonic() - start
+  cpu_time() - start
 }
 
 fn time_finish(begun: Sorting, take scans: List<Scan>, expected: [Scan]) -> Duration {
   var sorting = copy begun
-  start = Clock.monotonic()
+  start = cpu_time()
   sorting.finish_by(edit scans, scan => scan.item)
-  elapsed = Clock.monotonic() - start
+  elapsed = cpu_time() - start
   if scans != expected or sorting.progress() != 100 { panic("a finish left the scans unsorted") }
   elapsed
 }
