@@ -2,7 +2,6 @@
 // times.
 import blocksort { Sorting }
 import random
-import unix
 
 const size = 4_000_000
 const allowance = 100_000
@@ -24,20 +23,17 @@ fn sorted(take scans: List<Scan>) -> List<Scan> {
   scans
 }
 
-// This leaves out the time that goes to the scripts that run beside this one.
-fn cpu_time() -> Duration { 1us * (unix.Process.read_clock(:thread) / 1000) }
-
 fn time_one_call(take scans: List<Scan>) -> Duration {
-  start = cpu_time()
+  start = Clock.monotonic()
   blocksort.sort_by(edit scans, scan => scan.item)
-  cpu_time() - start
+  Clock.monotonic() - start
 }
 
 fn time_finish(begun: Sorting, take scans: List<Scan>, expected: [Scan]) -> Duration {
   var sorting = copy begun
-  start = cpu_time()
+  start = Clock.monotonic()
   sorting.finish_by(edit scans, scan => scan.item)
-  elapsed = cpu_time() - start
+  elapsed = Clock.monotonic() - start
   if scans != expected or sorting.progress() != 100 { panic("a finish left the scans unsorted") }
   elapsed
 }
