@@ -122,7 +122,7 @@ step that returned true. So the progress is 100, a further step or finish compar
 add records, and too few records fail with `TooFewRecords`.
 
 On 4,000,000 or 40,000,000 shuffled scans, it takes up to about 1.25 times as long as one call, and
-usually less than one call once the progress has passed 20 (test/long_finish.stet times the smaller).
+usually less than one call once the progress has passed 20 (slow/finish_times.sh times the smaller).
 The records that the steps haven't reached take as long as they would in one call. For a few shapes,
 such as descending with ties, that's up to twice as long as for shuffled ones.
 
@@ -271,7 +271,8 @@ for a step and a finish.
 - Of the steps: that the order is right if you change other parts of the records between them, that a
   key is read just twice for each comparison, and that the progress rises roughly with the work. So
   are their times and their number, for up to 40,000,000 records (test/long_steps.stet).
-- Of a finish: its time (test/long_finish.stet), and that it compares nothing if the sort had finished.
+- Of a finish: its time (test/long_finish.stet and slow/finish_times.sh), and that it compares nothing
+  if the sort had finished.
 - The stack. test/stack.sh fails if anything is recursive, or if the compiler's figure for the deepest
   call passes 21 KB for small records, or 101 KB for records of 1 KB. That figure covers every input.
   For a step and its `Sorting` together, the limit is 11 KB, and for a finish it's 24 KB.

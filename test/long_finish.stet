@@ -1,5 +1,5 @@
-// Finishes sorts of millions of scans at each stage of the steps, and checks the results and the
-// times.
+// Finishes sorts of millions of scans at several stages of the steps, and checks the results and
+// the times. With the argument `all`, as slow/finish_times.sh gives it, it tries many more.
 import blocksort { Sorting }
 import random
 
@@ -66,11 +66,11 @@ fn check_scans_by_rule() {
   check_finish("by rule", sorting, scans, expected, shuffled(1 << 40))
 }
 
-fn check_each_stage(item_count: Int) {
+fn check_stages(item_count: Int, stages: [Int]) {
   original = shuffled(item_count)
   expected = sorted(original)
   var scans = copy original, sorting = Sorting()
-  for progress in [0, 1, 5, 10, 20, 30, 40, 45, 60, 90, 99] {
+  for progress in stages {
     while sorting.progress() < progress {
       _ = sorting.step_by(edit scans, allowance, scan => scan.item)
     }
@@ -91,6 +91,14 @@ fn check_arrivals(early_count: Size) {
 
 fn main() {
   check_scans_by_rule()
-  for item_count in [1 << 40, 50_000, 1000] { check_each_stage(item_count) }
+  if Env.args() is not ["all"] {
+    check_stages(1 << 40, [5, 40, 90])
+    return check_arrivals(size / 20)
+  }
+
+  for item_count in [1 << 40, 50_000, 1000] {
+    check_stages(item_count, [0, 1, 5, 10, 20, 30, 40, 45, 60, 90, 99])
+  }
+
   for early_count in [size / 20, size / 3, size - 1000] { check_arrivals(early_count) }
 }
