@@ -208,62 +208,63 @@ is fine.
 
 ## What's proved, and what's tested
 
-Stet proves generic code for the types and closures that it's given, though the code is the same for
-all of them. So what follows is proved by this package's own checks, for the ones that they use, and
-not for yours. proved.stet gives it Int records with any comparison, any list of answers or any Int or
-float key, and a few other records with Int, text and list keys. The proofs say nothing about time.
+Stet proves generic code only for the types and closures that it's given, though the code is the same for
+all of them. So these proofs are for the ones in proved.stet, and not for yours. Those are Int records
+with any comparison or any Int or float key, and for the one-call sorts, a few other records with Int,
+text and list keys. The proofs say nothing about time, or about what a call leaves if it panics.
 
-**Proved for any comparison,** even one that's invalid, keeps state or answers at random:
+**Proved of the one-call sorts,** for any comparison, even one that's invalid, keeps state or answers at
+random:
 - No record is lost, duplicated or altered.
 - The sort ends, so long as the comparison itself returns.
-- `sort_with` never panics on Int records, unless the comparison does. slow/never_panics.sh proves
-  that, and `stet prove` doesn't, so the gate only tests it. The other proofs are about calls that
-  return. Your build still keeps its guards on indexes, arithmetic and what the helpers require.
 
-**Proved of the three sorts in src/stable.stet,** for a comparison or key that has no side effects:
-- `sort` and `sort_by` give exactly a stable sort's result. Keys ascend, those with a NaN go last,
-  and records with equal keys stay in the order that they came in.
-- `sort_with` does too, if `before` is a valid order (a strict weak one) on all values of its type.
-
-The calls that you make pass your key or comparison on to that code, in a closure that keeps state, so
-Stet leaves out every claim about its answers. That keeps the proof of the order out of your release.
-
-**Proved of each step,** on Int records, for any comparison and whatever you did to them since the last:
+**Proved of `step_with`,** for any such comparison, whatever you did to the records since the last step:
 - No record is lost, duplicated or altered.
-- It changes no more places than its allowance, and makes no more comparisons. The proof counts calls
-  of `compare` in src/pieces.stet. That no comparison goes round that helper is only tested.
-- It's refused exactly when it has fewer records than an earlier step, and then changes nothing.
-- It ends. Unless records were added, it also finishes the sort or leaves less work, so the sort
-  finishes. Once it has, a step with no new records compares nothing, changes nothing and says so.
-- The progress starts at 0, falls only when records were added, and is 100 exactly when the latest
-  step that wasn't refused said that the sort had finished.
-- `step_with` and `progress` never panic, unless the comparison does. That's slow/never_panics.sh again.
-
-**Proved of each finish,** on the same terms:
-- It ends, and no record is lost, duplicated or altered.
+- It changes no more places than its allowance.
+- It makes no more comparisons than its allowance. The proof counts those made through one helper,
+  `compare` in src/pieces.stet. That there are no others is only tested.
 - It's refused exactly when it has fewer records than an earlier step or finish, and then changes nothing.
-- Otherwise the progress is then 100, and what's proved of a step still holds for later ones. If the
-  sort had finished and no record was added, it changes nothing.
-- `finish_with` never panics, unless the comparison does (slow/never_panics.sh).
+- It ends. Unless records were added, it also leaves less work or none, so enough steps finish the sort.
+  After that, a step with no new records compares nothing, changes nothing and returns true.
+- The progress starts at 0, and falls only when records were added. It's 100 exactly when the latest
+  step that wasn't refused returned true, counting a finish as such a step.
 
-**Proved of the steps and the finish in src/steps.stet,** for a valid comparison or a float key with no
-side effects: after a finish, or a step that says that the sort has finished, the records are exactly a
-stable sort of all that have come. That's for any allowances and any mix of steps and finishes, with any
-records added before any of them (`sort_in_turns` in proved.stet). Your calls reach that code through a
-closure that keeps state, as above.
+**Proved of `finish_with`,** on the same terms:
+- It ends, and no record is lost, duplicated or altered.
+- It's refused exactly when a step would be, and then changes nothing.
+- Otherwise it leaves the progress at 100, and these rules still hold for later steps and finishes.
+- If the sort had finished and no record was added, it changes nothing.
+
+`step`, `step_by`, `finish` and `finish_by` are each one line that calls the `_with` form. They're proved
+to lose, duplicate and alter no record. That they keep to the other rules is only tested.
+
+**Proved of the order,** for the code inside the package (src/stable.stet and src/steps.stet):
+- One call gives exactly a stable sort's result. Keys ascend, those with a NaN go last, and records that
+  tie stay in the order that they came in.
+- So does a finish, or a step that returns true, for all the records that have come. That's for any
+  allowances and any mix of steps, finishes and new records, if you keep to one order and change no
+  record in between.
+
+Those two need a key or comparison with no side effects, and a comparison has to be a valid order (a
+strict weak one) on all values of its type. The calls that you make reach that code through a few lines
+of blocksort.stet, which hide your comparison from the prover so that your release needn't prove the
+order again. That those lines pass your order on unchanged is only tested.
+
+**Proved by slow/never_panics.sh:** on Int records, `sort_with`, `step_with`, `finish_with` and `progress`
+never panic, unless the comparison does or the allowance is below 100. `stet prove` doesn't repeat that
+proof, and your build keeps its run-time checks.
 
 **Checked by the compiler:** the sort never allocates, though a `key` or `before` of your own might.
 That includes texts and records that own memory, for which it also never frees anything. The same goes
 for a step and a finish.
 
-**Only tested:**
+**Also only tested:**
 - That `sort`, `step`, `finish` and their `_by` forms never panic, and that the `_with` forms don't on
   other records.
-- That the order is the same through those closures, which are a few lines of blocksort.stet.
 - That programs outside the package can be released, and how long that takes. test/release_*.sh
   release some in fresh projects, and slow/release_*.sh try more kinds of record, key and claim, with a
   minute for each. All of them fail if any proof in a release takes a long search.
-- `sort_with`'s order when `before` is valid only on the records at hand, as `<` is on floats with no
+- The order when `before` is valid only on the records at hand, as `<` is on floats with no
   NaN, or when it has side effects, such as counting its calls.
 - Keys that hold a NaN inside a tuple.
 - Time, and the number of comparisons. test/full_memory.stet sorts 4,000,000 records of many shapes.
