@@ -1,11 +1,5 @@
 # Notes
 
-## Open questions
-- Does rule 12's limit hold for every shape of records, or only for every stage of the steps? The one-call
-  sort itself takes up to twice as long on a few shapes as on shuffled records, such as descending with
-  ties. An early finish on those takes about as long as it does. Doing better means changing the one-call
-  sort, which was to keep its speed, so I left that.
-
 ## Rules that must always hold
 1. No record is lost, duplicated or altered, even if my comparison isn't a valid order.
 2. I get exactly what an ordinary stable sort gives. Records with equal keys stay in the order that
@@ -34,7 +28,7 @@
     the records are in order, as in rule 2, and the progress is 100. Otherwise it counts as a step that
     said that the sort had finished, and rules 1, 3 and 5 cover it too.
 12. However far the steps had got, finishing takes at most about one and a half times as long as the
-    one-call sort takes on that many shuffled records.
+    one-call sort takes on that many shuffled records, or on mine as they came, if that's slower.
 
 ## Other rules
 - The sort may compare a record with itself, so a comparison has to allow that, and answer false.
