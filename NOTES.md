@@ -29,6 +29,8 @@
     said that the sort had finished, and rules 1, 3 and 5 cover it too.
 12. However far the steps had got, finishing takes at most about one and a half times as long as the
     one-call sort takes on that many shuffled records, or on mine as they came, if that's slower.
+13. Only the sort in steps that began the work keeps ties in order. It must have finished before I drop
+    it, save the records for a restart or sort them any other way. The sort itself can't be saved.
 
 ## Other rules
 - The sort may compare a record with itself, so a comparison has to allow that, and answer false.

@@ -43,7 +43,15 @@ floats or texts with no NaN as well. For lists of 100, that's about 15 times as 
 
 ## Sorting in steps
 
-Make a `Sorting`, and advance it from your main loop. This one scans and sorts by turns:
+Make a `Sorting`, and advance it from your main loop.
+
+**Only the `Sorting` that began the work keeps ties in order.** It must have finished before you drop it,
+save the records for a restart or sort them any other way. So step until it returns true, or
+[finish at once](#finishing-at-once). Until then, records that tie may be out of order, and only that
+`Sorting` knows which came first. Any other sort would put the items in order, but could leave an item's
+scans out of order, with no warning. A `Sorting` itself can't be saved.
+
+This program scans and sorts by turns:
 
 ```stet
 import shop/blocksort

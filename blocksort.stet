@@ -71,6 +71,9 @@ pub type TooFewRecords = steps.TooFewRecords
 // A sort that's done a step at a time. It holds only positions, so give each step the same memory
 // and the same order. Between steps, each record is there once, in an unspecified order. Records
 // may be added at the end, even after the sort has finished, and later steps take them in.
+//
+// Only the one that began the work keeps ties in order, and it can't be saved. So it must have
+// finished before you drop it, save the records or sort them any other way.
 pub type Sorting { internal sorter: steps.Sorter }
 
 pub fn Sorting.new() -> Sorting { Sorting { sorter: steps.Sorter() } }

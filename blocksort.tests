@@ -644,6 +644,19 @@ test "a finish after any number of steps keeps ties in order" {
   }
 }
 
+test "scans that were finished before a restart keep their ties in a new sort" {
+  set_time_limit(120s)
+  var scans = numbered(List.filled_by(10_000, at => 7919 * at % 50)), sorting = Sorting()
+  for _ in 0..5 { _ = sorting.step_by(edit scans, 1000, scan => scan.key) }
+  sorting.finish_by(edit scans, scan => scan.key)
+
+  var restored = copy scans, restarted = Sorting()
+  restored.push(Record { key: 25, serial: 10_000 })
+  restarted.finish_by(edit restored, scan => scan.key)
+  expect restored[5009..=5011].map(scan => scan.serial) == [475, 525, 575]
+  expect restored[5199..=5200].map(scan => scan.serial) == [9975, 10_000]
+}
+
 test "steps, finishes and new records can come in any order" (shape: Shape, seed: Int) {
   var rng = random.new(seed), sorting = Sorting(), records = List<Record>()
   size = rng.between(1, 1 << rng.between(1, 10))
