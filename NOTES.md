@@ -31,6 +31,8 @@
     one-call sort takes on that many shuffled records, or on mine as they came, if that's slower.
 13. Only the sort in steps that began the work keeps ties in order. It must have finished before I drop
     it, save the records for a restart or sort them any other way. The sort itself can't be saved.
+14. A memory that's emptied or refilled needs a new sort in steps. The old one may report success
+    without looking.
 
 ## Other rules
 - The sort may compare a record with itself, so a comparison has to allow that, and answer false.

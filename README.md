@@ -51,6 +51,10 @@ save the records for a restart or sort them any other way. So step until it retu
 `Sorting` knows which came first. Any other sort would put the items in order, but could leave an item's
 scans out of order, with no warning. A `Sorting` itself can't be saved.
 
+**A memory that's emptied or refilled needs a new `Sorting`,** as at the start of each shift. The old one
+knows only how many records it has sorted. It may report success without looking, and leave the new
+ones unsorted with the progress at 100.
+
 This program scans and sorts by turns:
 
 ```stet
@@ -91,7 +95,7 @@ fn main() {
   compute with `blocksort.Allowance.of(n)`.
 - **Between steps,** each record is there once, in an unspecified order. You may read them, and change
   any part that the order doesn't depend on. A `Sorting` takes 2 KB and holds no record. Use one for
-  each memory, and a new one to sort by another order.
+  each filling of a memory, and a new one to sort by another order.
 - **New records** go at the end, even after the sort has finished. They wait until the work under way
   is done, and are then sorted together and merged in. The sort needn't finish while they keep coming.
   When a step returns true, all the records are sorted, and ties are in the order that they came in.

@@ -74,6 +74,9 @@ pub type TooFewRecords = steps.TooFewRecords
 //
 // Only the one that began the work keeps ties in order, and it can't be saved. So it must have
 // finished before you drop it, save the records or sort them any other way.
+//
+// A memory that's emptied or refilled needs a new one. The old one may report success without
+// looking.
 pub type Sorting { internal sorter: steps.Sorter }
 
 pub fn Sorting.new() -> Sorting { Sorting { sorter: steps.Sorter() } }

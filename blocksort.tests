@@ -657,6 +657,18 @@ test "scans that were finished before a restart keep their ties in a new sort" {
   expect restored[5199..=5200].map(scan => scan.serial) == [9975, 10_000]
 }
 
+test "a refilled memory is sorted by a new sort" {
+  var numbers = [3, 1, 2], sorting = Sorting()
+  sorting.finish(edit numbers)
+  expect numbers == [1, 2, 3]
+
+  numbers = [9, 8, 7]
+  sorting = Sorting()
+  expect sorting.progress() == 0
+  sorting.finish(edit numbers)
+  expect numbers == [7, 8, 9] and sorting.progress() == 100
+}
+
 test "steps, finishes and new records can come in any order" (shape: Shape, seed: Int) {
   var rng = random.new(seed), sorting = Sorting(), records = List<Record>()
   size = rng.between(1, 1 << rng.between(1, 10))
