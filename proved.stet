@@ -211,6 +211,31 @@ pub fn progress(sorting: Sorting) -> Int {
   sorting.progress()
 }
 
+// A step on any records, by any comparison. With no allowance, it's a finish.
+pub data Call { records: List<Int>, allowance: Allowance?, answers: List<Bool> }
+
+// A few new records never make a large sort's work look lost, whether they come together or not.
+// Any Sorting is valid, so it doesn't matter how this one came to have finished.
+pub fn progress_after(edit sorting: Sorting, calls: [Call]) -> Int {
+  spec was = (old sorting).sorter
+  spec are_few_new = was.is_valid()
+    and was.percentage() == 100
+    and was.size >= 100_000
+    and every call in calls { call.records.size <= was.size + 100 }
+  claim if are_few_new { result >= 85 }
+
+  for call in calls {
+    var records = copy call.records
+    if call.allowance is some(allowance) {
+      _ = step_by_any_answers(edit sorting, edit records, allowance, call.answers) catch _ {}
+    } else {
+      finish_by_any_answers(edit sorting, edit records, call.answers) catch _ {}
+    }
+  }
+
+  sorting.progress()
+}
+
 // One turn of a main loop, which adds any number of records and then takes a step. With no
 // allowance, it finishes instead.
 pub data Turn { added: List<Int>, allowance: Allowance? }
