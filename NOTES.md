@@ -33,6 +33,9 @@
     it, save the records for a restart or sort them any other way. The sort itself can't be saved.
 14. A memory that's emptied or refilled needs a new sort in steps. The old one may report success
     without looking.
+15. When a sort of 100,000 records or more has finished and I add up to 100, together or not, the progress
+    stays at 85 or above. That's so however the earlier records arrived, and whether steps or finishes
+    sorted them. Many new records still set it far back.
 
 ## Other rules
 - The sort may compare a record with itself, so a comparison has to allow that, and answer false.

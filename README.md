@@ -101,8 +101,10 @@ fn main() {
   When a step returns true, all the records are sorted, and ties are in the order that they came in.
   If none has been added since, a further step compares nothing, changes nothing and returns true.
 - **The progress** starts at 0, and is 100 exactly when the latest step that wasn't refused returned
-  true. It falls only when a step finds new records. It compares the work that's left with the most
-  that ever was, so a few new records set it back by about 10 points in a large memory, and not to 0.
+  true. It falls only when a step finds new records. It compares the work that's left with that of
+  sorting all the records afresh. So once a sort of 100,000 or more has finished, up to 100 new ones take
+  it to about 90, and never below 85, however any of them arrived. Many set it far back. If records come
+  while work is under way, it stands still for the last part of that work, about as long as one merge.
 - **Mistakes.** A step that's given fewer records than an earlier one fails with
   `blocksort.TooFewRecords`. It changes nothing, so you can `catch` that and carry on. If `before` is
   invalid, or you change keys or the order between steps, the final order is unspecified. The sort still
@@ -247,6 +249,9 @@ random:
 - Otherwise it leaves the progress at 100, and these rules still hold for later steps and finishes.
 - If the sort had finished and no record was added, it changes nothing.
 
+**Proved of any mix of those two:** once a sort of 100,000 records or more has finished, the progress stays
+at 85 or above until more than 100 have been added.
+
 `step`, `step_by`, `finish` and `finish_by` are each one line that calls the `_with` form. They're proved
 to lose, duplicate and alter no record. That they keep to the other rules is only tested.
 
@@ -283,7 +288,8 @@ for a step and a finish.
   test/invalid_orders.stet sorts 1,000,000 by invalid comparisons, including nearly right ones.
 - Of the steps: that the order is right if you change other parts of the records between them, that a
   key is read just twice for each comparison, and that the progress rises roughly with the work. So
-  are their times and their number, for up to 40,000,000 records (test/long_steps.stet).
+  are their times and their number, for up to 40,000,000 records (test/long_steps.stet), and that many
+  new records set the progress far back (test/long_progress.sh).
 - Of a finish: its time (test/long_finish.stet and slow/finish_times.sh), and that it compares nothing
   if the sort had finished.
 - The stack. test/stack.sh fails if anything is recursive, or if the compiler's figure for the deepest

@@ -521,6 +521,14 @@ test "the progress keeps within 20 points of the share of the steps that have be
   for turn, progress in readings { expect (progress - 100 * turn / readings.size).abs() <= 20 }
 }
 
+test "the progress also keeps within 20 points of that share while records wait" {
+  set_time_limit(120s)
+  var numbers = random_keys(10_000, 100_000, 1), sorting = Sorting(), readings = List<Int>()
+  _ = sorting.step(edit numbers[..each(100, 1000, 5000, 9999)], 100)
+  while not sorting.step(edit numbers, 100) { readings.push(sorting.progress()) }
+  for turn, progress in readings { expect (progress - 100 * turn / readings.size).abs() <= 20 }
+}
+
 test "a new record sets the progress back only a little" {
   var numbers = random_keys(5000, 1000, 1), sorting = Sorting()
   while sorting.progress() < 60 { _ = sorting.step(edit numbers, 100) }

@@ -148,7 +148,7 @@ pub fn step_by_any_answers(
   spec was = (old sorting).sorter
   spec is_valid = was.is_valid()
   spec has_new = records.size > was.size
-  claim if is_valid { sorting.sorter.is_valid() }
+  claim if is_valid { sorting.sorter.is_valid() and sorting.sorter.carries_on(was) }
   claim if is_valid and succeeds { result == (sorting.sorter.percentage() == 100) }
   claim if is_valid and not has_new { sorting.sorter.percentage() >= was.percentage() } by {
     steps.percentage_rises(sorting.sorter, was)
@@ -225,14 +225,20 @@ pub fn progress_after(edit sorting: Sorting, calls: [Call]) -> Int {
   claim if are_few_new { result >= 85 }
 
   for call in calls {
+    invariant if are_few_new { sorting.sorter.has_few_new(was.size) }
+
+    spec earlier = sorting.sorter
     var records = copy call.records
     if call.allowance is some(allowance) {
       _ = step_by_any_answers(edit sorting, edit records, allowance, call.answers) catch _ {}
     } else {
       finish_by_any_answers(edit sorting, edit records, call.answers) catch _ {}
     }
+
+    proof steps.carrying_on(sorting.sorter, earlier, was.size)
   }
 
+  proof steps.staying_high(sorting.sorter, was.size)
   sorting.progress()
 }
 

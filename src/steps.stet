@@ -21,7 +21,8 @@ pub data TooFewRecords { given: Size, needed: Size }
 
 // The tasks sort the first `taken` records. The rest, up to `size`, came later. They wait until the
 // tasks are done and are then taken in together, since even one costs a merge with all the others.
-// `most_work` is the most that has ever been left to do, which the progress is measured against.
+// The progress is measured against `most_work`. That's the work of sorting all the records afresh,
+// or the most that has ever been shown as left, if that's more.
 pub type Sorter { to_do: Tasks, taken: Size, pub readonly size: Size, most_work: i128 }
 
 // Its first task has nothing to sort, but means that it hasn't finished until a step says so.
@@ -39,7 +40,9 @@ pub spec fn Sorter.is_new(self) -> Bool {
 // This is true of a new sorter, and each step keeps it so, whatever the records and the answers
 // are.
 pub spec fn Sorter.is_valid(self) -> Bool {
-  @taken <= @size and @to_do.is_valid(@taken) and max(@weight(), 1) <= @most_work <= 1 << 80
+  @taken <= @size
+    and @to_do.is_valid(@taken)
+    and max(@shown_weight(), Task.sorting(0, @size).weight()) <= @most_work <= 1 << 80
 }
 
 // The work that's left. The sort has finished when there's none.
@@ -49,16 +52,26 @@ pub spec fn Sorter.weight(self) -> Int {
   @to_do.weight() + if @taken < @size { @taking_in().weight() } else { 0 }
 }
 
+// This is `shown_work` for proofs.
+spec fn Sorter.shown_weight(self) -> Int {
+  claim 0 <= result <= @weight(), (result == 0) == (@weight() == 0)
+
+  @weight() - if @taken < @size { min(@to_do.weight(), @merging_in().weight()) } else { 0 }
+}
+
 pub spec fn Sorter.percentage(self) -> Int {
   opaque
 
   claim if @is_valid() { 0 <= result <= 100 and (result == 100) == (@weight() == 0) }
 
-  100 * (@most_work - @weight()) / max(@most_work, 1)
+  100 * (@most_work - @shown_weight()) / max(@most_work, 1)
 }
 
 pub proof fn percentage_rises(now: Sorter, was: Sorter) {
-  claim if was.is_valid() and now.most_work == was.most_work and now.weight() <= was.weight() {
+  claim if was.is_valid()
+      and now.most_work == was.most_work
+      and now.size == was.size
+      and now.carries_on(was) {
     now.percentage() >= was.percentage()
   }
 }
@@ -66,7 +79,7 @@ pub proof fn percentage_rises(now: Sorter, was: Sorter) {
 pub inline fn Sorter.progress(self) -> Int {
   claim if @is_valid() { result == @percentage() }
 
-  Int(100 * (@most_work - @work_left()) / @most_work)
+  Int(100 * (@most_work - @shown_work()) / @most_work)
 }
 
 // Sorts until the allowance runs low. Returns true if the sort has finished.
@@ -87,6 +100,7 @@ pub inline fn Sorter.step<T: Any>(
   claim if succeeds { @size == records.size }
   claim if (old self).is_valid() { @is_valid() }
   claim if (old self).is_valid() and succeeds { result == (@weight() == 0) }
+  claim if (old self).is_valid() { @carries_on(old self) }
 
   // Unless records have been added, it gets nearer to the end, and does nothing once it's there.
   spec is_steady = (old self).is_valid() and records.size == old @size
@@ -114,7 +128,7 @@ pub inline fn Sorter.step<T: Any>(
     invariant pieces.compare.calls.size <= allowance - left
     invariant @size == first.size and @most_work == first.most_work
     invariant if first.is_valid() {
-      @is_valid() and @weight() <= first.weight() - Int(left < allowance)
+      @is_valid() and @weight() <= first.weight() - Int(left < allowance) and @carries_on(first)
     }
 
     invariant left < allowance or identical(records, old records)
@@ -183,7 +197,7 @@ inline fn Sorter.notice(edit self, size: Size) {
 
   if size > @size {
     @size = size
-    @most_work = max(@most_work, @work_left())
+    @most_work = max(@most_work, max(@shown_work(), Task.sorting(0, size).work()))
   }
 }
 
@@ -192,7 +206,7 @@ inline fn Sorter.take_in(edit self) {
   claim @taken == @size == old @size and @most_work == old @most_work
   claim @to_do.list() == (old @to_do).list() + [(old self).taking_in()]
   claim if (old self).is_valid() and (old @to_do).list().size == 0 and old @taken < @size {
-    @is_valid() and @weight() == (old self).weight()
+    @is_valid() and @weight() == (old self).weight() and @carries_on(old self)
   }
 
   @to_do.push(@taking_in())
@@ -205,13 +219,23 @@ fn Sorter.is_finished(self) -> Bool {
   @to_do.is_empty() and @taken == @size
 }
 
-inline fn Sorter.work_left(self) -> i128 {
-  claim if @to_do.is_valid(@taken) { result == @weight() and result <= 1 << 80 }
+// The work that the progress shows as left. While records wait, that leaves out a merge's worth of
+// the tasks. Otherwise a few that came in two batches would set it back twice as far as in one.
+inline fn Sorter.shown_work(self) -> i128 {
+  claim if @to_do.is_valid(@taken) { result == @shown_weight() and result <= 1 << 80 }
 
-  @to_do.work() + if @taken < @size { @taking_in().work() } else { 0 }
+  under_way = @to_do.work()
+  if @taken < @size {
+    @taking_in().work() + max(under_way - @merging_in().work(), 0)
+  } else {
+    under_way
+  }
 }
 
 // The task that sorts the records that are waiting, and merges them with the others.
 fn Sorter.taking_in(self) -> Task {
   Task { kind: :sort, pair: Pair { start: 0, middle: @taken, end: @size } }
 }
+
+// The merge that ends that task.
+fn Sorter.merging_in(self) -> Task { Task { ..@taking_in(), kind: :merge } }

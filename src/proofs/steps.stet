@@ -138,3 +138,40 @@ proof fn being_sorted<T: Any>(sorter: Sorter, records: [T], before: fn(T, T) -> 
 
   order.sorted_is_plain(records, before)
 }
+
+// The tasks are what's left of the ones that there were, or of taking in the records that waited.
+pub spec fn Sorter.carries_on(self, was: Sorter) -> Bool {
+  if @taken == was.taken { return @to_do.weight() <= was.to_do.weight() }
+  was.taken < @taken
+    and @taken == @size
+    and @to_do.weight() <= Sorter { ..was, size: @size }.taking_in().weight()
+}
+
+// A large sort had finished with `count` records, and only a few have come since.
+pub spec fn Sorter.has_few_new(self, count: Int) -> Bool {
+  @is_valid()
+    and 100_000 <= count <= @taken <= @size <= count + 100
+    and @to_do.weight() <= tasks.weight_of_few(@size)
+}
+
+pub proof fn carrying_on(now: Sorter, was: Sorter, count: Int) {
+  claim if was.has_few_new(count)
+      and now.is_valid()
+      and now.carries_on(was)
+      and was.size <= now.size <= count + 100 {
+    now.has_few_new(count)
+  }
+
+  tasks.sorting_a_few(Pair { start: 0, middle: was.taken, end: now.size })
+  tasks.few_among_more(was.size, now.size)
+}
+
+pub proof fn staying_high(sorter: Sorter, count: Int) {
+  claim if sorter.has_few_new(count) { sorter.percentage() >= 85 }
+
+  if sorter.has_few_new(count) {
+    tasks.sorting_a_few(sorter.taking_in().pair)
+    tasks.few_beside_all(sorter.taking_in().pair)
+    prove 100 * sorter.shown_weight() <= 15 * sorter.most_work
+  }
+}
