@@ -16,16 +16,17 @@ time_limit=240
   stet add "$package" shop/blocksort
 ) > "$outside/log" 2>&1 || { cat "$outside/log"; exit 1; }
 
-# Releases the program that's on standard input, runs it, and compares what it prints. It has a
-# project of its own, and an empty cache, as on a machine that has never built it.
-release() {
-  name=$1 expected=$2
+# Saves standard input as the named file, and runs `stet release` with the remaining arguments. It has
+# a project of its own, and an empty cache, as on a machine that has never built it.
+release_afresh() {
+  name=$1 file=$2
+  shift 2
   project=$outside/$name
   cp -R "$outside/empty" "$project"
-  cat > "$project/src/main.stet"
+  cat > "$project/$file"
 
   start=$(date +%s)
-  if ! (cd "$project" && STET_CACHE=$project.cache stet release --time-limit "$time_limit") \
+  if ! (cd "$project" && STET_CACHE=$project.cache stet release "$@" --time-limit "$time_limit") \
     > "$outside/log" 2>&1
   then
     cat "$outside/log"
@@ -42,10 +43,30 @@ release() {
     echo "$name: those proofs took a long search, so give them a step"
     exit 1
   fi
+}
+
+# Releases the program that's on standard input, runs it, and compares what it prints.
+release() {
+  name=$1 expected=$2
+  release_afresh "$name" src/main.stet
 
   printed=$("$project/out/main")
   if [ "$printed" != "$expected" ]; then
     echo "$name: it printed $printed, and not $expected"
     exit 1
   fi
+}
+
+languages='c js python rust go swift kotlin'
+
+# Releases the library that's on standard input for each of the given languages, in the folder
+# NAME_LANGUAGE.
+release_library() {
+  library=$1
+  shift
+  cat > "$outside/library"
+  for language in "$@"; do
+    release_afresh "${library}_$language" src/dock.stet --lib "$language" src/dock.stet -o dist \
+      < "$outside/library"
+  done
 }
