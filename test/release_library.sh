@@ -1,0 +1,32 @@
+#!/bin/sh
+# A library can use each of the package's types in what it exports, for each language.
+set -eu
+. test/lib/release.sh
+
+cat > "$outside/wand" <<'END'
+import shop/blocksort
+
+pub type Wand { sorting: blocksort.Sorting }
+pub type Problem = refused(blocksort.TooFewRecords) | too_low
+
+export fn Wand.new() -> Wand { Wand { sorting: blocksort.Sorting() } }
+
+export fn Wand.step(edit self, edit items: [Int], allowance: blocksort.Allowance) -> Bool
+    fails blocksort.TooFewRecords {
+  @sorting.step(edit items, allowance)
+}
+
+export fn Wand.tick(edit self, edit items: [Int], budget: Int) -> Bool fails Problem {
+  allowance = blocksort.Allowance.of(budget) else fail :too_low
+  @step(edit items, allowance) catch refusal { fail :refused(refusal) }
+}
+END
+
+for type in $(sed -nE 's/^pub (unique )?(type|data) ([A-Za-z0-9]+).*/\3/p' blocksort.stet); do
+  if ! grep -qw "blocksort\.$type" "$outside/wand"; then
+    echo "this script's library doesn't use $type, so add it"
+    exit 1
+  fi
+done
+
+release_library wand $languages < "$outside/wand"
