@@ -220,6 +220,10 @@ Your key or comparison makes little difference to those times. Your own claims c
 Nor can you put a sort under `must not panic` or `claim never panics`, but `must only panic explicitly`
 is fine.
 
+A library of yours can be released for C, JavaScript, Python, Rust, Go, Swift and Kotlin. Its exports may
+take a `blocksort.Allowance`, and fail with `blocksort.TooFewRecords`, which gives the caller the counts
+`given` and `needed`. To let the caller keep a `Sorting`, put it in a private field of your own type.
+
 ## What's proved, and what's tested
 
 Stet proves generic code only for the types and closures that it's given, though the code is the same for
@@ -280,7 +284,8 @@ for a step and a finish.
   other records.
 - That programs outside the package can be released, and how long that takes. test/release_*.sh
   release some in fresh projects, and slow/release_*.sh try more kinds of record, key and claim, with a
-  minute for each. All of them fail if any proof in a release takes a long search.
+  minute for each. All of them fail if any proof in a release takes a long search. Libraries are
+  released for all seven languages, but called only from Python.
 - The order when `before` is valid only on the records at hand, as `<` is on floats with no
   NaN, or when it has side effects, such as counting its calls.
 - Keys that hold a NaN inside a tuple.
@@ -305,6 +310,8 @@ Each stage claims that it leaves a permutation and, for a valid order, that a pl
 still make the same of the records (src/proofs/order.stet). In a sort in steps, each piece claims that
 the tasks that are left still have the same outcome (src/proofs/outcomes.stet). The lemmas are in
 src/proofs/, and `stet doc FILE --code` prints a file without its proofs.
+- Declare each public type in blocksort.stet itself. An alias of one in src/ can't be exported to most
+  languages. test/release_library.sh checks.
 - In src/pieces.stet, call `compare` and never `before` itself, or the claims won't count the call.
 - Keep `before` out of any invariant that an index depends on. One that names it is left out for a
   comparison that keeps state.

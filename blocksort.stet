@@ -60,13 +60,12 @@ pub fn sort_with<T: Any>(edit records: [T], before: fn(T, T) -> Bool) {
   })
 }
 
-// The most comparisons that a step may make, and the most places that it may change. It's 100 or
-// more.
-pub type Allowance = steps.Allowance
+// The most comparisons that a step may make, and the most places that it may change.
+pub type Allowance = Int where it >= 100
 
 // A step or a finish fails with this, and changes nothing, if it's given fewer records than an
 // earlier step or finish was.
-pub type TooFewRecords = steps.TooFewRecords
+pub data TooFewRecords { given: Size, needed: Size }
 
 // A sort that's done a step at a time. It holds only positions, so give each step the same memory
 // and the same order. Between steps, each record is there once, in an unspecified order. Records

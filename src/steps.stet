@@ -3,6 +3,7 @@
 // It's a merge sort that keeps its recursion in a stack of tasks. It borrows no keys, so that all
 // it has to remember between steps is positions.
 
+import ../blocksort { Allowance, TooFewRecords }
 import ./merges { Pair }
 import ./pieces
 import ./proofs/changes { changed }
@@ -13,11 +14,6 @@ import ./stable
 import ./tasks { Task, Tasks }
 
 part proofs/steps
-
-pub type Allowance = Int where it >= 100
-
-// A step or a finish was given fewer records than an earlier one was.
-pub data TooFewRecords { given: Size, needed: Size }
 
 // The tasks sort the first `taken` records. The rest, up to `size`, came later. They wait until the
 // tasks are done and are then taken in together, since even one costs a merge with all the others.
