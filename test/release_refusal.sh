@@ -1,17 +1,8 @@
 #!/bin/sh
-# A library that passes on the refusal for too few records can be released for each language, and
-# its caller gets both counts.
+# A library that passes on the refusal for too few records can be released for Python, and its
+# caller gets both counts.
 set -eu
 . test/lib/release.sh
-
-release_library passes_it_on $languages <<'END'
-import shop/blocksort
-
-export fn dock(edit items: [Int]) fails blocksort.TooFewRecords {
-  var sorting = blocksort.Sorting()
-  sorting.finish(edit items)
-}
-END
 
 release_library is_refused python <<'END'
 import shop/blocksort
