@@ -4,3 +4,4 @@
 set -eu
 
 test/release_bearing.sh 60
+test/release_arithmetic.sh 60
