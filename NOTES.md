@@ -10,10 +10,10 @@
 5. A program that imports the package can be released, whatever records it sorts and whatever key or
    comparison it gives. I add no proof, setting or trust, and a small program takes about a minute at
    most, on a machine that has never built it. Where the records' type has a claim, it may take about
-   a minute for each sort, whatever the key or comparison. There are two limits: a program that says
-   `must not panic` needn't be releasable, and records of several megabytes needn't build. A library
+   a minute for each sort, whatever the key or comparison, and whatever arithmetic is in it. A library
    that passes on the refusal for too few records, or takes an allowance, can be released for all seven
-   languages.
+   languages. There are two limits: a program that says `must not panic` needn't be releasable, and
+   records of several megabytes needn't build.
 6. Those rules cover a sort in steps too. Rule 1 holds at every pause, and rule 2 whenever a step says
    that the sort has finished, however I cut up the work and whenever I added the records. What I keep
    between steps has a fixed size of a few kilobytes at most, and holds no record.

@@ -215,10 +215,10 @@ empty cache.
 A sort in steps costs no more than those, and usually about half as much. With a finish, it costs about
 as much as one sort.
 
-Your key or comparison makes little difference to those times. Your own claims can rely on
-`is_permutation(records, old records)`, but not on the order, so make one about that a `tested claim`.
-Nor can you put a sort under `must not panic` or `claim never panics`, but `must only panic explicitly`
-is fine.
+Your key or comparison makes little difference to those times, however much arithmetic it does. Your own
+claims can rely on `is_permutation(records, old records)`, but not on the order, so make one about that a
+`tested claim`. Nor can you put a sort under `must not panic` or `claim never panics`, but
+`must only panic explicitly` is fine.
 
 A library of yours can be released for C, JavaScript, Python, Rust, Go, Swift and Kotlin. Its exports may
 take a `blocksort.Allowance`, and fail with `blocksort.TooFewRecords`, which gives the caller the counts
@@ -317,10 +317,11 @@ src/proofs/, and `stet doc FILE --code` prints a file without its proofs.
   comparison that keeps state.
 - Write no `proved require`, and no claim below a type, since users' releases would have to prove it.
   Use `require` for a quick condition and `claim if` for a slow one. test/nothing_to_prove.sh checks.
-- A user's release may prove the claims that don't name `before`, with their comparison in view, and
-  without the steps that name it. Those proofs have to be quick, or a float key can stall them. If a
-  script reports a long search, add a step that doesn't name `before`, with a comment so that
-  `--prune` keeps it.
+- In blocksort.stet, pass on a user's comparison or key through `State.compare` or `State.key_of`, or
+  its arithmetic can stall their release. test/release_arithmetic.sh checks.
+- A user's release may prove the claims that don't name `before`, without the steps that name it. Those
+  proofs have to be quick. If a script reports a long search, add a step that doesn't name `before`,
+  with a comment so that `--prune` keeps it.
 - If a helper would panic without a slow condition, also put that in a comment that starts "Callers
   ensure:". slow/never_panics.sh proves those, so run it after any change to the sort.
 - `stet prove` proves the sort again for each program here, which takes about a minute each. A

@@ -3,7 +3,7 @@
 // Each call here hands its work to src/stable.stet or src/steps.stet, where its order is proved. It
 // does so through a closure that keeps state, for which Stet leaves out every claim about a
 // comparison's answers. So a user's release never has to prove the order again for their key, which
-// takes many minutes and may fail.
+// takes many minutes and may fail. The closure also hides their key from the proofs that are left.
 
 pub module
 
@@ -33,10 +33,7 @@ pub fn sort_by<T: Any, K: Ordered>(edit records: [T], key: fn(T) -> K) {
   claim never allocates
 
   var state = State {}
-  stable.sort_by(edit records, record => {
-    state.touch()
-    key(record)
-  })
+  stable.sort_by(edit records, record => state.key_of(record, key))
 }
 
 // Sorts the records in place. `before(a, b)` returns true if `a` has to come before `b`, so compare
@@ -54,10 +51,7 @@ pub fn sort_with<T: Any>(edit records: [T], before: fn(T, T) -> Bool) {
   claim never allocates
 
   var state = State {}
-  stable.sort_with(edit records, (a, b) => {
-    state.touch()
-    before(a, b)
-  })
+  stable.sort_with(edit records, (a, b) => state.compare(a, b, before))
 }
 
 // The most comparisons that a step may make, and the most places that it may change.
@@ -122,10 +116,7 @@ pub fn Sorting.step_with<T: Any>(
   claim never allocates
 
   var state = State {}
-  @sorter.step(edit records, allowance, (a, b) => {
-    state.touch()
-    before(a, b)
-  })
+  @sorter.step(edit records, allowance, (a, b) => state.compare(a, b, before))
 }
 
 // Does all the work that `step` has left, at about the speed of `sort`. It counts as a step that
@@ -153,13 +144,24 @@ pub fn Sorting.finish_with<T: Any>(edit self, edit records: [T], before: fn(T, T
   claim never allocates
 
   var state = State {}
-  @sorter.finish(edit records, (a, b) => {
-    state.touch()
-    before(a, b)
-  })
+  @sorter.finish(edit records, (a, b) => state.compare(a, b, before))
 }
 
 // The state that those closures keep. It's empty, so editing it does nothing at run time.
 type State {}
 
-inline fn State.touch(edit self) { self = State {} }
+// A proof goes by a function's claims, if it has any, before it looks inside. So the claims of
+// these two, which say nothing of their results, keep a user's arithmetic out of the sort's proofs.
+inline fn State.compare<T: Any>(edit self, a: T, b: T, before: fn(T, T) -> Bool) -> Bool {
+  claim identical(self, old self)
+
+  self = State {}
+  before(a, b)
+}
+
+inline fn State.key_of<T: Any, K>(edit self, record: T, key: fn(T) -> K) -> K {
+  claim identical(self, old self)
+
+  self = State {}
+  key(record)
+}
