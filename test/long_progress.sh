@@ -3,5 +3,5 @@
 # scans, which takes too long unless the build is optimized.
 set -eu
 
-stet build test/lib/progress.stet -o tmp/progress
+stet build bench/progress.stet -o tmp/progress
 tmp/progress
