@@ -5,3 +5,4 @@ set -eu
 
 test/release_bearing.sh 60
 test/release_arithmetic.sh 60
+test/release_arithmetic_finish.sh 60
