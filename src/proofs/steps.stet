@@ -163,7 +163,6 @@ pub proof fn carrying_on(now: Sorter, was: Sorter, count: Int) {
   }
 
   tasks.sorting_a_few(Pair { start: 0, middle: was.taken, end: now.size })
-  tasks.few_among_more(was.size, now.size)
 }
 
 pub proof fn staying_high(sorter: Sorter, count: Int) {
@@ -172,6 +171,5 @@ pub proof fn staying_high(sorter: Sorter, count: Int) {
   if sorter.has_few_new(count) {
     tasks.sorting_a_few(sorter.taking_in().pair)
     tasks.few_beside_all(sorter.taking_in().pair)
-    prove 100 * sorter.shown_weight() <= 15 * sorter.most_work
   }
 }

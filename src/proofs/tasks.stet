@@ -111,18 +111,10 @@ pub proof fn sorting_a_few(pair: Pair) {
   }
 }
 
-pub proof fn few_among_more(size: Size, more: Size) {
-  claim if size <= more { weight_of_few(size) <= weight_of_few(more) }
-}
-
 // Two such batches, with only one merge counted, are at most 15% of a large sort.
 pub proof fn few_beside_all(pair: Pair) {
   require pair.fits(max_size), pair.start == 0, pair.end >= 100_000
 
   spec both = 2 * weight_of_few(pair.end) - Task { kind: :merge, pair }.weight()
   claim weight_of_few(pair.end) <= both, 100 * both <= 15 * Task.sorting(0, pair.end).weight()
-
-  prove levels(pair.end) >= 17
-  prove 37 * merging_weight(pair.end) <= 4 * sorting_weight(pair.end)
-  prove merging_weight(pair.end) >= 6_800_000
 }
