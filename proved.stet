@@ -143,6 +143,7 @@ pub fn step_by_any_answers(
   claim if fails { identical(sorting, old sorting) and records == old records }
   claim fails == (records.size < old sorting.sorter.size)
   claim if succeeds { sorting.sorter.size == records.size }
+  claim if (old sorting).sorter.is_to_scale() { sorting.sorter.is_to_scale() }
 
   // A new Sorting is valid, so these hold at every step.
   spec was = (old sorting).sorter
@@ -179,6 +180,7 @@ pub fn finish_by_any_answers(edit sorting: Sorting, edit records: [Int], answers
   claim if fails { identical(sorting, old sorting) and records == old records }
   claim fails == (records.size < old sorting.sorter.size)
   claim if succeeds { sorting.sorter.size == records.size }
+  claim if (old sorting).sorter.is_to_scale() { sorting.sorter.is_to_scale() }
 
   spec was = (old sorting).sorter
   claim if was.is_valid() and succeeds {
@@ -199,6 +201,7 @@ pub fn finish_by_any_answers(edit sorting: Sorting, edit records: [Int], answers
 
 pub fn begin() -> Sorting {
   claim result.sorter.is_valid(), result.sorter.size == 0, result.sorter.percentage() == 0
+  claim result.sorter.is_to_scale()
 
   Sorting()
 }
@@ -215,10 +218,11 @@ pub fn progress(sorting: Sorting) -> Int {
 pub data Call { records: List<Int>, allowance: Allowance?, answers: List<Bool> }
 
 // A few new records never make a large sort's work look lost, whether they come together or not.
-// Any Sorting is valid, so it doesn't matter how this one came to have finished.
+// Any Sorting is valid and to scale, so it doesn't matter how this one came to have finished.
 pub fn progress_after(edit sorting: Sorting, calls: [Call]) -> Int {
   spec was = (old sorting).sorter
   spec are_few_new = was.is_valid()
+    and was.is_to_scale()
     and was.percentage() == 100
     and was.size >= 100_000
     and every call in calls { call.records.size <= was.size + 100 }

@@ -23,7 +23,7 @@ pub type Sorter { to_do: Tasks, taken: Size, pub readonly size: Size, most_work:
 
 // Its first task has nothing to sort, but means that it hasn't finished until a step says so.
 pub fn Sorter.new() -> Sorter {
-  claim result.is_new(), result.is_valid(), result.percentage() == 0
+  claim result.is_new(), result.is_valid(), result.is_to_scale(), result.percentage() == 0
 
   to_do = Tasks()
   Sorter { to_do, taken: 0, size: 0, most_work: to_do.work() }
@@ -36,10 +36,11 @@ pub spec fn Sorter.is_new(self) -> Bool {
 // This is true of a new sorter, and each step keeps it so, whatever the records and the answers
 // are.
 pub spec fn Sorter.is_valid(self) -> Bool {
-  @taken <= @size
-    and @to_do.is_valid(@taken)
-    and max(@shown_weight(), Task.sorting(0, @size).weight()) <= @most_work <= 1 << 80
+  @taken <= @size and @to_do.is_valid(@taken) and max(@shown_weight(), 1) <= @most_work <= 1 << 80
 }
+
+// So is this. It's kept apart, since slow/never_panics.sh finds no proof if `is_valid` includes it.
+pub spec fn Sorter.is_to_scale(self) -> Bool { Task.sorting(0, @size).weight() <= @most_work }
 
 // The work that's left. The sort has finished when there's none.
 pub spec fn Sorter.weight(self) -> Int {
@@ -94,6 +95,7 @@ pub inline fn Sorter.step<T: Any>(
   }
 
   claim if succeeds { @size == records.size }
+  claim if (old self).is_to_scale() { @is_to_scale() }
   claim if (old self).is_valid() { @is_valid() }
   claim if (old self).is_valid() and succeeds { result == (@weight() == 0) }
   claim if (old self).is_valid() { @carries_on(old self) }
@@ -159,6 +161,7 @@ pub inline fn Sorter.finish<T: Any>(edit self, edit records: [T], before: fn(T, 
   }
 
   claim if succeeds { @size == records.size }
+  claim if (old self).is_to_scale() { @is_to_scale() }
   claim if (old self).is_valid() and succeeds { @is_valid() and @weight() == 0 }
   claim if (old self).is_valid() and records.size == old @size and (old self).weight() == 0 {
     identical(self, old self) and identical(records, old records)

@@ -150,6 +150,7 @@ pub spec fn Sorter.carries_on(self, was: Sorter) -> Bool {
 // A large sort had finished with `count` records, and only a few have come since.
 pub spec fn Sorter.has_few_new(self, count: Int) -> Bool {
   @is_valid()
+    and @is_to_scale()
     and 100_000 <= count <= @taken <= @size <= count + 100
     and @to_do.weight() <= tasks.weight_of_few(@size)
 }
@@ -157,6 +158,7 @@ pub spec fn Sorter.has_few_new(self, count: Int) -> Bool {
 pub proof fn carrying_on(now: Sorter, was: Sorter, count: Int) {
   claim if was.has_few_new(count)
       and now.is_valid()
+      and now.is_to_scale()
       and now.carries_on(was)
       and was.size <= now.size <= count + 100 {
     now.has_few_new(count)
