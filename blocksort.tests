@@ -6,7 +6,8 @@ import ./src/buffered
 import ./src/short
 import ./src/stable { sort_in_runs }
 import ./tests/helpers {
-  Shape, Voucher, numbered, plain_sort, random_keys, shaped_keys, signed_floats, small_run,
+  Shape, Voucher, floats_that_tie, numbered, plain_sort, random_keys, shaped_keys, small_run,
+  sorted_bits,
 }
 
 fn sorts_like_plain(keys: [Int]) -> Bool {
@@ -49,10 +50,10 @@ test "keys with a NaN go last, in their original order, as they do in std's sort
 test "sort keeps the order of floats that tie, and puts NaNs last" {
   set_time_limit(120s)
   size = each(5, 30, 200, 3 * short.max_run + 1500)
-  var floats = random_keys(size, signed_floats.size, 1).map(key => signed_floats[key])
-  expected = floats.filter(x => x == 0.0) + floats.filter(x => x > 0.0) + floats.filter(F64.is_nan)
+  var floats = floats_that_tie(size)
+  expected = sorted_bits(floats)
   sort(edit floats)
-  expect floats.map(F64.bits) == expected.map(F64.bits)
+  expect floats.map(F64.bits) == expected
 }
 
 test "a comparison sorts stably if it's valid on the records at hand, and has side effects" {

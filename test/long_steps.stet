@@ -14,7 +14,7 @@ fn shuffled(count: Size) -> List<Scan> {
 }
 
 // Returns how long each step took.
-fn finish(edit sorting: Sorting, edit scans: [Scan]) -> List<Duration> {
+fn step_to_the_end(edit sorting: Sorting, edit scans: [Scan]) -> List<Duration> {
   var times = List<Duration>(), is_finished = false
   while not is_finished {
     start = Clock.monotonic()
@@ -42,7 +42,7 @@ fn check_scanning_while_sorting() {
     scans.push(scan_by_rule(scans.size))
   }
 
-  steps = 100 + finish(edit sorting, edit scans).size
+  steps = 100 + step_to_the_end(edit sorting, edit scans).size
   elapsed = Clock.monotonic() - start
   Console.print("scanning while sorting: {elapsed.ms()} ms in {steps} steps")
   if elapsed > 15s or steps > 20_000 { panic("that took too long") }
@@ -54,8 +54,8 @@ fn check_scanning_while_sorting() {
 
 fn check_taking_in() {
   var scans = shuffled(size + 1000), sorting = Sorting()
-  first = finish(edit sorting, edit scans[..size])
-  more = finish(edit sorting, edit scans)
+  first = step_to_the_end(edit sorting, edit scans[..size])
+  more = step_to_the_end(edit sorting, edit scans)
   Console.print("shuffled: {total_ms(first)} ms in {first.size} steps")
   Console.print("1,000 more: {total_ms(more)} ms in {more.size} steps")
   if 2 * total_ms(more) > total_ms(first) or 4 * more.size > first.size {
@@ -68,7 +68,7 @@ fn check_taking_in() {
 // Any one step may lose the processor, so the limit is on all but the slowest tenth.
 fn check_step_times(count: Size) {
   var scans = shuffled(count), sorting = Sorting()
-  times = finish(edit sorting, edit scans).sorted()
+  times = step_to_the_end(edit sorting, edit scans).sorted()
   usual = times[times.size * 9 / 10]
   Console.print("{count} scans: {total_ms(times)} ms in {times.size} steps")
   Console.print("  most took {usual} or less, and the longest {times[times.size - 1]}")

@@ -1,11 +1,11 @@
 // Tests finishing a sort in steps at once, by valid orders.
 
 import random
-import ../blocksort { Sorting, TooFewRecords }
+import ../blocksort { Allowance, Sorting, TooFewRecords }
 import ../src/stable { sort_after_runs }
 import ./helpers {
-  Record, Shape, begun, by_key, checked_step, numbered, plain_sort, random_keys, shaped_keys,
-  signed_floats, small_run,
+  Record, Shape, begun, by_key, checked_step, floats_that_tie, numbered, plain_sort,
+  random_allowance, random_keys, shaped_keys, small_run, sorted_bits,
 }
 
 fn distinct_scans() -> List<Record> { numbered(List.filled_by(10_000, at => 7919 * at % 10_007)) }
@@ -52,12 +52,12 @@ test "plain numbers are finished in ascending order, and a NaN goes last" {
 }
 
 test "a finish keeps the order of floats that tie, and puts NaNs last" {
-  var floats = random_keys(500, signed_floats.size, 1).map(key => signed_floats[key])
+  var floats = floats_that_tie(500)
   var sorting = Sorting()
-  expected = floats.filter(x => x == 0.0) + floats.filter(x => x > 0.0) + floats.filter(F64.is_nan)
+  expected = sorted_bits(floats)
   for _ in 0..each(0..60) { _ = sorting.step(edit floats, 100) }
   sorting.finish(edit floats)
-  expect floats.map(F64.bits) == expected.map(F64.bits)
+  expect floats.map(F64.bits) == expected
 }
 
 test "10,000 scans are finished part of the way, by a key or a comparison" {
@@ -142,6 +142,8 @@ test "a refilled memory is sorted by a new sort" {
 }
 
 test "steps, finishes and new records can come in any order" (shape: Shape, seed: Int) {
+  finish_chance = each(0.0, 0.1)
+  does_allowance_vary = each(false, true)
   var rng = random.new(seed), sorting = Sorting(), records = List<Record>()
   size = rng.between(1, 1 << rng.between(1, 10))
   all = numbered(shaped_keys(shape, size, rng.between(1, 1 << rng.between(1, 10)), seed))
@@ -151,9 +153,11 @@ test "steps, finishes and new records can come in any order" (shape: Shape, seed
       records.extend(all[records.size..].first_items(rng.below(2 << rng.below(9))))
     }
 
-    if rng.chance(0.1) {
+    allowance: Allowance = if does_allowance_vary { random_allowance(edit rng) } else { 100 }
+    has_new = records.size > earlier
+    if rng.chance(finish_chance) {
       sorting.finish_with(edit records, by_key)
-    } else if not checked_step(edit sorting, edit records, 100, by_key, records.size > earlier) {
+    } else if not checked_step(edit sorting, edit records, allowance, by_key, has_new) {
       continue
     }
 

@@ -66,8 +66,18 @@ pub fn ten_thousand_scans() -> List<Record> { numbered(List.filled_by(10_000, at
 
 pub unique type Voucher { pub number: Int }
 
-// Ints that tie are identical, so they can't show whether `sort` is stable. These floats can.
-pub const signed_floats = [0.0, -0.0, 1.5, F64.from_bits(0x7ff8 << 48), F64.from_bits(0x7ff9 << 48)]
+// Ints that tie are identical, so they can't show whether `sort` is stable. These floats can, since
+// they have two zeros and two NaNs.
+pub fn floats_that_tie(size: Int) -> List<F64> {
+  values = [0.0, -0.0, 1.5, F64.from_bits(0x7ff8 << 48), F64.from_bits(0x7ff9 << 48)]
+  random_keys(size, values.size, 1).map(key => values[key])
+}
+
+// Returns the bits of such floats, in the order that a stable sort should leave them.
+pub fn sorted_bits(floats: [F64]) -> List<u64> {
+  sorted = floats.filter(x => x == 0.0) + floats.filter(x => x > 0.0) + floats.filter(F64.is_nan)
+  sorted.map(F64.bits)
+}
 
 // Low allowances are the likeliest to be overdrawn, so they come up most.
 pub fn random_allowance(edit rng: random.Rng) -> Allowance { 100 + rng.below(1 << rng.below(14)) }
@@ -103,7 +113,7 @@ pub fn checked_step(
 }
 
 // Steps until the sort has finished, with each of the allowances in turn.
-pub fn finish(
+pub fn step_to_the_end(
   edit sorting: Sorting,
   edit records: [Record],
   allowances: [Allowance],

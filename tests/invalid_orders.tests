@@ -5,8 +5,8 @@ import ../blocksort { Sorting, sort_with }
 import ../src/short
 import ../src/stable { sort_in_runs }
 import ./helpers {
-  Record, Shape, begun, by_key, checked_step, finish, numbered, random_allowance, random_keys,
-  shaped_keys, small_run, ten_thousand_scans,
+  Record, Shape, begun, by_key, checked_step, numbered, random_allowance, random_keys, shaped_keys,
+  small_run, step_to_the_end, ten_thousand_scans,
 }
 
 // The first three are wrong all the time. The others are nearly always right, so the sort borrows
@@ -91,7 +91,7 @@ test "steps finish if the comparison always answers yes, or answers at random" {
   set_time_limit(120s)
   var scans = ten_thousand_scans(), sorting = Sorting(), rng = random.new(1)
   is_random = each(false, true)
-  finish(edit sorting, edit scans, [100], (_, _) => not is_random or rng.chance(0.5))
+  step_to_the_end(edit sorting, edit scans, [100], (_, _) => not is_random or rng.chance(0.5))
   expect scans.sorted_by(scan => scan.serial) == ten_thousand_scans()
 }
 
@@ -99,10 +99,15 @@ test "steps finish despite generated mistakes" (shape: Shape, mistake: Mistake, 
   var rng = random.new(seed), sorting = Sorting(), calls = 0
   var records = numbered(shaped_keys(shape, rng.between(1, 1 << rng.between(1, 11)), 300, seed))
   rarity = rng.between(2, 200)
-  finish(edit sorting, edit records, List.filled_by(7, _ => random_allowance(edit rng)), (a, b) => {
-    calls += 1
-    mistake.compare(a, b, calls - 1, rarity)
-  })
+  step_to_the_end(
+    edit sorting,
+    edit records,
+    List.filled_by(7, _ => random_allowance(edit rng)),
+    (a, b) => {
+      calls += 1
+      mistake.compare(a, b, calls - 1, rarity)
+    },
+  )
 }
 
 test "steps finish if the keys and the order change between them" {

@@ -3,8 +3,8 @@
 import random
 import ../blocksort { Allowance, Sorting, TooFewRecords }
 import ./helpers {
-  Record, Shape, Voucher, by_key, checked_step, finish, numbered, plain_sort, random_allowance,
-  random_keys, shaped_keys, signed_floats, ten_thousand_scans,
+  Record, Shape, Voucher, by_key, checked_step, floats_that_tie, numbered, plain_sort,
+  random_allowance, random_keys, shaped_keys, sorted_bits, step_to_the_end, ten_thousand_scans,
 }
 
 test "three scans sort in steps, and a further step compares nothing" {
@@ -41,18 +41,18 @@ test "steps put NaNs last, and keep the order of floats that tie" {
   while not by_weight.step_by(edit serials, 100, serial => weights[serial]) {}
   expect serials == [4, 1, 2, 0, 3]
 
-  var floats = random_keys(500, signed_floats.size, 1).map(key => signed_floats[key])
+  var floats = floats_that_tie(500)
   var ascending = Sorting()
-  expected = floats.filter(x => x == 0.0) + floats.filter(x => x > 0.0) + floats.filter(F64.is_nan)
+  expected = sorted_bits(floats)
   while not ascending.step(edit floats, 100) {}
-  expect floats.map(F64.bits) == expected.map(F64.bits)
+  expect floats.map(F64.bits) == expected
 }
 
 test "10,000 scans sort in steps by a comparison, with one allowance or several" {
   set_time_limit(120s)
   var scans = ten_thousand_scans(), sorting = Sorting()
   allowances: List<Allowance> = if each(false, true) { [100, 5000, 137] } else { [100] }
-  finish(edit sorting, edit scans, allowances, by_key)
+  step_to_the_end(edit sorting, edit scans, allowances, by_key)
   expect [0, 1, 2, 1000, 9999].map(at => scans[at].serial) == [0, 10, 20, 3, 9997]
   expect scans == plain_sort(ten_thousand_scans())
 }
@@ -77,7 +77,7 @@ test "every small size sorts in steps" {
   for size in 0..260 {
     var records = numbered(random_keys(size, key_count, size)), sorting = Sorting()
     expected = plain_sort(records)
-    finish(edit sorting, edit records, [100], by_key)
+    step_to_the_end(edit sorting, edit records, [100], by_key)
     expect records == expected
   }
 }
@@ -87,7 +87,12 @@ test "generated shapes sort in steps of generated allowances" (shape: Shape, see
   size = rng.between(1, 1 << rng.between(1, 11))
   var records = numbered(shaped_keys(shape, size, rng.between(1, 1 << rng.between(1, 12)), seed))
   expected = plain_sort(records)
-  finish(edit sorting, edit records, List.filled_by(7, _ => random_allowance(edit rng)), by_key)
+  step_to_the_end(
+    edit sorting,
+    edit records,
+    List.filled_by(7, _ => random_allowance(edit rng)),
+    by_key,
+  )
   expect records == expected
 }
 
@@ -117,31 +122,13 @@ test "scans that are added during the sort, and after it, are taken in" {
 
   scans.push(Record { key: 0, serial: 10_000 })
   _ = checked_step(edit sorting, edit scans, 100, by_key, has_new: true)
-  finish(edit sorting, edit scans, [100], by_key)
+  step_to_the_end(edit sorting, edit scans, [100], by_key)
   scans.push(Record { key: 9, serial: 10_001 })
   scans.push(Record { key: 0, serial: 10_002 })
   _ = checked_step(edit sorting, edit scans, 100, by_key, has_new: true)
-  finish(edit sorting, edit scans, [100], by_key)
+  step_to_the_end(edit sorting, edit scans, [100], by_key)
   expect scans[999..=1002].map(scan => scan.serial) == [9990, 10_000, 10_002, 3]
   expect scans.last_items(2).map(scan => scan.serial) == [9997, 10_001]
-}
-
-test "whenever a step finishes, all that has come is sorted" (shape: Shape, seed: Int) {
-  var rng = random.new(seed), sorting = Sorting(), records = List<Record>()
-  size = rng.between(1, 1 << rng.between(1, 10))
-  all = numbered(shaped_keys(shape, size, rng.between(1, 1 << rng.between(1, 10)), seed))
-  loop {
-    earlier = records.size
-    if rng.chance(0.3) {
-      records.extend(all[records.size..].first_items(rng.below(2 << rng.below(9))))
-    }
-
-    allowance = random_allowance(edit rng)
-    if checked_step(edit sorting, edit records, allowance, by_key, records.size > earlier) {
-      expect records == plain_sort(all[..records.size])
-      if records.size == size { break }
-    }
-  }
 }
 
 test "a step that's given too few scans is refused, and the sort carries on" {
@@ -160,7 +147,7 @@ test "a step that's given too few scans is refused, and the sort carries on" {
   expect scans == scans_before and sorting == sorting_before
   expect sorting.progress() == sorting_before.progress()
 
-  finish(edit sorting, edit scans, [100], by_key)
+  step_to_the_end(edit sorting, edit scans, [100], by_key)
   expect scans == plain_sort(ten_thousand_scans())
 }
 
