@@ -5,9 +5,9 @@ import random
 import ./src/buffered
 import ./src/short
 import ./src/stable { sort_in_runs }
+import ./test/lib/records { numbered }
 import ./tests/helpers {
-  Shape, Voucher, floats_that_tie, numbered, plain_sort, random_keys, shaped_keys, small_run,
-  sorted_bits,
+  Shape, Voucher, floats_that_tie, plain_sort, random_keys, shaped_keys, small_run, sorted_bits,
 }
 
 fn sorts_like_plain(keys: [Int]) -> Bool {

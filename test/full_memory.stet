@@ -1,13 +1,12 @@
 // Sorts four million records in each of several shapes, in one call and in steps, and checks the
 // results and the times.
 import blocksort
+import ./lib/records { Record }
 
 const size = 4_000_000
 
 // This leaves room for a slow machine, but not for a step that has become quadratic.
 const time_limit = 15s
-
-data Record { key: Int, serial: Int }
 
 fn scrambled(serial: Int) -> Int { Int((u64(serial) *% 0x9e37_79b9_7f4a_7c15) >> 24) }
 

@@ -2,53 +2,42 @@
 // of its paths. It has to finish in good time, and keep every record.
 import blocksort
 import random
+import ./lib/mistakes { InvalidOrder, Mistake }
+import ./lib/records { Record, numbered }
 
 const size = 1_000_000
 
 // This leaves room for a slow machine, but not for a step that has become quadratic.
 const time_limit = 15s
 
-data Record { key: Int, serial: Int }
-
-// The comparison is right for its first `honest` calls. After that, it's wrong once in `rarity`.
-data Slips { honest: Int, rarity: Int }
-
-type Mistake = or_equal | always | rock_paper_scissors | one_key_ties_with_all | slips(Slips)
-
-fn Mistake.compare(self, a: Record, b: Record, calls: Int, edit rng: random.Rng) -> Bool {
-  match self {
-    :or_equal => a.key <= b.key
-    // The one exception keeps the records from just being reversed.
-    :always => a.serial != 1 or b.serial != 0
-    :rock_paper_scissors => (a.key + 1) % 3 == b.key % 3
-    :one_key_ties_with_all => a.key < b.key and a.key != 5 and b.key != 5
-    :slips(slips) => (a.key < b.key) != (calls > slips.honest and rng.below(slips.rarity) == 0)
-  }
-}
+const steady_mistakes: List<Mistake> = [
+  :or_equal,
+  :always_but_for_one_pair,
+  :rock_paper_scissors,
+  :one_key_ties_with_all,
+]
 
 // Returns how many comparisons the sort made.
-fn check(mistake: Mistake, key_count: Int) -> Int {
-  var rng = random.new(key_count), calls = 0
+fn check(key_count: Int, mistake: Mistake, honest_calls: Int = 0, rarity: Int = 1) -> Int {
+  var rng = random.new(key_count)
   keys = List.filled_by(size, _ => rng.below(key_count))
-  var records = List.filled_by(size, serial => Record { key: keys[serial], serial })
+  var records = numbered(keys), order = InvalidOrder { mistake, rarity, honest_calls, rng }
   start = Clock.monotonic()
-  blocksort.sort_with(edit records, (a, b) => {
-    calls += 1
-    mistake.compare(a, b, calls, edit rng)
-  })
-
+  blocksort.sort_with(edit records, (a, b) => order.compare(a, b))
   elapsed = Clock.monotonic() - start
-  Console.print("{mistake}, {key_count} keys: {elapsed.ms()} ms")
+
+  name = "{mistake}, with a rarity of {rarity} after {honest_calls} calls"
+  Console.print("{name}, {key_count} keys: {elapsed.ms()} ms")
   if elapsed > time_limit { panic("that took too long") }
   check_all_are_there(records, keys)
-  calls
+  order.calls
 }
 
 // A key that changes from call to call makes an invalid order too.
 fn check_unsteady_key() {
   var rng = random.new(1)
   keys = List.filled_by(size, serial => serial % 700)
-  var records = List.filled_by(size, serial => Record { key: keys[serial], serial })
+  var records = numbered(keys)
   blocksort.sort_by(edit records, record => record.key + rng.below(2))
   check_all_are_there(records, keys)
 }
@@ -65,15 +54,13 @@ fn check_all_are_there(records: [Record], keys: [Int]) {
 fn main() {
   check_unsteady_key()
   for key_count in [12, 700, 1 << 40] {
-    for mistake in [Mistake.or_equal, :always, :rock_paper_scissors, :one_key_ties_with_all] {
-      _ = check(mistake, key_count)
-    }
+    for mistake in steady_mistakes { _ = check(key_count, mistake) }
 
     // The slips start while keys are borrowed, while short runs are sorted, or during the merges.
-    needed = check(:slips(Slips { honest: Int.max_value(), rarity: 1 }), key_count)
+    needed = check(key_count, :random_slips, honest_calls: Int.max_value())
     for percent in [0, 10, 75, 95] {
       for rarity in [1, 2, 100, 100_000] {
-        _ = check(:slips(Slips { honest: needed * percent / 100, rarity }), key_count)
+        _ = check(key_count, :random_slips, honest_calls: needed * percent / 100, rarity: rarity)
       }
     }
   }

@@ -3,9 +3,10 @@
 import random
 import ../blocksort { Allowance, Sorting, TooFewRecords }
 import ../src/stable { sort_after_runs }
+import ../test/lib/records { Record, numbered }
 import ./helpers {
-  Record, Shape, begun, by_key, checked_step, floats_that_tie, numbered, plain_sort,
-  random_allowance, random_keys, shaped_keys, small_run, sorted_bits,
+  Shape, begun, by_key, checked_step, floats_that_tie, plain_sort, random_allowance, random_keys,
+  shaped_keys, small_run, sorted_bits,
 }
 
 fn distinct_scans() -> List<Record> { numbered(List.filled_by(10_000, at => 7919 * at % 10_007)) }

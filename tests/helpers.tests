@@ -3,13 +3,7 @@
 
 import random
 import ../blocksort { Allowance, Sorting }
-
-// The serial number tells apart records with equal keys.
-pub data Record { key: Int, serial: Int }
-
-pub fn numbered(keys: [Int]) -> List<Record> {
-  List.filled_by(keys.size, serial => Record { key: keys[serial], serial })
-}
+import ../test/lib/records { Record, numbered }
 
 pub fn by_key(a: Record, b: Record) -> Bool { a.key < b.key }
 

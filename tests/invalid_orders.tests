@@ -4,43 +4,16 @@ import random
 import ../blocksort { Sorting, sort_with }
 import ../src/short
 import ../src/stable { sort_in_runs }
+import ../test/lib/mistakes { InvalidOrder, Mistake }
+import ../test/lib/records { numbered }
 import ./helpers {
-  Record, Shape, begun, by_key, checked_step, numbered, random_allowance, random_keys, shaped_keys,
-  small_run, step_to_the_end, ten_thousand_scans,
-}
-
-// The first three are wrong all the time. The others are nearly always right, so the sort borrows
-// keys and takes its usual paths, and only then is misled.
-type Mistake =
-  | or_equal
-  | always
-  | rock_paper_scissors
-  | rare_slips
-  | rare_bad_pairs
-  | one_key_ties_with_all
-  | turns_round
-
-// `calls` is how many comparisons came before this one, and the rare mistakes come once in
-// `rarity`.
-fn Mistake.compare(self, a: Record, b: Record, calls: Int, rarity: Int) -> Bool {
-  is_less = a.key < b.key
-  match self {
-    :or_equal => a.key <= b.key
-    :always => true
-    :rock_paper_scissors => (a.key + 1) % 3 == b.key % 3
-    :rare_slips => is_less != (calls % rarity == rarity - 1)
-    :rare_bad_pairs => is_less != ((a.serial * 7919 + b.serial * 104_729) % rarity == 0)
-    :one_key_ties_with_all => is_less and a.key % rarity != 1 and b.key % rarity != 1
-    :turns_round => if calls < 50 * rarity { is_less } else { b.key < a.key }
-  }
+  Shape, begun, by_key, checked_step, random_allowance, random_keys, shaped_keys, small_run,
+  step_to_the_end, ten_thousand_scans,
 }
 
 fn keeps_every_record(keys: [Int], run_size: Int, mistake: Mistake, rarity: Int) -> Bool {
-  var records = numbered(keys), calls = 0
-  sort_in_runs(edit records, run_size, (a, b) => {
-    calls += 1
-    mistake.compare(a, b, calls - 1, rarity)
-  })
+  var records = numbered(keys), order = InvalidOrder { mistake, rarity }
+  sort_in_runs(edit records, run_size, (a, b) => order.compare(a, b))
 
   records.sort_by_int(record => record.serial)
   records == numbered(keys)
@@ -96,18 +69,11 @@ test "steps finish if the comparison always answers yes, or answers at random" {
 }
 
 test "steps finish despite generated mistakes" (shape: Shape, mistake: Mistake, seed: Int) {
-  var rng = random.new(seed), sorting = Sorting(), calls = 0
+  var rng = random.new(seed), sorting = Sorting()
   var records = numbered(shaped_keys(shape, rng.between(1, 1 << rng.between(1, 11)), 300, seed))
-  rarity = rng.between(2, 200)
-  step_to_the_end(
-    edit sorting,
-    edit records,
-    List.filled_by(7, _ => random_allowance(edit rng)),
-    (a, b) => {
-      calls += 1
-      mistake.compare(a, b, calls - 1, rarity)
-    },
-  )
+  var order = InvalidOrder { mistake, rarity: rng.between(2, 200) }
+  allowances = List.filled_by(7, _ => random_allowance(edit rng))
+  step_to_the_end(edit sorting, edit records, allowances, (a, b) => order.compare(a, b))
 }
 
 test "steps finish if the keys and the order change between them" {
@@ -121,14 +87,11 @@ test "steps finish if the keys and the order change between them" {
 }
 
 test "a finish loses no record despite generated mistakes" (mistake: Mistake, seed: Int) {
-  var rng = random.new(seed), calls = 0
+  var rng = random.new(seed)
   all = numbered(random_keys(rng.between(1, 1 << rng.between(1, 11)), 300, seed))
   var records = copy all, sorting = begun(edit records, rng.below(1 + all.size / 5))
-  rarity = rng.between(2, 200)
-  sorting.finish_with(edit records, (a, b) => {
-    calls += 1
-    mistake.compare(a, b, calls - 1, rarity)
-  })
+  var order = InvalidOrder { mistake, rarity: rng.between(2, 200) }
+  sorting.finish_with(edit records, (a, b) => order.compare(a, b))
 
   expect records.sorted_by(record => record.serial) == all and sorting.progress() == 100
 }

@@ -2,7 +2,8 @@
 // files' tests, and test/long_progress.sh has the large sorts.
 
 import ../blocksort { Allowance, Sorting }
-import ./helpers { Record, by_key, numbered, random_keys }
+import ../test/lib/records { Record, numbered }
+import ./helpers { by_key, random_keys }
 
 test "the progress keeps within 20 points of the share of the steps that have been taken" {
   set_time_limit(120s)

@@ -2,9 +2,10 @@
 
 import random
 import ../blocksort { Allowance, Sorting, TooFewRecords }
+import ../test/lib/records { Record, numbered }
 import ./helpers {
-  Record, Shape, Voucher, by_key, checked_step, floats_that_tie, numbered, plain_sort,
-  random_allowance, random_keys, shaped_keys, sorted_bits, step_to_the_end, ten_thousand_scans,
+  Shape, Voucher, by_key, checked_step, floats_that_tie, plain_sort, random_allowance, random_keys,
+  shaped_keys, sorted_bits, step_to_the_end, ten_thousand_scans,
 }
 
 test "three scans sort in steps, and a further step compares nothing" {
@@ -87,12 +88,8 @@ test "generated shapes sort in steps of generated allowances" (shape: Shape, see
   size = rng.between(1, 1 << rng.between(1, 11))
   var records = numbered(shaped_keys(shape, size, rng.between(1, 1 << rng.between(1, 12)), seed))
   expected = plain_sort(records)
-  step_to_the_end(
-    edit sorting,
-    edit records,
-    List.filled_by(7, _ => random_allowance(edit rng)),
-    by_key,
-  )
+  allowances = List.filled_by(7, _ => random_allowance(edit rng))
+  step_to_the_end(edit sorting, edit records, allowances, by_key)
   expect records == expected
 }
 
