@@ -1,7 +1,7 @@
 // Finishes sorts of millions of scans at several stages of the steps, and checks the results and
 // the times. With the argument `all`, as slow/finish_times.sh gives it, it tries many more.
 import blocksort { Sorting }
-import random
+import ./lib/scans { Scan, many_items, shuffled }
 
 const size = 4_000_000
 const allowance = 100_000
@@ -10,13 +10,6 @@ const allowance = 100_000
 // long.
 const min_tries = 2
 const max_tries = 15
-
-data Scan { item: Int, serial: Int }
-
-fn shuffled(item_count: Int) -> List<Scan> {
-  var rng = random.new(1)
-  List.filled_by(size, serial => Scan { item: rng.below(item_count), serial })
-}
 
 fn sorted(take scans: List<Scan>) -> List<Scan> {
   blocksort.sort_by(edit scans, scan => scan.item)
@@ -63,11 +56,11 @@ fn check_scans_by_rule() {
     _ = sorting.step_by(edit scans, allowance, scan => scan.item)
   }
 
-  check_finish("by rule", sorting, scans, expected, shuffled(1 << 40))
+  check_finish("by rule", sorting, scans, expected, shuffled(size))
 }
 
 fn check_stages(item_count: Int, stages: [Int]) {
-  original = shuffled(item_count)
+  original = shuffled(size, item_count)
   expected = sorted(original)
   var scans = copy original, sorting = Sorting()
   for progress in stages {
@@ -81,7 +74,7 @@ fn check_stages(item_count: Int, stages: [Int]) {
 
 // The steps have sorted only the scans that had come, or else one call has, before any step.
 fn check_arrivals(early_count: Size) {
-  original = shuffled(1 << 40)
+  original = shuffled(size)
   expected = sorted(original)
   var scans = copy original, sorting = Sorting()
   while not sorting.step_by(edit scans[..early_count], allowance, scan => scan.item) {}
@@ -92,11 +85,11 @@ fn check_arrivals(early_count: Size) {
 fn main() {
   check_scans_by_rule()
   if Env.args() is not ["all"] {
-    check_stages(1 << 40, [5, 40, 90])
+    check_stages(many_items, [5, 40, 90])
     return check_arrivals(size / 20)
   }
 
-  for item_count in [1 << 40, 50_000, 1000] {
+  for item_count in [many_items, 50_000, 1000] {
     check_stages(item_count, [0, 1, 5, 10, 20, 30, 40, 45, 60, 90, 99])
   }
 

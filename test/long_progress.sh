@@ -3,5 +3,5 @@
 # scans, which takes too long unless the build is optimized.
 set -eu
 
-stet build bench/progress.stet -o tmp/progress
-tmp/progress
+stet build tests/long_progress.stet -o tmp/long_progress
+tmp/long_progress

@@ -2,16 +2,10 @@
 // the times. Each limit on a time leaves room for a slow machine that's busy with other scripts.
 import blocksort { Sorting }
 import random
+import ./lib/scans { Scan, scan_by_rule, shuffled }
 
 const size = 4_000_000
 const allowance = 100_000
-
-data Scan { item: Int, serial: Int }
-
-fn shuffled(count: Size) -> List<Scan> {
-  var rng = random.new(1)
-  List.filled_by(count, serial => Scan { item: rng.below(1 << 40), serial })
-}
 
 // Returns how long each step took.
 fn step_to_the_end(edit sorting: Sorting, edit scans: [Scan]) -> List<Duration> {
@@ -31,8 +25,6 @@ fn check_order(scans: [Scan], take original: List<Scan>) {
   blocksort.sort_by(edit original, scan => scan.item)
   if scans != original { panic("the steps and the one-call sort disagree") }
 }
-
-fn scan_by_rule(serial: Int) -> Scan { Scan { item: 7919 * serial % 50_000, serial } }
 
 fn check_scanning_while_sorting() {
   var scans = List.filled_by(size, scan_by_rule), sorting = Sorting()

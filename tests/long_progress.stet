@@ -1,15 +1,13 @@
 // Checks how far new scans set back the progress of a large sort that had finished.
+// test/long_progress.sh runs this in an optimized build. In test/, it would be run unoptimized too.
 import blocksort { Sorting }
 import random
-
-data Scan { item: Int, serial: Int }
+import ../test/lib/scans { Scan, scan_by_rule }
 
 type Wand { scans: List<Scan> = [], sorting: Sorting = Sorting() }
 
 fn Wand.scan(edit self, count: Int) {
-  for serial in @scans.size..@scans.size + count {
-    @scans.push(Scan { item: 7919 * serial % 50_000, serial })
-  }
+  for serial in @scans.size..@scans.size + count { @scans.push(scan_by_rule(serial)) }
 }
 
 fn Wand.step(edit self) -> Bool { @sorting.step_by(edit @scans, 1000, scan => scan.item) }
