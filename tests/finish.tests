@@ -11,6 +11,10 @@ import ./helpers {
 
 fn distinct_scans() -> List<Record> { numbered(List.filled_by(10_000, at => 7919 * at % 10_007)) }
 
+fn scans_of_fifty_items(count: Size) -> List<Record> {
+  numbered(List.filled_by(count, at => 7919 * at % 50))
+}
+
 test "three scans are finished before any step, and then nothing is compared" {
   var scans: List<(Int, Int)> = [(7, 10), (3, 1), (5, 4)], sorting = Sorting(), readings = 0
   sorting.finish_by(edit scans, scan => scan.0)
@@ -74,6 +78,20 @@ test "10,000 scans are finished part of the way, by a key or a comparison" {
   expect scans == plain_sort(distinct_scans()) and sorting.progress() == 100
 }
 
+test "20,000 scans are finished part of the way in descending order, as one call sorts them" {
+  set_time_limit(120s)
+  var scans = scans_of_fifty_items(20_000), in_one_call = copy scans, sorting = Sorting()
+  for _ in 0..37 {
+    _ = sorting.step_with(edit scans, 1000, (a, b) => a.key > b.key)
+  }
+
+  sorting.finish_with(edit scans, (a, b) => a.key > b.key)
+  expect [0, 1, 399, 400, 19_999].map(at => scans[at].serial) == [21, 71, 19_971, 42, 19_950]
+
+  blocksort.sort_with(edit in_one_call, (a, b) => a.key > b.key)
+  expect in_one_call == scans
+}
+
 test "scans that are added just before a finish, and after it, are taken in" {
   set_time_limit(120s)
   var scans = distinct_scans(), sorting = begun(edit scans, 500)
@@ -119,7 +137,7 @@ test "a finish after any number of steps keeps ties in order" {
 
 test "scans that were finished before a restart keep their ties in a new sort" {
   set_time_limit(120s)
-  var scans = numbered(List.filled_by(10_000, at => 7919 * at % 50)), sorting = Sorting()
+  var scans = scans_of_fifty_items(10_000), sorting = Sorting()
   for _ in 0..5 { _ = sorting.step_by(edit scans, 1000, scan => scan.key) }
   sorting.finish_by(edit scans, scan => scan.key)
 
@@ -128,6 +146,15 @@ test "scans that were finished before a restart keep their ties in a new sort" {
   restarted.finish_by(edit restored, scan => scan.key)
   expect restored[5009..=5011].map(scan => scan.serial) == [475, 525, 575]
   expect restored[5199..=5200].map(scan => scan.serial) == [9975, 10_000]
+}
+
+test "a new sort by another key keeps the order that a finish left among its ties" {
+  set_time_limit(120s)
+  var scans = scans_of_fifty_items(20_000), by_item = Sorting(), by_serial = Sorting()
+  by_item.finish_by(edit scans, scan => scan.key)
+  while not by_serial.step_by(edit scans, 1000, scan => scan.serial % 3) {}
+  expect [0, 1, 133, 134, 6667, 19_999].map(at => scans[at].serial)
+    == [0, 150, 19_950, 129, 100, 19_871]
 }
 
 test "a refilled memory is sorted by a new sort" {

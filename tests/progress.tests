@@ -42,3 +42,13 @@ test "after a finish, a new record sets the progress back as far as it would aft
   expect not at_once.step_with(edit docked, 100, by_key)
   expect at_once.progress() == by_steps.progress() and at_once.progress() >= 70
 }
+
+test "the progress stays at 100 until a step finds the new records" {
+  var numbers = List<Int>(), sorting = Sorting()
+  sorting.finish(edit numbers)
+  numbers.extend([2, 1])
+  expect sorting.progress() == 100
+
+  while not sorting.step(edit numbers, 100) {}
+  expect numbers == [1, 2] and sorting.progress() == 100
+}
