@@ -9,8 +9,8 @@
 // The waiting blocks are shuffled as the right run's blocks pass them. Their own keys may tie, so
 // each has a tag, which is a borrowed record that moves in step with it and says where it belongs.
 
-import ./merges { Pair }
 import ./moves
+import ./positions { Pair }
 import ./proofs/merging { can_merge, is_cut, merged }
 import ./proofs/order { are_keys, is_order, is_same_outside, sort_alike }
 import ./proofs/shuffles { are_distinct }

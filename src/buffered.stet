@@ -9,8 +9,9 @@
 // Until then the tags say where each block is. The ruler's keys alternate with the tags' keys, and
 // stay sorted, so a search of the ruler turns a tag into a number, which is that of a block.
 
-import ./merges { Fetch, Pair, Span }
+import ./merges { Fetch }
 import ./moves { are_apart, is_exchange, is_rotation }
+import ./positions { Pair, Span }
 import ./proofs/joining { is_run, joined }
 import ./proofs/merging { can_merge, merged }
 import ./proofs/multiples { is_power_of_two }

@@ -1,7 +1,7 @@
 // Sorts the short runs that the merges start from, each in the way that suits it.
 
 import ./buckets
-import ./merges { Pair }
+import ./positions { Pair }
 import ./proofs/order { ascends, is_order, is_same_outside, sort_alike }
 import ./rotations
 import ./runs { Runs }

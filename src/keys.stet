@@ -5,8 +5,8 @@
 // of all those that it ties with.
 
 import ./buckets
-import ./merges { Pair }
 import ./moves
+import ./positions { Pair }
 import ./proofs/merging { can_merge, merged }
 import ./proofs/order { are_keys, has_tie, is_order, is_same_outside, sort_alike }
 import ./proofs/shuffles { are_below, are_distinct, are_rising, is_shuffle }

@@ -4,56 +4,11 @@
 // left run.
 
 import ./moves
+import ./positions { Span }
 import ./proofs/merging { can_merge, is_cut, merged, share }
 import ./proofs/order { is_order }
 
 part proofs/merges
-
-// The positions of two runs that lie side by side, which are `start..middle` and `middle..end`.
-pub data Pair { start: Int, middle: Int, end: Int }
-
-pub fn Pair.size(self) -> Int { @end - @start }
-
-pub fn Pair.left_size(self) -> Int { @middle - @start }
-
-pub fn Pair.right_size(self) -> Int { @end - @middle }
-
-pub fn Pair.is_within(self, size: Int) -> Bool { 0 <= @start <= @middle <= @end <= size }
-
-// This is `is_within` for proofs, whose sizes have no limit.
-pub inline spec fn Pair.fits(self, size: Int) -> Bool { 0 <= @start <= @middle <= @end <= size }
-
-pub inline spec fn Pair.is_inside(self, outer: Pair) -> Bool {
-  outer.start <= @start <= @middle <= @end <= outer.end
-}
-
-pub inline spec fn Pair.left_of<T: Exact>(self, records: [T]) -> [T] {
-  if @fits(records.size) { records[@start..@middle] } else { [] }
-}
-
-pub inline spec fn Pair.right_of<T: Exact>(self, records: [T]) -> [T] {
-  if @fits(records.size) { records[@middle..@end] } else { [] }
-}
-
-// The positions `start..end`.
-pub data Span { start: Int, end: Int }
-
-pub fn Span.size(self) -> Int { @end - @start }
-
-pub fn Span.is_within(self, size: Int) -> Bool { 0 <= @start <= @end <= size }
-
-pub spec fn Span.has(self, at: Int) -> Bool { @start <= at < @end }
-
-// The records at these positions.
-pub inline spec fn Span.of<T: Exact>(self, records: [T]) -> [T] {
-  if 0 <= @start <= @end <= records.size { records[@start..@end] } else { [] }
-}
-
-// Removes the first `count` positions, and returns them.
-pub fn Span.split_off(edit self, count: Int) -> Span {
-  @start += count
-  Span { start: @start - count, end: @start }
-}
 
 // The records that the next merges will read, which are fetched from memory during this one. It
 // fetches as many from each of these positions on as it takes from that run.

@@ -4,8 +4,8 @@
 // Each piece returns its cost, which covers both its comparisons and the places that it changed.
 // That's at least 1, so a step's time follows its allowance even if there's nothing to move.
 
-import ./merges { Pair }
 import ./moves
+import ./positions { Pair }
 import ./proofs/changes { changed }
 import ./proofs/merging { can_merge, is_cut, merged }
 import ./proofs/order { is_order, sort_alike }

@@ -3,8 +3,9 @@
 // That moves each record about once for each doubling of the keys that the runs have in common. So
 // it's fastest when keys are scarce, or when one run is far shorter than the other.
 
-import ./merges { Pair, Span }
+import ./merges
 import ./moves
+import ./positions { Pair, Span }
 import ./proofs/merging { can_merge, merged }
 import ./proofs/multiples
 import ./proofs/order { is_order, is_same_outside, sort_alike }

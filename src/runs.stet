@@ -1,7 +1,7 @@
 // Divides a range into runs, and says in what order to merge them.
 
-import ./merges { Pair }
 import ./moves
+import ./positions { Pair }
 import ./proofs/multiples { is_power_of_two }
 import ./proofs/order { ascends, is_order, sort_alike }
 import ./rotations

@@ -5,7 +5,7 @@ import ./buckets
 import ./buffered
 import ./first_runs
 import ./keys
-import ./merges { Pair }
+import ./positions { Pair }
 import ./proofs/multiples
 import ./proofs/order { are_keys, is_order, is_same_outside, sort_alike }
 import ./rotations

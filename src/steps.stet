@@ -4,8 +4,8 @@
 // it has to remember between steps is positions.
 
 import ../blocksort { Allowance, TooFewRecords }
-import ./merges { Pair }
 import ./pieces
+import ./positions { Pair }
 import ./proofs/changes { changed }
 import ./proofs/order { is_order, plain, sort_alike }
 import ./proofs/outcomes

@@ -1,6 +1,6 @@
 // The work that a sort in steps has left to do. It's a stack of tasks, which hold only positions.
 
-import ./merges { Pair }
+import ./positions { Pair }
 
 part proofs/tasks
 

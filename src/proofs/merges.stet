@@ -34,10 +34,6 @@ spec fn is_under_way<T: Any>(
     }
 }
 
-spec fn Span.is_end_of(self, whole: Span) -> Bool {
-  whole.start <= @start <= @end and @end == whole.end
-}
-
 // A streak of either run is the next part of the merge, if its last record goes ahead of the other.
 proof fn streak<T: Any>(
   left: [T],

@@ -1,7 +1,7 @@
 // Says what a stack of tasks will make of the records. Each piece of a sort in steps is proved to
 // leave that as it was, so once there are no tasks, it's what the records are.
 
-import ../merges { Pair }
+import ../positions { Pair }
 import ../rotations { can_finish, finished }
 import ../tasks { Task }
 import ./merging
