@@ -10,7 +10,7 @@
 // each has a tag, which is a borrowed record that moves in step with it and says where it belongs.
 
 import ./moves
-import ./positions { Pair }
+import ./positions { Pair, max_size }
 import ./proofs/merging { can_merge, is_cut, merged }
 import ./proofs/order { are_keys, is_order, is_same_outside, sort_alike }
 import ./proofs/shuffles { are_distinct }
@@ -39,8 +39,8 @@ pub spec fn tags_needed(left_size: Int, block_size: Int) -> Int {
 // Returns the size of the blocks for a left run. There's a search of the tags for each block, so
 // more of them than about the square root of its records wouldn't pay.
 pub fn fitting_size(left_size: Int, tag_count: Int) -> Int {
-  require 1 <= left_size <= 1 << 56, 0 <= tag_count
-  claim 1 <= result <= 1 << 56, 0 <= tags_needed(left_size, result) <= tag_count
+  require 1 <= left_size <= max_size, 0 <= tag_count
+  claim 1 <= result <= max_size, 0 <= tags_needed(left_size, result) <= tag_count
 
   if tag_count < min_tags { return left_size }
   max(2 * left_size.isqrt(), left_size.ceil_div(tag_count))
@@ -49,7 +49,7 @@ pub fn fitting_size(left_size: Int, tag_count: Int) -> Int {
 // The records have to start with a tag for each block of the left run. The tags have to be sorted,
 // and are sorted again afterward.
 pub fn merge<T: Any>(edit records: [T], pair: Pair, block_size: Int, before: fn(T, T) -> Bool) {
-  require 0 <= pair.start < pair.middle < pair.end <= records.size, 1 <= block_size <= 1 << 56
+  require 0 <= pair.start < pair.middle < pair.end <= records.size, 1 <= block_size <= max_size
   require pair.left_size() <= block_size or pair.left_size() / block_size <= pair.start
   spec tag_count = tags_needed(pair.middle - pair.start, block_size)
   spec was = old records
@@ -308,7 +308,7 @@ fn Waiting.end(self) -> Int { @start + @count * @block_size }
 
 fn Waiting.earliest_start(self) -> Int {
   claim result == @start + @earliest * @block_size
-  claim if @fits(@start, 1 << 56) and @count > 0 { @start <= result <= @stop() - @block_size }
+  claim if @fits(@start, max_size) and @count > 0 { @start <= result <= @stop() - @block_size }
 
   proof if @block_size > 0 { scaling_keeps_order(@earliest, @count, @block_size) }
   @start + @earliest * @block_size

@@ -10,10 +10,10 @@ fn merges_stably(left: [Int], right: [Int], block_size: Int) -> Bool {
   records == original[..tag_count] + original[tag_count..].sorted()
 }
 
-// Returns each sorted run that has 1 to `max_size` records, with keys from 0 to 2.
-fn every_run(max_size: Int) -> List<List<Int>> {
+// Returns each sorted run that has 1 to `longest` records, with keys from 0 to 2.
+fn every_run(longest: Int) -> List<List<Int>> {
   var found = List<List<Int>>()
-  for size in 1..=max_size {
+  for size in 1..=longest {
     for zeros in 0..=size {
       for ones in 0..=size - zeros {
         found.push(

@@ -11,7 +11,7 @@
 
 import ./merges { Fetch }
 import ./moves { are_apart, is_exchange, is_rotation }
-import ./positions { Pair, Span }
+import ./positions { Pair, Span, max_size }
 import ./proofs/joining { is_run, joined }
 import ./proofs/merging { can_merge, merged }
 import ./proofs/multiples { is_power_of_two }
@@ -20,7 +20,7 @@ import ./proofs/shuffles { is_shuffle, misplaced }
 import ./runs { Runs }
 import ./short { Scratch }
 
-part proofs/progress
+part proofs/cursor
 part proofs/table
 
 // A merge has up to a block's worth of gaps in the two that it's reading, and needs one to write.
@@ -32,7 +32,7 @@ const largest_block = 1 << 30
 // Returns a power of two. The square root of the count would need the fewest keys, but each block
 // costs some searches, so larger ones are faster.
 pub fn ideal_block_size(record_count: Int, run_size: Int) -> Int {
-  require 0 <= record_count <= 1 << 56, 1 <= run_size <= short.max_run
+  require 0 <= record_count <= max_size, 1 <= run_size <= short.max_run
   claim 2 <= result <= largest_block, if is_power_of_two(run_size) { is_power_of_two(result) }
 
   max(2 << u64(record_count.isqrt()).bit_width(), run_size / 8)
@@ -46,7 +46,7 @@ pub spec fn keys_for(record_count: Int, block_size: Int) -> Int {
 
 // Returns how many keys it takes to merge this many records in blocks of this size.
 pub fn keys_needed(record_count: Int, block_size: Int) -> Int {
-  require 0 <= record_count <= 1 << 56, 1 <= block_size <= largest_block
+  require 0 <= record_count <= max_size, 1 <= block_size <= largest_block
   claim result == keys_for(record_count, block_size), result > 0
 
   free_count * block_size + 2 * (record_count.ceil_div(block_size) + free_count)
@@ -55,7 +55,7 @@ pub fn keys_needed(record_count: Int, block_size: Int) -> Int {
 // Returns how many records can be merged in blocks of this size, with this many keys. Tags are
 // moved each time that a block is emptied, so it only takes linear time if there aren't too many.
 fn reach(key_count: Int, block_size: Int) -> Int {
-  require 0 <= key_count <= 1 << 56, 1 <= block_size <= largest_block
+  require 0 <= key_count <= max_size, 1 <= block_size <= largest_block
   claim every size in 1..result + 1 { keys_for(size, block_size) <= key_count }
 
   tag_count = (key_count - free_count * block_size) / 2
@@ -76,7 +76,7 @@ pub spec fn Plan.suits(self, all: Runs, key_count: Int) -> Bool {
 
 // Returns the plan that gets furthest with this many keys, or none if they can't merge two runs.
 pub fn plan(all: Runs, key_count: Int, max_block_size: Int) -> Plan? {
-  require all.is_valid(), all.width < all.end - all.start, 0 <= key_count <= 1 << 56
+  require all.is_valid(), all.width < all.end - all.start, 0 <= key_count <= max_size
   require 1 <= max_block_size <= largest_block, max_block_size & (max_block_size - 1) == 0
   claim if result is some(found) {
     found.suits(all, key_count) and max_block_size % found.block_size == 0
@@ -377,7 +377,7 @@ fn Table.merge<T: Any>(self, edit records: [T], slots: Pair, before: fn(T, T) ->
 // How far a merge has got. `target` is the room that's left in the block before `next_free`.
 //
 //     | merged | free | the left run's | the right run's |
-data Progress { rest: Pair, next_free: Int, left: Reader, right: Reader, target: Span }
+data Cursor { rest: Pair, next_free: Int, left: Reader, right: Reader, target: Span }
 
 // Merges into the free blocks, which the two slots ahead of the pair name. It stops when one run
 // has ended, and returns the slot where the other's untouched blocks start.
@@ -400,7 +400,7 @@ inline fn Table.merge_forward<T: Any>(
       and is_merged_forward(@view(records, before), blocks, slots, result, before)
   }
 
-  var progress = Progress {
+  var cursor = Cursor {
     rest: slots,
     next_free: slots.start - free_count,
     left: @reader(records, slots.start, before),
@@ -408,52 +408,46 @@ inline fn Table.merge_forward<T: Any>(
     target: Span { start: 0, end: 0 },
   }
 
-  spec (outset, first) = (progress, progress.next_free)
+  spec (outset, first) = (cursor, cursor.next_free)
   proof starting(outset, self, blocks, before)
-  while progress.rest.left_size() > 0 and progress.rest.right_size() > 0 {
+  while cursor.rest.left_size() > 0 and cursor.rest.right_size() > 0 {
     invariant is_permutation(records, was)
-      and progress.fits(self, records.size)
-      and progress.is_refilled()
-    invariant progress.room() == 0
-      and first <= progress.next_free
-      and progress.rest.end == slots.end
-    invariant if valid {
-      progress.carries_on(records, outset, was, self, first, before)
-    }
+      and cursor.fits(self, records.size)
+      and cursor.is_refilled()
+    invariant cursor.room() == 0 and first <= cursor.next_free and cursor.rest.end == slots.end
+    invariant if valid { cursor.carries_on(records, outset, was, self, first, before) }
 
-    decreases @count - progress.next_free
+    decreases @count - cursor.next_free
 
-    spec closed = progress
-    progress.target = @block_in(records, progress.next_free, before)
-    progress.next_free += 1
-    proof if valid { opening(progress, closed, self, records, before) }
-    while progress.target.size() > 0 {
+    spec closed = cursor
+    cursor.target = @block_in(records, cursor.next_free, before)
+    cursor.next_free += 1
+    proof if valid { opening(cursor, closed, self, records, before) }
+    while cursor.target.size() > 0 {
       invariant is_permutation(records, was)
-        and progress.fits(self, records.size)
-        and progress.is_refilled()
-      invariant progress.next_free == closed.next_free + 1 and progress.rest.end == slots.end
-      invariant progress.room() < @block_size or progress.rest.start < progress.rest.end
-      invariant if valid {
-        progress.carries_on(records, outset, was, self, first, before)
-      }
+        and cursor.fits(self, records.size)
+        and cursor.is_refilled()
+      invariant cursor.next_free == closed.next_free + 1 and cursor.rest.end == slots.end
+      invariant cursor.room() < @block_size or cursor.rest.start < cursor.rest.end
+      invariant if valid { cursor.carries_on(records, outset, was, self, first, before) }
 
-      decreases progress.room()
+      decreases cursor.room()
 
-      progress.merge_some(self, edit records, before)
-      progress.refill_left(self, records, before)
-      progress.refill_right(self, edit records, before)
+      cursor.merge_some(self, edit records, before)
+      cursor.refill_left(self, records, before)
+      cursor.refill_right(self, edit records, before)
     }
   }
 
   proof if valid {
-    finishing(progress, self, @view(records, before), blocks, slots, before)
+    finishing(cursor, self, @view(records, before), blocks, slots, before)
   }
 
-  progress.rest.start
+  cursor.rest.start
 }
 
 // Merges until one of the two blocks ends, or the room does.
-inline fn Progress.merge_some<T: Any>(
+inline fn Cursor.merge_some<T: Any>(
   edit self,
   table: Table,
   edit records: [T],
@@ -486,7 +480,7 @@ inline fn Progress.merge_some<T: Any>(
 }
 
 // If the left run's block is empty, it becomes free, and the run goes on to its next.
-inline fn Progress.refill_left<T: Any>(
+inline fn Cursor.refill_left<T: Any>(
   edit self,
   table: Table,
   records: [T],
@@ -510,7 +504,7 @@ inline fn Progress.refill_left<T: Any>(
 }
 
 // This does the same for the right run, whose empty block has to pass the left run's.
-inline fn Progress.refill_right<T: Any>(
+inline fn Cursor.refill_right<T: Any>(
   edit self,
   table: Table,
   edit records: [T],

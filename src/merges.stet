@@ -4,7 +4,7 @@
 // left run.
 
 import ./moves
-import ./positions { Span }
+import ./positions { Span, max_size }
 import ./proofs/merging { can_merge, is_cut, merged, share }
 import ./proofs/order { is_order }
 
@@ -23,7 +23,7 @@ const lopsided = 32
 // The runs and the target are among `size` records, and none overlaps another.
 pub spec fn fit(size: Int, left: Span, right: Span, target: Int) -> Bool {
   end = target + left.end - left.start + right.end - right.start
-  0 <= left.start <= left.end <= size <= 1 << 56
+  0 <= left.start <= left.end <= size <= max_size
     and 0 <= right.start <= right.end <= size
     and 0 <= target <= end <= size
     and (min(left.end, right.end) <= max(left.start, right.start))
@@ -521,7 +521,7 @@ inline fn move_streak<T: Any>(
 // Returns how many of the numbers from 0 up to `count` pass a test, which has to pass for the first
 // few and then for no more. No branch depends on the test, so none is mispredicted.
 pub inline fn leading_count(count: Int, passes: fn(Int) -> Bool) -> Int {
-  require 0 <= count <= 1 << 56
+  require 0 <= count <= max_size
   claim 0 <= result <= count
   claim result == 0 or passes(result - 1)
   claim result == count or any failure in 0..result + 1 { not passes(failure) }

@@ -1,5 +1,11 @@
 // Ranges of positions among the records, which every part of the sort uses.
 
+pub const size_bits = 56
+
+// No list or slice is longer than this, since it's the greatest `Size`. So it's no limit of the
+// sort's own. Contracts name it to show that sums of positions can't overflow.
+pub const max_size = 1 << size_bits
+
 // The positions of two runs that lie side by side, which are `start..middle` and `middle..end`.
 pub data Pair { start: Int, middle: Int, end: Int }
 

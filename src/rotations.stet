@@ -5,7 +5,7 @@
 
 import ./merges
 import ./moves
-import ./positions { Pair, Span }
+import ./positions { Pair, Span, max_size, size_bits }
 import ./proofs/merging { can_merge, merged }
 import ./proofs/multiples
 import ./proofs/order { is_order, is_same_outside, sort_alike }
@@ -13,7 +13,7 @@ import ./proofs/order { is_order, is_same_outside, sort_alike }
 part proofs/rotations
 
 // The shorter half of a merge is always done first, so one waits for each bit of a size at most.
-const max_waiting = 56
+const max_waiting = size_bits
 
 // A run of this many records, or of the square root of the merge, is carried through the other.
 const few = 16

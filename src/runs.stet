@@ -1,7 +1,7 @@
 // Divides a range into runs, and says in what order to merge them.
 
 import ./moves
-import ./positions { Pair }
+import ./positions { Pair, max_size, size_bits }
 import ./proofs/multiples { is_power_of_two }
 import ./proofs/order { ascends, is_order, sort_alike }
 import ./rotations
@@ -13,7 +13,7 @@ part proofs/runs
 pub data Runs { start: Int, end: Int, width: Int }
 
 pub inline fn Runs.is_valid(self) -> Bool {
-  0 <= @start <= @end <= 1 << 56 and 1 <= @width <= 1 << 56
+  0 <= @start <= @end <= max_size and 1 <= @width <= max_size
 }
 
 pub spec fn Runs.exact_count(self) -> Int {
@@ -75,6 +75,8 @@ pub fn Runs.boundary(self, index: Int) -> Int {
 // `done` say which of its nodes are ready, so there's no need for recursion or a stack.
 pub type Pairs { pub readonly runs: Runs, count: Int, depth: Int, done: Int = 2, half: Int = 1 }
 
+// The powers of two in these proofs are a little above `max_size`, since the tree may have up to
+// twice as many leaves as runs, and `done` ends beyond the last leaf.
 pub spec fn Pairs.is_valid(self) -> Bool {
   0 <= @depth <= 57
     and is_tree(@runs, 1 << @depth)
@@ -113,7 +115,7 @@ pub fn Runs.pairs(self) -> Pairs {
   count = @count()
   var depth = 0
   while 1 << depth < count {
-    invariant 0 <= depth <= 56
+    invariant 0 <= depth <= size_bits
 
     depth += 1
   }

@@ -1,10 +1,8 @@
 // The work that a sort in steps has left to do. It's a stack of tasks, which hold only positions.
 
-import ./positions { Pair }
+import ./positions { Pair, max_size, size_bits }
 
 part proofs/tasks
-
-const max_size = 1 << 56
 
 // What's to be done with a pair:
 // - `sort` sorts all of it, given that its left run is sorted already. That run may be empty.
@@ -39,7 +37,7 @@ pub fn Task.work(self) -> i128 {
 
 // How many times a size has to be halved, rounding up, to get to 1.
 fn levels(size: Size) -> Int {
-  claim 0 <= result <= 56
+  claim 0 <= result <= size_bits
 
   max(size - 1, 0).bit_width()
 }
@@ -52,7 +50,7 @@ fn sorting_work(size: Size) -> i128 { i128(size) * (levels(size) * (2 * levels(s
 
 // One task waits for each bit of a size, and one more for new records. The merge that's under way
 // adds its own halves and three reversals.
-const max_tasks = 56 + 1 + 4
+const max_tasks = size_bits + 1 + 4
 
 pub type Tasks { slots: [Task; max_tasks] = [Task.sorting(0, 0); max_tasks], count: Int }
 

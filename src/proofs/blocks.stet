@@ -6,8 +6,8 @@ spec fn Waiting.stop(self) -> Int { @start + @count * @block_size }
 spec fn Waiting.fits(self, tags_end: Int, end: Int) -> Bool {
   0 <= @first_tag
     and 0 <= @count
-    and @first_tag + @count <= tags_end <= @start <= @stop() <= end <= 1 << 56
-    and 1 <= @block_size <= 1 << 56
+    and @first_tag + @count <= tags_end <= @start <= @stop() <= end <= max_size
+    and 1 <= @block_size <= max_size
     and 0 <= @earliest < max(@count, 1)
 }
 

@@ -195,15 +195,6 @@ pub proof fn share_is_cut<T: Any>(left: [T], right: [T], count: Int, before: fn(
   }
 }
 
-pub proof fn cut_is_share<T: Any>(left: [T], right: [T], i: Int, j: Int, before: fn(T, T) -> Bool) {
-  require can_merge(left, right, before), is_cut(left, right, i, j, before)
-  claim share(left, right, i + j, before) == i
-
-  found = share(left, right, i + j, before)
-  share_is_cut(left, right, i + j, before)
-  between_cuts(left, right, i, j, found, i + j - found, before)
-}
-
 pub proof fn sorted_can_merge<T: Any>(left: [T], right: [T], before: fn(T, T) -> Bool) {
   require is_order(before), left.sorted(before), right.sorted(before)
   claim can_merge(left, right, before)

@@ -1,7 +1,7 @@
 // Says what a stack of tasks will make of the records. Each piece of a sort in steps is proved to
 // leave that as it was, so once there are no tasks, it's what the records are.
 
-import ../positions { Pair }
+import ../positions { Pair, max_size }
 import ../rotations { can_finish, finished }
 import ../tasks { Task }
 import ./merging
@@ -130,7 +130,7 @@ pub proof fn halving_a_sort<T: Any>(
   pair: Pair,
   before: fn(T, T) -> Bool,
 ) {
-  require pair.fits(records.size), records.size <= 1 << 56
+  require pair.fits(records.size), records.size <= max_size
 
   spec first = Task.sorting(pair.start, pair.middle)
   spec second = Task { kind: :sort, pair }
@@ -152,7 +152,7 @@ pub proof fn sorting_the_rest<T: Any>(
   pair: Pair,
   before: fn(T, T) -> Bool,
 ) {
-  require pair.fits(records.size), records.size <= 1 << 56
+  require pair.fits(records.size), records.size <= max_size
 
   spec first = Task.sorting(pair.middle, pair.end)
   spec second = Task { kind: :merge, pair }
@@ -230,7 +230,7 @@ pub proof fn halving_a_merge<T: Any>(
   high: Pair,
   before: fn(T, T) -> Bool,
 ) {
-  require pair.fits(records.size), records.size <= 1 << 56
+  require pair.fits(records.size), records.size <= max_size
   require pair.start
     == low.start
     <= low.middle

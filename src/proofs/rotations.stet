@@ -112,7 +112,7 @@ pub proof fn crossing_over<T: Any>(
   before: fn(T, T) -> Bool,
 ) {
   require pair.fits(was.size), pair.start <= left <= pair.middle <= right <= pair.end
-  require was.size <= 1 << 56
+  require was.size <= max_size
   require moves.is_rotation(now, was, left, pair.middle, right)
 
   spec border = left + right - pair.middle
@@ -172,7 +172,7 @@ proof fn side_by_side<T: Any>(records: [T], low: Pair, high: Pair, before: fn(T,
 // Records that are in place at either end can be left out of a merge.
 proof fn narrowing<T: Any>(records: [T], pair: Pair, inner: Pair, before: fn(T, T) -> Bool) {
   require pair.fits(records.size), inner.is_inside(pair), inner.middle == pair.middle
-  require records.size <= 1 << 56
+  require records.size <= max_size
   claim if can_finish(records, pair, before)
       and is_cut_at(records, pair, inner.start, pair.middle, before)
       and is_cut_at(records, Pair { ..pair, start: inner.start }, pair.middle, inner.end, before) {

@@ -5,7 +5,7 @@ spec fn Table.end(self) -> Int { @start + (@count - free_count) * @block_size }
 spec fn Table.keys_end(self) -> Int { 2 * @count + free_count * @block_size }
 
 spec fn Table.fits(self, size: Int) -> Bool {
-  free_count <= @count and 1 <= @block_size and @keys_end() <= @start <= @end() <= size <= 1 << 56
+  free_count <= @count and 1 <= @block_size and @keys_end() <= @start <= @end() <= size <= max_size
 }
 
 spec fn Table.block_start(self, number: Int) -> Int {

@@ -11,19 +11,19 @@ spec fn Reader.fits(self, table: Table, size: Int) -> Bool {
     and 0 <= block_start + @to_next <= size - table.block_size
 }
 
-spec fn Progress.left_has_ended(self) -> Bool { @rest.start >= @rest.middle }
+spec fn Cursor.left_has_ended(self) -> Bool { @rest.start >= @rest.middle }
 
-spec fn Progress.right_has_ended(self) -> Bool { @rest.middle >= @rest.end }
+spec fn Cursor.right_has_ended(self) -> Bool { @rest.middle >= @rest.end }
 
-spec fn Progress.left_used(self, table: Table) -> Int { @left.used(table, @left_has_ended()) }
+spec fn Cursor.left_used(self, table: Table) -> Int { @left.used(table, @left_has_ended()) }
 
-spec fn Progress.right_used(self, table: Table) -> Int { @right.used(table, @right_has_ended()) }
+spec fn Cursor.right_used(self, table: Table) -> Int { @right.used(table, @right_has_ended()) }
 
-spec fn Progress.room(self) -> Int { @target.end - @target.start }
+spec fn Cursor.room(self) -> Int { @target.end - @target.start }
 
 // The gaps in the two runs' blocks, the room in the target and the free blocks add up to two
 // blocks.
-spec fn Progress.fits(self, table: Table, size: Int) -> Bool {
+spec fn Cursor.fits(self, table: Table, size: Int) -> Bool {
   gaps = @left_used(table) + @right_used(table) + @room()
   free = @rest.start - @next_free
   table.fits(size)
@@ -40,17 +40,17 @@ spec fn Progress.fits(self, table: Table, size: Int) -> Bool {
 }
 
 // A run that hasn't ended has records to read.
-spec fn Progress.is_refilled(self) -> Bool {
+spec fn Cursor.is_refilled(self) -> Bool {
   (@left_has_ended() or @left.unread.start < @left.unread.end)
     and (@right_has_ended() or @right.unread.start < @right.unread.end)
 }
 
-spec fn Progress.left_of<T: Any>(self, table: Table, blocks: [List<T>]) -> [T] {
+spec fn Cursor.left_of<T: Any>(self, table: Table, blocks: [List<T>]) -> [T] {
   opaque
   joining.unread(blocks, @rest.start, @rest.middle, @left_used(table))
 }
 
-spec fn Progress.right_of<T: Any>(self, table: Table, blocks: [List<T>]) -> [T] {
+spec fn Cursor.right_of<T: Any>(self, table: Table, blocks: [List<T>]) -> [T] {
   opaque
   joining.unread(blocks, @rest.middle, @rest.end, @right_used(table))
 }
@@ -61,7 +61,7 @@ spec fn Table.is_end_of(self, span: Span, numbers: [Int], slot: Int) -> Bool {
 }
 
 // Each span is in its slot's block, and what's left of the runs is sorted.
-spec fn Progress.is_sound<T: Any>(
+spec fn Cursor.is_sound<T: Any>(
   self,
   table: Table,
   records: [T],
@@ -83,7 +83,7 @@ spec fn is_sorted<T: Any>(items: [T], before: fn(T, T) -> Bool) -> Bool {
 }
 
 // What the slots' blocks will hold, up to the end of the merge, once it has finished.
-spec fn Progress.outcome<T: Any>(
+spec fn Cursor.outcome<T: Any>(
   self,
   table: Table,
   blocks: [List<T>],
@@ -95,10 +95,10 @@ spec fn Progress.outcome<T: Any>(
 
 // The merge is as sound as it was, and is heading for the same outcome. No slot has changed before
 // `first`, or after the runs.
-spec fn Progress.carries_on<T: Any>(
+spec fn Cursor.carries_on<T: Any>(
   self,
   records: [T],
-  earlier: Progress,
+  earlier: Cursor,
   was: [T],
   table: Table,
   first: Int,
@@ -112,89 +112,87 @@ spec fn Progress.carries_on<T: Any>(
 }
 
 proof fn starting<T: Any>(
-  progress: Progress,
+  cursor: Cursor,
   table: Table,
   blocks: [List<T>],
   before: fn(T, T) -> Bool,
 ) {
-  spec rest = progress.rest
+  spec rest = cursor.rest
 
-  require progress.room() == 0, progress.left_used(table) == 0, progress.right_used(table) == 0
-  require 0 <= progress.next_free <= rest.start <= rest.middle <= rest.end <= blocks.size
+  require cursor.room() == 0, cursor.left_used(table) == 0, cursor.right_used(table) == 0
+  require 0 <= cursor.next_free <= rest.start <= rest.middle <= rest.end <= blocks.size
 
   spec left = joined(blocks[rest.start..rest.middle])
   spec right = joined(blocks[rest.middle..rest.end])
   claim identical(
-    progress.outcome(table, blocks, before),
-    joined(blocks[..progress.next_free]) + merged(left, right, before),
+    cursor.outcome(table, blocks, before),
+    joined(blocks[..cursor.next_free]) + merged(left, right, before),
   )
-  claim is_sorted(progress.left_of(table, blocks), before)
+  claim is_sorted(cursor.left_of(table, blocks), before)
     == is_run(blocks, rest.start, rest.middle, before)
-  claim is_sorted(progress.right_of(table, blocks), before)
+  claim is_sorted(cursor.right_of(table, blocks), before)
     == is_run(blocks, rest.middle, rest.end, before)
 
   joining.first_block(blocks, rest.start, rest.middle)
   joining.first_block(blocks, rest.middle, rest.end)
-  if progress.next_free > 0 { joining.last_block(blocks, 0, progress.next_free) }
-  prove identical(progress.left_of(table, blocks), left) by {
-    unfold progress.left_of(table, blocks)
-  }
+  if cursor.next_free > 0 { joining.last_block(blocks, 0, cursor.next_free) }
+  prove identical(cursor.left_of(table, blocks), left) by { unfold cursor.left_of(table, blocks) }
 
-  prove identical(progress.right_of(table, blocks), right) by {
-    unfold progress.right_of(table, blocks)
+  prove identical(cursor.right_of(table, blocks), right) by {
+    unfold cursor.right_of(table, blocks)
   }
 }
 
 proof fn opening<T: Any>(
-  next: Progress,
-  progress: Progress,
+  next: Cursor,
+  cursor: Cursor,
   table: Table,
   records: [T],
   before: fn(T, T) -> Bool,
 ) {
-  require progress.fits(table, records.size),
-    progress.is_sound(table, records, before),
-    progress.room() == 0
-  require next.rest == progress.rest, next.left == progress.left, next.right == progress.right
-  require next.next_free == progress.next_free + 1,
+  require cursor.fits(table, records.size),
+    cursor.is_sound(table, records, before),
+    cursor.room() == 0
+  require next.rest == cursor.rest, next.left == cursor.left, next.right == cursor.right
+  require next.next_free == cursor.next_free + 1,
     next.next_free <= table.count,
     next.room() == table.block_size
-  require table.is_end_of(next.target, table.numbers(records, before), progress.next_free)
-  claim next.carries_on(records, progress, records, table, table.count, before)
+  require table.is_end_of(next.target, table.numbers(records, before), cursor.next_free)
+  claim next.carries_on(records, cursor, records, table, table.count, before)
 
   blocks = table.view(records, before)
-  if progress.next_free > 0 { joining.last_block(blocks, 0, progress.next_free) }
+  if cursor.next_free > 0 { joining.last_block(blocks, 0, cursor.next_free) }
   unfold next.left_of(table, blocks)
   unfold next.right_of(table, blocks)
-  unfold progress.left_of(table, blocks)
-  unfold progress.right_of(table, blocks)
+  unfold cursor.left_of(table, blocks)
+  unfold cursor.right_of(table, blocks)
 }
 
 // The unread records of a run start with those of its span.
-proof fn reading<T: Any>(progress: Progress, table: Table, records: [T], before: fn(T, T) -> Bool) {
-  require progress.fits(table, records.size),
-    progress.is_refilled(),
-    progress.is_sound(table, records, before)
+proof fn reading<T: Any>(cursor: Cursor, table: Table, records: [T], before: fn(T, T) -> Bool) {
+  require cursor.fits(table, records.size),
+    cursor.is_refilled(),
+    cursor.is_sound(table, records, before)
 
-  spec left = progress.left.unread.of(records)
-  spec right = progress.right.unread.of(records)
-  spec left_run = progress.left_of(table, table.view(records, before))
-  spec right_run = progress.right_of(table, table.view(records, before))
+  spec left = cursor.left.unread.of(records)
+  spec right = cursor.right.unread.of(records)
+  spec left_run = cursor.left_of(table, table.view(records, before))
+  spec right_run = cursor.right_of(table, table.view(records, before))
   claim min(left_run.size, 1) <= left.size <= left_run.size
     and identical(left, left_run[..left.size])
   claim min(right_run.size, 1) <= right.size <= right_run.size
     and identical(right, right_run[..right.size])
   claim left_run.sorted(before), right_run.sorted(before), left.sorted(before), right.sorted(before)
 
-  viewing(table, records, progress.rest.start, before)
-  viewing(table, records, progress.rest.middle, before)
-  unfold progress.left_of(table, table.view(records, before))
-  unfold progress.right_of(table, table.view(records, before))
+  viewing(table, records, cursor.rest.start, before)
+  viewing(table, records, cursor.rest.middle, before)
+  unfold cursor.left_of(table, table.view(records, before))
+  unfold cursor.right_of(table, table.view(records, before))
   unfold is_sorted(left_run, before)
   unfold is_sorted(right_run, before)
 }
 
-spec fn Progress.follows(self, was: Progress, left: Span, right: Span) -> Bool {
+spec fn Cursor.follows(self, was: Cursor, left: Span, right: Span) -> Bool {
   @rest == was.rest
     and @next_free == was.next_free
     and was.left.unread.start == left.start
@@ -210,8 +208,8 @@ spec fn Progress.follows(self, was: Progress, left: Span, right: Span) -> Bool {
 
 // The merge of two parts goes to the end of what's written, and no other record that matters moves.
 proof fn writing<T: Any>(
-  next: Progress,
-  progress: Progress,
+  next: Cursor,
+  cursor: Cursor,
   table: Table,
   now: [T],
   was: [T],
@@ -219,41 +217,39 @@ proof fn writing<T: Any>(
   right: Span,
   before: fn(T, T) -> Bool,
 ) {
-  require progress.fits(table, was.size),
-    progress.is_refilled(),
-    progress.is_sound(table, was, before)
-  require progress.room() > 0, next.follows(progress, left, right)
+  require cursor.fits(table, was.size), cursor.is_refilled(), cursor.is_sound(table, was, before)
+  require cursor.room() > 0, next.follows(cursor, left, right)
 
   spec blocks = table.view(now, before)
   spec old_blocks = table.view(was, before)
   spec chunk = merged(left.of(was), right.of(was), before)
-  claim merges.fit(was.size, left, right, progress.target.start)
-  claim if merges.is_merged_into(now, was, left, right, progress.target.start, before) {
+  claim merges.fit(was.size, left, right, cursor.target.start)
+  claim if merges.is_merged_into(now, was, left, right, cursor.target.start, before) {
     table.is_sound(now, before)
       and table.numbers(now, before) == table.numbers(was, before)
       and table.spares(now, was)
-      and joining.are_same_outside(blocks, old_blocks, 0, progress.next_free - 1, progress.rest.end)
+      and joining.are_same_outside(blocks, old_blocks, 0, cursor.next_free - 1, cursor.rest.end)
       and identical(
         joining.written(blocks, next.next_free, next.room()),
-        joining.written(old_blocks, progress.next_free, progress.room()) + chunk,
+        joining.written(old_blocks, cursor.next_free, cursor.room()) + chunk,
       )
-      and identical(progress.left_of(table, old_blocks), left.of(was) + next.left_of(table, blocks))
+      and identical(cursor.left_of(table, old_blocks), left.of(was) + next.left_of(table, blocks))
       and identical(
-        progress.right_of(table, old_blocks),
+        cursor.right_of(table, old_blocks),
         right.of(was) + next.right_of(table, blocks),
       )
   }
 
   unfold table.is_sound(was, before)
   numbers = table.numbers(was, before)
-  (filled, rest) = (progress.next_free - 1, progress.rest)
-  prove merges.fit(was.size, left, right, progress.target.start)
-  if merges.is_merged_into(now, was, left, right, progress.target.start, before) {
+  (filled, rest) = (cursor.next_free - 1, cursor.rest)
+  prove merges.fit(was.size, left, right, cursor.target.start)
+  if merges.is_merged_into(now, was, left, right, cursor.target.start, before) {
     keeping_tags(table, now, was, before)
     prove every slot in 0..table.count {
       slot == filled
-        or (slot == rest.start and not progress.left_has_ended())
-        or (slot == rest.middle and not progress.right_has_ended())
+        or (slot == rest.start and not cursor.left_has_ended())
+        or (slot == rest.middle and not cursor.right_has_ended())
         or identical(blocks[slot], old_blocks[slot])
     } by {
       viewing(table, now, slot, before)
@@ -262,7 +258,7 @@ proof fn writing<T: Any>(
 
     prove identical(
       blocks[filled][..table.block_size - next.room()],
-      old_blocks[filled][..table.block_size - progress.room()] + chunk,
+      old_blocks[filled][..table.block_size - cursor.room()] + chunk,
     ) by {
       viewing(table, now, filled, before)
       viewing(table, was, filled, before)
@@ -270,12 +266,12 @@ proof fn writing<T: Any>(
 
     prove identical(blocks[..filled], old_blocks[..filled])
     prove identical(
-      progress.left_of(table, old_blocks),
+      cursor.left_of(table, old_blocks),
       left.of(was) + next.left_of(table, blocks),
     ) by {
-      unfold progress.left_of(table, old_blocks)
+      unfold cursor.left_of(table, old_blocks)
       unfold next.left_of(table, blocks)
-      if not progress.left_has_ended() {
+      if not cursor.left_has_ended() {
         viewing(table, now, rest.start, before)
         viewing(table, was, rest.start, before)
         prove identical(
@@ -283,24 +279,24 @@ proof fn writing<T: Any>(
           old_blocks[rest.start + 1..rest.middle],
         )
         prove identical(
-          old_blocks[rest.start][progress.left_used(table)..],
+          old_blocks[rest.start][cursor.left_used(table)..],
           left.of(was) + blocks[rest.start][next.left_used(table)..],
         )
       }
     }
 
     prove identical(
-      progress.right_of(table, old_blocks),
+      cursor.right_of(table, old_blocks),
       right.of(was) + next.right_of(table, blocks),
     ) by {
-      unfold progress.right_of(table, old_blocks)
+      unfold cursor.right_of(table, old_blocks)
       unfold next.right_of(table, blocks)
-      if not progress.right_has_ended() {
+      if not cursor.right_has_ended() {
         viewing(table, now, rest.middle, before)
         viewing(table, was, rest.middle, before)
         prove identical(blocks[rest.middle + 1..rest.end], old_blocks[rest.middle + 1..rest.end])
         prove identical(
-          old_blocks[rest.middle][progress.right_used(table)..],
+          old_blocks[rest.middle][cursor.right_used(table)..],
           right.of(was) + blocks[rest.middle][next.right_used(table)..],
         )
       }
@@ -309,8 +305,8 @@ proof fn writing<T: Any>(
 }
 
 proof fn merging_on<T: Any>(
-  next: Progress,
-  progress: Progress,
+  next: Cursor,
+  cursor: Cursor,
   table: Table,
   now: [T],
   was: [T],
@@ -318,34 +314,31 @@ proof fn merging_on<T: Any>(
   right: Span,
   before: fn(T, T) -> Bool,
 ) {
-  require progress.fits(table, was.size),
-    progress.is_refilled(),
-    progress.is_sound(table, was, before)
-  require progress.room() > 0, next.follows(progress, left, right)
+  require cursor.fits(table, was.size), cursor.is_refilled(), cursor.is_sound(table, was, before)
+  require cursor.room() > 0, next.follows(cursor, left, right)
   require joining.is_safe_cut(
-    progress.left.unread.of(was),
-    progress.right.unread.of(was),
+    cursor.left.unread.of(was),
+    cursor.right.unread.of(was),
     left.end - left.start,
     right.end - right.start,
     before,
   )
-  require not merges.is_ready(was, left, right, progress.target.start, before)
-    or merges.is_merged_into(now, was, left, right, progress.target.start, before)
-  claim next.carries_on(now, progress, was, table, progress.next_free - 1, before)
+  require not merges.is_ready(was, left, right, cursor.target.start, before)
+    or merges.is_merged_into(now, was, left, right, cursor.target.start, before)
+  claim next.carries_on(now, cursor, was, table, cursor.next_free - 1, before)
 
-  reading(progress, table, was, before)
-  writing(next, progress, table, now, was, left, right, before)
+  reading(cursor, table, was, before)
+  writing(next, cursor, table, now, was, left, right, before)
   (blocks, old_blocks) = (table.view(now, before), table.view(was, before))
-  (left_run, right_run) =
-    (progress.left_of(table, old_blocks), progress.right_of(table, old_blocks))
+  (left_run, right_run) = (cursor.left_of(table, old_blocks), cursor.right_of(table, old_blocks))
   (i, j) = (left.end - left.start, right.end - right.start)
   prove identical(left.of(was), left_run[..i]), identical(right.of(was), right_run[..j])
-  prove merges.is_ready(was, left, right, progress.target.start, before)
+  prove merges.is_ready(was, left, right, cursor.target.start, before)
   joining.cutting_safely(
     left_run,
     right_run,
-    progress.left.unread.of(was).size,
-    progress.right.unread.of(was).size,
+    cursor.left.unread.of(was).size,
+    cursor.right.unread.of(was).size,
     i,
     j,
     before,
@@ -357,51 +350,51 @@ proof fn merging_on<T: Any>(
 }
 
 proof fn leaving_left<T: Any>(
-  next: Progress,
-  progress: Progress,
+  next: Cursor,
+  cursor: Cursor,
   table: Table,
   records: [T],
   before: fn(T, T) -> Bool,
 ) {
-  spec rest = progress.rest
+  spec rest = cursor.rest
 
-  require progress.fits(table, records.size), progress.is_sound(table, records, before)
-  require not progress.left_has_ended(), progress.left_used(table) == table.block_size
+  require cursor.fits(table, records.size), cursor.is_sound(table, records, before)
+  require not cursor.left_has_ended(), cursor.left_used(table) == table.block_size
   require next.rest.start == rest.start + 1,
     next.rest.middle == rest.middle,
     next.rest.end == rest.end
-  require next.next_free == progress.next_free,
-    next.right == progress.right,
-    next.target == progress.target
+  require next.next_free == cursor.next_free,
+    next.right == cursor.right,
+    next.target == cursor.target
   require next.left_used(table) == 0
   require next.left_has_ended()
     or table.is_end_of(next.left.unread, table.numbers(records, before), rest.start + 1)
 
-  claim next.carries_on(records, progress, records, table, table.count, before)
+  claim next.carries_on(records, cursor, records, table, table.count, before)
 
   blocks = table.view(records, before)
   joining.first_block(blocks, rest.start + 1, rest.middle)
-  prove identical(next.left_of(table, blocks), progress.left_of(table, blocks)) by {
+  prove identical(next.left_of(table, blocks), cursor.left_of(table, blocks)) by {
     unfold next.left_of(table, blocks)
-    unfold progress.left_of(table, blocks)
+    unfold cursor.left_of(table, blocks)
   }
 
   unfold next.right_of(table, blocks)
-  unfold progress.right_of(table, blocks)
+  unfold cursor.right_of(table, blocks)
 }
 
 proof fn leaving_right<T: Any>(
-  next: Progress,
-  progress: Progress,
+  next: Cursor,
+  cursor: Cursor,
   table: Table,
   now: [T],
   was: [T],
   before: fn(T, T) -> Bool,
 ) {
-  spec rest = progress.rest
+  spec rest = cursor.rest
 
-  require progress.fits(table, was.size), progress.is_sound(table, was, before)
-  require not progress.right_has_ended(), progress.right_used(table) == table.block_size
+  require cursor.fits(table, was.size), cursor.is_sound(table, was, before)
+  require not cursor.right_has_ended(), cursor.right_used(table) == table.block_size
   require is_rotation(
     now,
     was,
@@ -412,25 +405,23 @@ proof fn leaving_right<T: Any>(
   require next.rest.start == rest.start + 1,
     next.rest.middle == rest.middle + 1,
     next.rest.end == rest.end
-  require next.next_free == progress.next_free,
-    next.left == progress.left,
-    next.target == progress.target
+  require next.next_free == cursor.next_free, next.left == cursor.left, next.target == cursor.target
   require next.right_used(table) == 0
   require next.right_has_ended()
     or table.is_end_of(next.right.unread, table.numbers(now, before), rest.middle + 1)
 
-  claim next.carries_on(now, progress, was, table, rest.start, before)
+  claim next.carries_on(now, cursor, was, table, rest.start, before)
 
   rotating_tags(table, now, was, rest.start, rest.middle, rest.middle + 1, before)
   (blocks, old_blocks) = (table.view(now, before), table.view(was, before))
   joining.first_block(blocks, rest.middle + 1, rest.end)
-  prove identical(next.right_of(table, blocks), progress.right_of(table, old_blocks)) by {
+  prove identical(next.right_of(table, blocks), cursor.right_of(table, old_blocks)) by {
     prove identical(blocks[rest.middle + 1..rest.end], old_blocks[rest.middle + 1..rest.end])
     unfold next.right_of(table, blocks)
-    unfold progress.right_of(table, old_blocks)
+    unfold cursor.right_of(table, old_blocks)
   }
 
-  prove identical(next.left_of(table, blocks), progress.left_of(table, old_blocks)) by {
+  prove identical(next.left_of(table, blocks), cursor.left_of(table, old_blocks)) by {
     if rest.start < rest.middle {
       prove identical(
         blocks[rest.start + 2..rest.middle + 1],
@@ -439,7 +430,7 @@ proof fn leaving_right<T: Any>(
     }
 
     unfold next.left_of(table, blocks)
-    unfold progress.left_of(table, old_blocks)
+    unfold cursor.left_of(table, old_blocks)
   }
 
   if next.next_free > 0 {
@@ -467,23 +458,23 @@ spec fn is_merged_forward<T: Any>(
 }
 
 proof fn finishing<T: Any>(
-  progress: Progress,
+  cursor: Cursor,
   table: Table,
   now: [List<T>],
   was: [List<T>],
   slots: Pair,
   before: fn(T, T) -> Bool,
 ) {
-  spec rest = progress.rest
+  spec rest = cursor.rest
   spec first = slots.start - free_count
 
-  require progress.room() == 0, progress.left_used(table) == 0, progress.right_used(table) == 0
-  require 0 <= first <= progress.next_free, progress.next_free == rest.start - free_count
+  require cursor.room() == 0, cursor.left_used(table) == 0, cursor.right_used(table) == 0
+  require 0 <= first <= cursor.next_free, cursor.next_free == rest.start - free_count
   require slots.fits(was.size), rest.fits(was.size), rest.end == slots.end
-  require progress.left_has_ended() or progress.right_has_ended()
+  require cursor.left_has_ended() or cursor.right_has_ended()
   require joining.are_same_outside(now, was, 0, first, slots.end)
   require identical(
-    progress.outcome(table, now, before),
+    cursor.outcome(table, now, before),
     joined(was[..first]) + merged(
       joined(was[slots.start..slots.middle]),
       joined(was[slots.middle..slots.end]),
@@ -493,16 +484,14 @@ proof fn finishing<T: Any>(
 
   claim is_merged_forward(now, was, slots, rest.start, before)
 
-  starting(progress, table, now, before)
-  joining.splitting(now, 0, first, progress.next_free)
+  starting(cursor, table, now, before)
+  joining.splitting(now, 0, first, cursor.next_free)
   joining.splitting(now, rest.start, rest.middle, rest.end)
   prove identical(now[..first], was[..first])
-  (kept, done) = (
-    joined(was[..first]),
-    joined(now[first..progress.next_free]) + joined(now[rest.start..rest.end]),
-  )
-  prove identical(progress.outcome(table, now, before), kept + done)
-  prove identical(done, progress.outcome(table, now, before)[kept.size..])
+  (kept, done) =
+    (joined(was[..first]), joined(now[first..cursor.next_free]) + joined(now[rest.start..rest.end]))
+  prove identical(cursor.outcome(table, now, before), kept + done)
+  prove identical(done, cursor.outcome(table, now, before)[kept.size..])
 }
 
 // The free blocks' slots from `k` on have changed places with those just ahead of `first`.
