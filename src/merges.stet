@@ -141,7 +141,8 @@ pub fn into<T: Any>(
   run_lanes(edit records, lanes, target + odd, steps, fetch, left.size(), proof_only(runs), before)
 }
 
-// Returns how many of the first `count` records of a merge come from its left run.
+// Returns how many of the first `count` records of a merge come from its left run. A step uses
+// `pieces.find_cut` instead, since it has to count its comparisons.
 pub inline fn left_share<T: Any>(
   records: [T],
   left: Span,

@@ -189,7 +189,8 @@ pub fn rotate_left<T: Any>(edit records: [T], count: Size) {
   proof halves_permute(old records, count)
 }
 
-// This pairs up its stores as `swap_few` does, which std's doesn't.
+// This pairs up its stores as `swap_few` does, which std's doesn't. A step uses `pieces.swap_ends`
+// instead, since it has to stop part of the way.
 inline fn turn_around<T: Any>(edit records: [T]) {
   claim every i in 0..records.size { identical(records[i], (old records)[records.size - 1 - i]) }
 

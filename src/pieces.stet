@@ -1,5 +1,5 @@
-// Does one piece of a sort in steps. A task that fits the allowance is done at once, and any other
-// is replaced by smaller ones.
+// Does one piece of a sort in steps. Its budget is what's left of the step's allowance. A task that
+// fits the budget is done at once, and any other is replaced by smaller ones.
 //
 // Each piece returns its cost, which covers both its comparisons and the places that it changed.
 // That's at least 1, so a step's time follows its allowance even if there's nothing to move.
@@ -16,11 +16,13 @@ import ./tasks { Task, Tasks }
 
 part proofs/pieces
 
-// This is enough for any task to get further. It pays for a binary search of 2^56 records.
-pub const min_allowance = 64
+// A step stops once it has less than this left of its allowance, which was at least 100. It's
+// enough for any task to get further, since it pays for a binary search of `max_size` records.
+pub const min_budget = 64
 
-// A sort of up to this many records is done by insertion.
-const max_inserted = 8
+// The longest sort that's done at once, by insertion. It's lower than `short.max_inserted`, which
+// is chosen for speed, since this sort's comparisons have to fit in `min_budget`.
+const max_sorted = 8
 
 // The longest merge that's done at once. A step's stack takes two bytes for each of these records.
 pub const max_merged = 4096
@@ -29,13 +31,13 @@ pub const max_merged = 4096
 pub inline fn do_next<T: Any>(
   edit records: [T],
   edit to_do: Tasks,
-  allowance: Int,
+  budget: Int,
   edit places: [u16; max_merged],
   before: fn(T, T) -> Bool,
 ) -> Int {
-  require allowance >= min_allowance
+  require budget >= min_budget
   claim is_permutation(records, old records)
-  claim 1 <= result <= allowance, changed(records, old records) <= result
+  claim 1 <= result <= budget, changed(records, old records) <= result
   claim compare.calls.size <= result except [before]
   claim if (old to_do).is_valid(records.size) {
     to_do.is_valid(records.size) and to_do.weight() < (old to_do).weight()
@@ -49,10 +51,10 @@ pub inline fn do_next<T: Any>(
   proof outcomes.stacking(records, to_do.list(), Task { kind, pair }, before)
   match kind {
     :sort => sort(edit records, pair, edit to_do, before)
-    :merge => merge(edit records, pair, edit to_do, allowance, edit places, before)
+    :merge => merge(edit records, pair, edit to_do, budget, edit places, before)
     :reverse => {
       spec rest = to_do.list()
-      cost = reverse(edit records, pair, edit to_do, allowance)
+      cost = reverse(edit records, pair, edit to_do, budget)
       proof outcomes.reversing_the_ends(
         records,
         to_do.list(),
@@ -116,7 +118,7 @@ inline fn sort<T: Any>(
 ) -> Int {
   require pair.is_within(records.size)
   claim is_permutation(records, old records)
-  claim 1 <= result <= min_allowance, changed(records, old records) <= result
+  claim 1 <= result <= min_budget, changed(records, old records) <= result
   claim compare.calls.size <= result except [before]
   spec task = Task { kind: :sort, pair }
   claim to_do.has_advanced(old to_do, task, records.size)
@@ -135,7 +137,7 @@ inline fn sort<T: Any>(
     return 1
   }
 
-  if pair.size() > max_inserted {
+  if pair.size() > max_sorted {
     half_way = start + pair.size() / 2
     proof {
       tasks.halving_a_sort(start, half_way, end)
@@ -156,11 +158,12 @@ inline fn sort<T: Any>(
   max(comparisons, pair.size()) + 1
 }
 
-// Returns how many comparisons it made.
+// This is `short.insertion_sort`, except that it returns how many comparisons it made. The step is
+// charged for just those, and the loops' invariants prove that the count is right.
 inline fn insertion_sort<T: Any>(edit records: [T], before: fn(T, T) -> Bool) -> Int {
-  require records.size <= max_inserted
+  require records.size <= max_sorted
   claim is_permutation(records, old records)
-  claim 0 <= result < min_allowance
+  claim 0 <= result < min_budget
   claim compare.calls.size <= result except [before]
   claim if is_order(before) {
     records.sorted(before) and sort_alike(records, old records, before)
@@ -169,14 +172,14 @@ inline fn insertion_sort<T: Any>(edit records: [T], before: fn(T, T) -> Bool) ->
   var comparisons = 0
   for next in 1..records.size {
     invariant is_permutation(records, old records)
-    invariant compare.calls.size == comparisons and comparisons <= (next - 1) * max_inserted
+    invariant compare.calls.size == comparisons and comparisons <= (next - 1) * max_sorted
     invariant if is_order(before) {
       records[..min(next, records.size)].sorted(before) and sort_alike(records, old records, before)
     }
 
     for at in reverse 1..next + 1 {
       invariant is_permutation(records, old records)
-      invariant compare.calls.size == comparisons and comparisons <= next * max_inserted - at
+      invariant compare.calls.size == comparisons and comparisons <= next * max_sorted - at
       invariant if is_order(before) {
         order.is_inserting(records, at - 1, next, before)
           and sort_alike(records, old records, before)
@@ -196,13 +199,13 @@ inline fn merge<T: Any>(
   edit records: [T],
   pair: Pair,
   edit to_do: Tasks,
-  allowance: Int,
+  budget: Int,
   edit places: [u16; max_merged],
   before: fn(T, T) -> Bool,
 ) -> Int {
-  require pair.is_within(records.size), allowance >= min_allowance
+  require pair.is_within(records.size), budget >= min_budget
   claim is_permutation(records, old records)
-  claim 1 <= result <= allowance, changed(records, old records) <= result
+  claim 1 <= result <= budget, changed(records, old records) <= result
   claim compare.calls.size <= result except [before]
   spec task = Task { kind: :merge, pair }
   claim to_do.has_advanced(old to_do, task, records.size)
@@ -219,7 +222,7 @@ inline fn merge<T: Any>(
     return 1
   }
 
-  if pair.size() < min(allowance, max_merged + 1) {
+  if pair.size() < min(budget, max_merged + 1) {
     merge_at_once(edit records[start..end], pair.left_size(), edit places[..pair.size()], before)
     proof {
       changes.only_within(records, old records, start, end)
@@ -314,7 +317,8 @@ fn merge_at_once<T: Any>(
 }
 
 // Returns the position of the first record of the left run that the merge puts at `border` or
-// later.
+// later. `merges.left_share` finds the same cut for the one-call sort, but claims no limit on its
+// comparisons. This loop makes them through `compare`, and proves that they fit the budget.
 inline fn find_cut<T: Any>(records: [T], pair: Pair, border: Int, before: fn(T, T) -> Bool) -> Int {
   require pair.is_within(records.size), pair.start <= border <= pair.end
   claim pair.start <= result <= pair.middle, 0 <= border - result <= pair.right_size()
@@ -342,11 +346,11 @@ inline fn find_cut<T: Any>(records: [T], pair: Pair, border: Int, before: fn(T, 
   low
 }
 
-// Swaps as many records from each end as the allowance pays for.
-inline fn reverse<T: Any>(edit records: [T], pair: Pair, edit to_do: Tasks, allowance: Int) -> Int {
-  require pair.is_within(records.size), allowance >= min_allowance
+// Swaps as many records from each end as the budget pays for.
+inline fn reverse<T: Any>(edit records: [T], pair: Pair, edit to_do: Tasks, budget: Int) -> Int {
+  require pair.is_within(records.size), budget >= min_budget
   claim is_permutation(records, old records)
-  claim 1 <= result <= allowance, changed(records, old records) <= result
+  claim 1 <= result <= budget, changed(records, old records) <= result
   spec task = Task { kind: :reverse, pair }
   claim to_do.has_advanced(old to_do, task, records.size)
   claim outcomes.is_reversing(
@@ -358,7 +362,7 @@ inline fn reverse<T: Any>(edit records: [T], pair: Pair, edit to_do: Tasks, allo
     result / 2,
   )
 
-  count = min(pair.size(), allowance - 1) / 2
+  count = min(pair.size(), budget - 1) / 2
   swap_ends(edit records[pair.start..pair.end], count)
   proof changes.only_at_ends(
     records,
@@ -375,6 +379,8 @@ inline fn reverse<T: Any>(edit records: [T], pair: Pair, edit to_do: Tasks, allo
   2 * count + 1
 }
 
+// Swaps the first `count` records with the last. Unlike `moves.turn_around`, which always reverses
+// all that it's given, this can stop part of the way, when the budget runs out.
 fn swap_ends<T: Any>(edit records: [T], count: Size) {
   require count <= records.size / 2
   claim is_permutation(records, old records), are_ends_swapped(records, old records, count)

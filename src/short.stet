@@ -259,6 +259,7 @@ inline fn merge_uneven<T: Any>(
   merged[right..].copy_from(pair[right..])
 }
 
+// A step has its own in pieces.stet, since it has to count its comparisons.
 pub fn insertion_sort<T: Any>(edit records: [T], before: fn(T, T) -> Bool) {
   claim is_permutation(records, old records)
   claim if is_order(before) {

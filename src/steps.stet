@@ -120,7 +120,7 @@ pub inline fn Sorter.step<T: Any>(
   proof noticing(self, old self, records, before)
   spec first = self
   var places: [u16; pieces.max_merged] = [0; pieces.max_merged], left: Int = allowance
-  while left >= pieces.min_allowance and not @is_finished() {
+  while left >= pieces.min_budget and not @is_finished() {
     invariant is_permutation(records, old records) and 0 <= left <= allowance
     invariant changed(records, old records) <= allowance - left
     invariant pieces.compare.calls.size <= allowance - left
