@@ -161,7 +161,7 @@ pub fn step_by_any_answers(
 
   // The work that's left is a whole number, so it can't fall forever.
   claim if is_valid and not has_new and succeeds {
-    result or sorting.sorter.weight() < was.weight()
+    result or sorting.sorter.work_left() < was.work_left()
   }
 
   var asked = 0

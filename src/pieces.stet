@@ -40,7 +40,7 @@ pub inline fn do_next<T: Any>(
   claim 1 <= result <= budget, changed(records, old records) <= result
   claim compare.calls.size <= result except [before]
   claim if (old to_do).is_valid(records.size) {
-    to_do.is_valid(records.size) and to_do.weight() < (old to_do).weight()
+    to_do.is_valid(records.size) and to_do.exact_work() < (old to_do).exact_work()
   }
 
   claim if is_order(before) and can_do_all(old records, (old to_do).list(), before) {

@@ -36,32 +36,38 @@ pub spec fn Sorter.is_new(self) -> Bool {
 // This is true of a new sorter, and each step keeps it so, whatever the records and the answers
 // are.
 pub spec fn Sorter.is_valid(self) -> Bool {
-  @taken <= @size and @to_do.is_valid(@taken) and max(@shown_weight(), 1) <= @most_work <= 1 << 80
+  @taken <= @size
+    and @to_do.is_valid(@taken)
+    and max(@exact_shown_work(), 1) <= @most_work <= 1 << 80
 }
 
 // So is this. It's kept apart, since slow/never_panics.sh finds no proof if `is_valid` includes it.
-pub spec fn Sorter.is_to_scale(self) -> Bool { Task.sorting(0, @size).weight() <= @most_work }
+pub spec fn Sorter.is_to_scale(self) -> Bool { Task.sorting(0, @size).exact_work() <= @most_work }
 
 // The work that's left. The sort has finished when there's none.
-pub spec fn Sorter.weight(self) -> Int {
+pub spec fn Sorter.work_left(self) -> Int {
   claim result >= 0
 
-  @to_do.weight() + if @taken < @size { @taking_in().weight() } else { 0 }
+  @to_do.exact_work()
+    + if @taken < @size { Task.sorting_after(@taken, @size).exact_work() } else { 0 }
 }
 
 // This is `shown_work` for proofs.
-spec fn Sorter.shown_weight(self) -> Int {
-  claim 0 <= result <= @weight(), (result == 0) == (@weight() == 0)
+spec fn Sorter.exact_shown_work(self) -> Int {
+  claim 0 <= result <= @work_left(), (result == 0) == (@work_left() == 0)
 
-  @weight() - if @taken < @size { min(@to_do.weight(), @merging_in().weight()) } else { 0 }
+  @work_left()
+    - if @taken < @size { min(@to_do.exact_work(), @merging_in().exact_work()) } else { 0 }
 }
 
 pub spec fn Sorter.percentage(self) -> Int {
   opaque
 
-  claim if @is_valid() { 0 <= result <= 100 and (result == 100) == (@weight() == 0) }
+  claim if @is_valid() {
+    0 <= result <= 100 and (result == 100) == (@work_left() == 0)
+  }
 
-  100 * (@most_work - @shown_weight()) / max(@most_work, 1)
+  100 * (@most_work - @exact_shown_work()) / max(@most_work, 1)
 }
 
 pub proof fn percentage_rises(now: Sorter, was: Sorter) {
@@ -97,16 +103,16 @@ pub inline fn Sorter.step<T: Any>(
   claim if succeeds { @size == records.size }
   claim if (old self).is_to_scale() { @is_to_scale() }
   claim if (old self).is_valid() { @is_valid() }
-  claim if (old self).is_valid() and succeeds { result == (@weight() == 0) }
+  claim if (old self).is_valid() and succeeds { result == (@work_left() == 0) }
   claim if (old self).is_valid() { @carries_on(old self) }
 
   // Unless records have been added, it gets nearer to the end, and does nothing once it's there.
   spec is_steady = (old self).is_valid() and records.size == old @size
   claim if is_steady {
-    @most_work == old @most_work and @weight() <= max((old self).weight() - 1, 0)
+    @most_work == old @most_work and @work_left() <= max((old self).work_left() - 1, 0)
   }
 
-  claim if is_steady and (old self).weight() == 0 {
+  claim if is_steady and (old self).work_left() == 0 {
     identical(records, old records) and pieces.compare.calls.size == 0
   } except [before]
 
@@ -126,7 +132,9 @@ pub inline fn Sorter.step<T: Any>(
     invariant pieces.compare.calls.size <= allowance - left
     invariant @size == first.size and @most_work == first.most_work
     invariant if first.is_valid() {
-      @is_valid() and @weight() <= first.weight() - Int(left < allowance) and @carries_on(first)
+      @is_valid()
+        and @work_left() <= first.work_left() - Int(left < allowance)
+        and @carries_on(first)
     }
 
     invariant left < allowance or identical(records, old records)
@@ -137,7 +145,7 @@ pub inline fn Sorter.step<T: Any>(
 
     spec (was, earlier) = (records, self)
     if @to_do.is_empty() { @take_in() }
-    proof taking_in(self, earlier, records, before)
+    proof starting_on_new_records(self, earlier, records, before)
 
     spec ready = self
     left -= pieces.do_next(edit records[..@taken], edit @to_do, left, edit places, before)
@@ -162,8 +170,8 @@ pub inline fn Sorter.finish<T: Any>(edit self, edit records: [T], before: fn(T, 
 
   claim if succeeds { @size == records.size }
   claim if (old self).is_to_scale() { @is_to_scale() }
-  claim if (old self).is_valid() and succeeds { @is_valid() and @weight() == 0 }
-  claim if (old self).is_valid() and records.size == old @size and (old self).weight() == 0 {
+  claim if (old self).is_valid() and succeeds { @is_valid() and @work_left() == 0 }
+  claim if (old self).is_valid() and records.size == old @size and (old self).work_left() == 0 {
     identical(self, old self) and identical(records, old records)
   }
 
@@ -203,17 +211,17 @@ inline fn Sorter.notice(edit self, size: Size) {
 // Starts on the records that are waiting.
 inline fn Sorter.take_in(edit self) {
   claim @taken == @size == old @size and @most_work == old @most_work
-  claim @to_do.list() == (old @to_do).list() + [(old self).taking_in()]
+  claim @to_do.list() == (old @to_do).list() + [Task.sorting_after(old @taken, @size)]
   claim if (old self).is_valid() and (old @to_do).list().size == 0 and old @taken < @size {
-    @is_valid() and @weight() == (old self).weight() and @carries_on(old self)
+    @is_valid() and @work_left() == (old self).work_left() and @carries_on(old self)
   }
 
-  @to_do.push(@taking_in())
+  @to_do.push(Task.sorting_after(@taken, @size))
   @taken = @size
 }
 
 fn Sorter.is_finished(self) -> Bool {
-  claim if @is_valid() { result == (@weight() == 0) }
+  claim if @is_valid() { result == (@work_left() == 0) }
 
   @to_do.is_empty() and @taken == @size
 }
@@ -221,20 +229,15 @@ fn Sorter.is_finished(self) -> Bool {
 // The work that the progress shows as left. While records wait, that leaves out a merge's worth of
 // the tasks. Otherwise a few that came in two batches would set it back twice as far as in one.
 inline fn Sorter.shown_work(self) -> i128 {
-  claim if @to_do.is_valid(@taken) { result == @shown_weight() and result <= 1 << 80 }
+  claim if @to_do.is_valid(@taken) { result == @exact_shown_work() and result <= 1 << 80 }
 
   under_way = @to_do.work()
   if @taken < @size {
-    @taking_in().work() + max(under_way - @merging_in().work(), 0)
+    Task.sorting_after(@taken, @size).work() + max(under_way - @merging_in().work(), 0)
   } else {
     under_way
   }
 }
 
-// The task that sorts the records that are waiting, and merges them with the others.
-fn Sorter.taking_in(self) -> Task {
-  Task { kind: :sort, pair: Pair { start: 0, middle: @taken, end: @size } }
-}
-
-// The merge that ends that task.
-fn Sorter.merging_in(self) -> Task { Task { ..@taking_in(), kind: :merge } }
+// The merge that ends the task for the records that are waiting.
+fn Sorter.merging_in(self) -> Task { Task { ..Task.sorting_after(@taken, @size), kind: :merge } }

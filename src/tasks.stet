@@ -1,4 +1,7 @@
 // The work that a sort in steps has left to do. It's a stack of tasks, which hold only positions.
+//
+// Each task has an estimate of its `work`, which the progress adds up. Proofs use a twin of that
+// with no limit on its numbers, `exact_work`, which also shows that the steps come to an end.
 
 import ./positions { Pair, max_size, size_bits }
 
@@ -17,6 +20,11 @@ pub fn Task.sorting(start: Int, end: Int) -> Task {
   Task { kind: :sort, pair: Pair { start, middle: start, end } }
 }
 
+// Sorts `0..end`, whose first `sorted_count` records are sorted already.
+pub fn Task.sorting_after(sorted_count: Int, end: Int) -> Task {
+  Task { kind: :sort, pair: Pair { start: 0, middle: sorted_count, end } }
+}
+
 pub fn Task.reversing(start: Int, end: Int) -> Task {
   Task { kind: :reverse, pair: Pair { start, middle: start, end } }
 }
@@ -25,7 +33,7 @@ pub fn Task.reversing(start: Int, end: Int) -> Task {
 // that replace it, so the total only falls.
 pub fn Task.work(self) -> i128 {
   require @pair.is_within(max_size)
-  claim result == @weight()
+  claim result == @exact_work()
 
   1 + match @kind {
     :sort if @pair.start == @pair.middle => sorting_work(@pair.size())
@@ -62,12 +70,13 @@ pub spec fn Tasks.list(self) -> [Task] {
   if 0 <= @count <= max_tasks { @slots[..@count] } else { [] }
 }
 
-pub spec fn Tasks.weight(self) -> Int {
+// This is `Tasks.work` for proofs.
+pub spec fn Tasks.exact_work(self) -> Int {
   opaque
 
   claim @list().size <= result
 
-  @list().sum(task => task.weight())
+  @list().sum(task => task.exact_work())
 }
 
 // Each task is within `size` records, and has room for the ones that will replace it. Any reversals
@@ -93,7 +102,8 @@ pub spec fn Tasks.has_room(self, task: Task, size: Int) -> Bool {
 
 // The task has been done, or replaced by less work, on top of the ones that there were.
 pub spec fn Tasks.has_advanced(self, was: Tasks, task: Task, size: Int) -> Bool {
-  not was.has_room(task, size) or (@is_valid(size) and @weight() < was.weight() + task.weight())
+  not was.has_room(task, size)
+    or (@is_valid(size) and @exact_work() < was.exact_work() + task.exact_work())
 }
 
 pub fn Tasks.is_empty(self) -> Bool { @count == 0 }
@@ -125,12 +135,12 @@ pub inline fn Tasks.reached(self, size: Size) -> Int {
 }
 
 pub inline fn Tasks.work(self) -> i128 {
-  claim if @is_valid(max_size) { result == @weight() and result <= max_tasks * (1 << 70) }
+  claim if @is_valid(max_size) { result == @exact_work() and result <= max_tasks * (1 << 70) }
 
   var total: i128 = 0
   for k in 0..@count {
     invariant if @is_valid(max_size) {
-      total == @slots[..k].sum(task => task.weight()) and 0 <= total <= k * (1 << 70)
+      total == @slots[..k].sum(task => task.exact_work()) and 0 <= total <= k * (1 << 70)
     }
 
     total += @slots[k].work()
@@ -142,7 +152,7 @@ pub inline fn Tasks.work(self) -> i128 {
 pub fn Tasks.push(edit self, task: Task) {
   require 0 <= @count < max_tasks
   claim @list() == (old self).list() + [task]
-  claim @weight() == (old self).weight() + task.weight()
+  claim @exact_work() == (old self).exact_work() + task.exact_work()
   claim every size: Int { not (old self).has_room(task, size) or @is_valid(size) }
 
   @slots[@count] = task
@@ -152,7 +162,7 @@ pub fn Tasks.push(edit self, task: Task) {
 pub fn Tasks.pop(edit self) -> Task {
   require 0 < @count <= max_tasks
   claim (old self).list() == @list() + [result]
-  claim (old self).weight() == @weight() + result.weight()
+  claim (old self).exact_work() == @exact_work() + result.exact_work()
   claim every size: Int { not (old self).is_valid(size) or @has_room(result, size) }
 
   @count -= 1
@@ -160,7 +170,7 @@ pub fn Tasks.pop(edit self) -> Task {
 }
 
 pub fn Tasks.clear(edit self) {
-  claim @list().size == 0 and @weight() == 0
+  claim @list().size == 0 and @exact_work() == 0
   claim every size: Int { @is_valid(size) }
 
   @count = 0

@@ -70,16 +70,21 @@ proof fn noticing<T: Any>(now: Sorter, was: Sorter, records: [T], before: fn(T, 
   }
 }
 
-proof fn taking_in<T: Any>(now: Sorter, was: Sorter, records: [T], before: fn(T, T) -> Bool) {
+proof fn starting_on_new_records<T: Any>(
+  now: Sorter,
+  was: Sorter,
+  records: [T],
+  before: fn(T, T) -> Bool,
+) {
   spec has_begun = now.taken == now.size == was.size == records.size
     and was.to_do.list().size == 0
-    and now.to_do.list() == [was.taking_in()]
+    and now.to_do.list() == [Task.sorting_after(was.taken, was.size)]
   claim if has_begun and is_order(before) and was.is_on_course(records, before) {
     now.is_sorting(records, was.outcome(records, before), before)
   }
 
   if has_begun and is_order(before) and was.is_on_course(records, before) {
-    task = was.taking_in()
+    task = Task.sorting_after(was.taken, was.size)
     sorted = plain(records, before)
     being_idle(was, records, before)
     order.plain_is_stable_sort(records, before)
@@ -141,10 +146,10 @@ proof fn being_sorted<T: Any>(sorter: Sorter, records: [T], before: fn(T, T) -> 
 
 // The tasks are what's left of the ones that there were, or of taking in the records that waited.
 pub spec fn Sorter.carries_on(self, was: Sorter) -> Bool {
-  if @taken == was.taken { return @to_do.weight() <= was.to_do.weight() }
+  if @taken == was.taken { return @to_do.exact_work() <= was.to_do.exact_work() }
   was.taken < @taken
     and @taken == @size
-    and @to_do.weight() <= Sorter { ..was, size: @size }.taking_in().weight()
+    and @to_do.exact_work() <= Task.sorting_after(was.taken, @size).exact_work()
 }
 
 // A large sort had finished with `count` records, and only a few have come since.
@@ -152,7 +157,7 @@ pub spec fn Sorter.has_few_new(self, count: Int) -> Bool {
   @is_valid()
     and @is_to_scale()
     and 100_000 <= count <= @taken <= @size <= count + 100
-    and @to_do.weight() <= tasks.weight_of_few(@size)
+    and @to_do.exact_work() <= tasks.work_for_a_few(@size)
 }
 
 pub proof fn carrying_on(now: Sorter, was: Sorter, count: Int) {
@@ -171,7 +176,7 @@ pub proof fn staying_high(sorter: Sorter, count: Int) {
   claim if sorter.has_few_new(count) { sorter.percentage() >= 85 }
 
   if sorter.has_few_new(count) {
-    tasks.sorting_a_few(sorter.taking_in().pair)
-    tasks.few_beside_all(sorter.taking_in().pair)
+    tasks.sorting_a_few(Task.sorting_after(sorter.taken, sorter.size).pair)
+    tasks.few_beside_all(Task.sorting_after(sorter.taken, sorter.size).pair)
   }
 }

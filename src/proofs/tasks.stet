@@ -1,7 +1,7 @@
 part of tasks
 
 // This is `Task.work` for proofs, whose numbers have no limit.
-pub spec fn Task.weight(self) -> Int {
+pub spec fn Task.exact_work(self) -> Int {
   opaque
 
   claim result >= 1
@@ -10,20 +10,20 @@ pub spec fn Task.weight(self) -> Int {
   if not @pair.fits(max_size) { return 1 }
   (size, right_size) = (@pair.end - @pair.start, @pair.end - @pair.middle)
   1 + match @kind {
-    :sort if @pair.start == @pair.middle => sorting_weight(size)
-    :sort => 2 + sorting_weight(right_size) + merging_weight(size)
-    :merge => merging_weight(size)
+    :sort if @pair.start == @pair.middle => exact_sorting_work(size)
+    :sort => 2 + exact_sorting_work(right_size) + exact_merging_work(size)
+    :merge => exact_merging_work(size)
     :reverse => size
   }
 }
 
-spec fn merging_weight(size: Size) -> Int {
+spec fn exact_merging_work(size: Size) -> Int {
   claim 0 <= result <= 1 << 64
 
   size * (4 * levels(size))
 }
 
-spec fn sorting_weight(size: Size) -> Int {
+spec fn exact_sorting_work(size: Size) -> Int {
   claim 0 <= result <= 1 << 69
 
   size * (levels(size) * (2 * levels(size) + 3))
@@ -47,8 +47,8 @@ pub spec fn Task.depth(self) -> Int {
 proof fn halving(size: Size, half: Size) {
   require size >= 2, size / 2 <= half <= size - size / 2
   claim levels(half) < levels(size)
-  claim merging_weight(half) <= half * (4 * (levels(size) - 1))
-  claim sorting_weight(half) <= half * ((levels(size) - 1) * (2 * levels(size) + 1))
+  claim exact_merging_work(half) <= half * (4 * (levels(size) - 1))
+  claim exact_sorting_work(half) <= half * ((levels(size) - 1) * (2 * levels(size) + 1))
 }
 
 // Each of these lemmas says that the tasks that replace one have room, and less work in all.
@@ -60,7 +60,7 @@ pub proof fn sorting_the_rest(pair: Pair) {
   spec merge = Task { kind: :merge, pair }
   spec rest = Task.sorting(pair.middle, pair.end)
   claim merge.depth() <= whole.depth(), rest.depth() < whole.depth()
-  claim merge.weight() + rest.weight() < whole.weight()
+  claim merge.exact_work() + rest.exact_work() < whole.exact_work()
 }
 
 pub proof fn halving_a_sort(start: Int, middle: Int, end: Int) {
@@ -70,7 +70,7 @@ pub proof fn halving_a_sort(start: Int, middle: Int, end: Int) {
   spec first = Task.sorting(start, middle)
   spec rest = Task { kind: :sort, pair: Pair { start, middle, end } }
   claim rest.depth() <= whole.depth(), first.depth() < whole.depth()
-  claim first.weight() + rest.weight() < whole.weight()
+  claim first.exact_work() + rest.exact_work() < whole.exact_work()
 
   // Each half is a level lower, and that level pays for the merge.
   halving(end - start, middle - start)
@@ -87,7 +87,8 @@ pub proof fn halving_a_merge(pair: Pair, low: Pair, high: Pair) {
   spec first = Task { kind: :merge, pair: low }
   spec second = Task { kind: :merge, pair: high }
   claim second.depth() <= whole.depth(), first.depth() < whole.depth(), whole.depth() >= 5
-  claim first.weight() + second.weight() + 2 * (pair.end - pair.start) + 3 < whole.weight()
+  claim first.exact_work() + second.exact_work() + 2 * (pair.end - pair.start) + 3
+    < whole.exact_work()
 
   // Each half is a level lower, and that level pays for the reversals.
   halving(pair.end - pair.start, low.end - low.start)
@@ -97,17 +98,19 @@ pub proof fn halving_a_merge(pair: Pair, low: Pair, high: Pair) {
 proof fn reversing(task: Task) {
   about task.depth()
   claim if task.kind == :reverse and task.pair.fits(max_size) {
-    task.depth() == 1 and task.weight() == 1 + task.pair.end - task.pair.start
+    task.depth() == 1 and task.exact_work() == 1 + task.pair.end - task.pair.start
   }
 }
 
 // The most work that it takes to sort the last hundred of `size` records, and merge them in.
-pub spec fn weight_of_few(size: Size) -> Int { 3 + sorting_weight(100) + merging_weight(size) }
+pub spec fn work_for_a_few(size: Size) -> Int {
+  3 + exact_sorting_work(100) + exact_merging_work(size)
+}
 
 pub proof fn sorting_a_few(pair: Pair) {
   require 0 <= pair.end <= max_size
   claim if 0 == pair.start and 0 < pair.middle <= pair.end <= pair.middle + 100 {
-    Task { kind: :sort, pair }.weight() <= weight_of_few(pair.end)
+    Task { kind: :sort, pair }.exact_work() <= work_for_a_few(pair.end)
   }
 }
 
@@ -115,6 +118,6 @@ pub proof fn sorting_a_few(pair: Pair) {
 pub proof fn few_beside_all(pair: Pair) {
   require pair.fits(max_size), pair.start == 0, pair.end >= 100_000
 
-  spec both = 2 * weight_of_few(pair.end) - Task { kind: :merge, pair }.weight()
-  claim weight_of_few(pair.end) <= both, 100 * both <= 15 * Task.sorting(0, pair.end).weight()
+  spec both = 2 * work_for_a_few(pair.end) - Task { kind: :merge, pair }.exact_work()
+  claim work_for_a_few(pair.end) <= both, 100 * both <= 15 * Task.sorting(0, pair.end).exact_work()
 }
