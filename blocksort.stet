@@ -7,6 +7,7 @@
 
 pub module
 
+import ./src/progress { Meter }
 import ./src/stable { may_precede }
 import ./src/steps
 
@@ -70,9 +71,9 @@ pub data TooFewRecords { given: Size, needed: Size }
 //
 // A memory that's emptied or refilled needs a new one. The old one may report success without
 // looking.
-pub type Sorting { internal sorter: steps.Sorter }
+pub type Sorting { internal sorter: steps.Sorter, internal meter: Meter }
 
-pub fn Sorting.new() -> Sorting { Sorting { sorter: steps.Sorter() } }
+pub fn Sorting.new() -> Sorting { Sorting { sorter: steps.Sorter(), meter: Meter() } }
 
 // How far the sort has got, as a percentage. It starts at 0, and falls only when records have been
 // added. It's 100 exactly when the latest call that wasn't refused was a finish, or a step that
@@ -80,7 +81,7 @@ pub fn Sorting.new() -> Sorting { Sorting { sorter: steps.Sorter() } }
 pub fn Sorting.progress(self) -> Int {
   claim never allocates
 
-  @sorter.progress()
+  @meter.percentage(@sorter)
 }
 
 // Does some of the work of `sort`. Returns true if the sort has finished.
@@ -115,6 +116,7 @@ pub fn Sorting.step_with<T: Any>(
   claim is_permutation(records, old records)
   claim never allocates
 
+  @meter.rescale(@sorter, records.size)
   var state = State {}
   @sorter.step(edit records, allowance, (a, b) => state.compare(a, b, before))
 }
@@ -143,6 +145,7 @@ pub fn Sorting.finish_with<T: Any>(edit self, edit records: [T], before: fn(T, T
   claim is_permutation(records, old records)
   claim never allocates
 
+  @meter.rescale(@sorter, records.size)
   var state = State {}
   @sorter.finish(edit records, (a, b) => state.compare(a, b, before))
 }

@@ -7,6 +7,7 @@ must terminate
 
 import ./blocksort { Allowance, Sorting, TooFewRecords }
 import ./src/pieces
+import ./src/progress
 import ./src/proofs/changes { changed }
 import ./src/proofs/order { is_order }
 import ./src/stable
@@ -129,6 +130,12 @@ pub fn finish_rows(edit sorting: Sorting, edit rows: [Row], edit texts: [Text])
   sorting.finish_with(edit rows, (a, b) => a.tags < b.tags)
 }
 
+// A new Sorting is valid, as `begin` shows, and each step and finish keeps it so.
+spec fn is_valid(sorting: Sorting) -> Bool { sorting.meter.fits(sorting.sorter) }
+
+// This is what `progress` returns, as `read_progress` shows.
+spec fn percentage(sorting: Sorting) -> Int { sorting.meter.exact_percentage(sorting.sorter) }
+
 // This holds for any records at all, so it doesn't matter what was done to them since the last
 // step.
 pub fn step_by_any_answers(
@@ -143,25 +150,22 @@ pub fn step_by_any_answers(
   claim if fails { identical(sorting, old sorting) and records == old records }
   claim fails == (records.size < old sorting.sorter.size)
   claim if succeeds { sorting.sorter.size == records.size }
-  claim if (old sorting).sorter.is_to_scale() { sorting.sorter.is_to_scale() }
 
-  // A new Sorting is valid, so these hold at every step.
-  spec was = (old sorting).sorter
-  spec is_valid = was.is_valid()
-  spec has_new = records.size > was.size
-  claim if is_valid { sorting.sorter.is_valid() and sorting.sorter.carries_on(was) }
-  claim if is_valid and succeeds { result == (sorting.sorter.percentage() == 100) }
-  claim if is_valid and not has_new { sorting.sorter.percentage() >= was.percentage() } by {
-    steps.percentage_rises(sorting.sorter, was)
+  spec was = old sorting
+  spec has_new = records.size > was.sorter.size
+  claim if is_valid(was) { is_valid(sorting) and sorting.sorter.carries_on(was.sorter) }
+  claim if is_valid(was) and succeeds { result == (percentage(sorting) == 100) }
+  claim if is_valid(was) and not has_new { percentage(sorting) >= percentage(was) } by {
+    progress.percentage_rises(sorting.meter, sorting.sorter, was.sorter)
   }
 
-  claim if is_valid and not has_new and was.percentage() == 100 {
+  claim if is_valid(was) and not has_new and percentage(was) == 100 {
     records == old records and pieces.compare.calls.size == 0
   }
 
   // The work that's left is a whole number, so it can't fall forever.
-  claim if is_valid and not has_new and succeeds {
-    result or sorting.sorter.work_left() < was.work_left()
+  claim if is_valid(was) and not has_new and succeeds {
+    result or sorting.sorter.work_left() < was.sorter.work_left()
   }
 
   var asked = 0
@@ -180,14 +184,10 @@ pub fn finish_by_any_answers(edit sorting: Sorting, edit records: [Int], answers
   claim if fails { identical(sorting, old sorting) and records == old records }
   claim fails == (records.size < old sorting.sorter.size)
   claim if succeeds { sorting.sorter.size == records.size }
-  claim if (old sorting).sorter.is_to_scale() { sorting.sorter.is_to_scale() }
 
-  spec was = (old sorting).sorter
-  claim if was.is_valid() and succeeds {
-    sorting.sorter.is_valid() and sorting.sorter.percentage() == 100
-  }
-
-  claim if was.is_valid() and records.size == was.size and was.percentage() == 100 {
+  spec was = old sorting
+  claim if is_valid(was) and succeeds { is_valid(sorting) and percentage(sorting) == 100 }
+  claim if is_valid(was) and records.size == was.sorter.size and percentage(was) == 100 {
     identical(sorting, old sorting) and records == old records
   }
 
@@ -200,16 +200,13 @@ pub fn finish_by_any_answers(edit sorting: Sorting, edit records: [Int], answers
 }
 
 pub fn begin() -> Sorting {
-  claim result.sorter.is_valid(), result.sorter.size == 0, result.sorter.percentage() == 0
-  claim result.sorter.is_to_scale()
+  claim is_valid(result), result.sorter.size == 0, percentage(result) == 0
 
   Sorting()
 }
 
-pub fn progress(sorting: Sorting) -> Int {
-  claim if sorting.sorter.is_valid() {
-    result == sorting.sorter.percentage() and 0 <= result <= 100
-  }
+pub fn read_progress(sorting: Sorting) -> Int {
+  claim if is_valid(sorting) { result == percentage(sorting) and 0 <= result <= 100 }
 
   sorting.progress()
 }
@@ -218,18 +215,19 @@ pub fn progress(sorting: Sorting) -> Int {
 pub data Call { records: List<Int>, allowance: Allowance?, answers: List<Bool> }
 
 // A few new records never make a large sort's work look lost, whether they come together or not.
-// Any Sorting is valid and to scale, so it doesn't matter how this one came to have finished.
+// Any Sorting is valid, so it doesn't matter how this one came to have finished.
 pub fn progress_after(edit sorting: Sorting, calls: [Call]) -> Int {
-  spec was = (old sorting).sorter
-  spec are_few_new = was.is_valid()
-    and was.is_to_scale()
-    and was.percentage() == 100
-    and was.size >= 100_000
-    and every call in calls { call.records.size <= was.size + 100 }
+  spec count = (old sorting).sorter.size
+  spec are_few_new = is_valid(old sorting)
+    and percentage(old sorting) == 100
+    and count >= 100_000
+    and every call in calls { call.records.size <= count + 100 }
   claim if are_few_new { result >= 85 }
 
   for call in calls {
-    invariant if are_few_new { sorting.sorter.has_few_new(was.size) }
+    invariant if are_few_new {
+      is_valid(sorting) and progress.has_few_new(sorting.sorter, count)
+    }
 
     spec earlier = sorting.sorter
     var records = copy call.records
@@ -239,10 +237,10 @@ pub fn progress_after(edit sorting: Sorting, calls: [Call]) -> Int {
       finish_by_any_answers(edit sorting, edit records, call.answers) catch _ {}
     }
 
-    proof steps.carrying_on(sorting.sorter, earlier, was.size)
+    proof progress.staying_few(sorting.sorter, earlier, count)
   }
 
-  proof steps.staying_high(sorting.sorter, was.size)
+  proof progress.staying_high(sorting.meter, sorting.sorter, count)
   sorting.progress()
 }
 

@@ -30,24 +30,22 @@ pub fn sort_by_any_answers(edit records: [Int], answers: [Bool]) {
   })
 }
 
-// proved.stet shows that a Sorting is always valid.
+// proved.stet shows that every Sorting meets the requirements of these three.
 pub fn step_by_any_answers(
   edit sorting: blocksort.Sorting,
   edit records: [Int],
   allowance: blocksort.Allowance,
   answers: [Bool],
-) -> Int fails blocksort.TooFewRecords {
+) -> Bool fails blocksort.TooFewRecords {
   proved require sorting.sorter.is_valid()
   claim never panics
 
   var asked = 0
-  _ = sorting.step_with(edit records, allowance, (_, _) => {
+  sorting.step_with(edit records, allowance, (_, _) => {
     answer = answers.get(asked) else return false
     asked += 1
     answer
   })
-
-  sorting.progress()
 }
 
 pub fn finish_by_any_answers(edit sorting: blocksort.Sorting, edit records: [Int], answers: [Bool])
@@ -61,6 +59,13 @@ pub fn finish_by_any_answers(edit sorting: blocksort.Sorting, edit records: [Int
     asked += 1
     answer
   })
+}
+
+pub fn read_progress(sorting: blocksort.Sorting) -> Int {
+  proved require sorting.meter.fits(sorting.sorter)
+  claim never panics
+
+  sorting.progress()
 }
 END
 

@@ -161,6 +161,7 @@ pub fn Tasks.push(edit self, task: Task) {
 
 pub fn Tasks.pop(edit self) -> Task {
   require 0 < @count <= max_tasks
+  claim @count == old @count - 1
   claim (old self).list() == @list() + [result]
   claim (old self).exact_work() == @exact_work() + result.exact_work()
   claim every size: Int { not (old self).is_valid(size) or @has_room(result, size) }

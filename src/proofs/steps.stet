@@ -151,32 +151,3 @@ pub spec fn Sorter.carries_on(self, was: Sorter) -> Bool {
     and @taken == @size
     and @to_do.exact_work() <= Task.sorting_after(was.taken, @size).exact_work()
 }
-
-// A large sort had finished with `count` records, and only a few have come since.
-pub spec fn Sorter.has_few_new(self, count: Int) -> Bool {
-  @is_valid()
-    and @is_to_scale()
-    and 100_000 <= count <= @taken <= @size <= count + 100
-    and @to_do.exact_work() <= tasks.work_for_a_few(@size)
-}
-
-pub proof fn carrying_on(now: Sorter, was: Sorter, count: Int) {
-  claim if was.has_few_new(count)
-      and now.is_valid()
-      and now.is_to_scale()
-      and now.carries_on(was)
-      and was.size <= now.size <= count + 100 {
-    now.has_few_new(count)
-  }
-
-  tasks.sorting_a_few(Pair { start: 0, middle: was.taken, end: now.size })
-}
-
-pub proof fn staying_high(sorter: Sorter, count: Int) {
-  claim if sorter.has_few_new(count) { sorter.percentage() >= 85 }
-
-  if sorter.has_few_new(count) {
-    tasks.sorting_a_few(Task.sorting_after(sorter.taken, sorter.size).pair)
-    tasks.few_beside_all(Task.sorting_after(sorter.taken, sorter.size).pair)
-  }
-}
