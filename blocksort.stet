@@ -1,9 +1,7 @@
 // A stable sort that needs no spare memory.
 //
-// Each call here hands its work to src/stable.stet or src/steps.stet, where its order is proved. It
-// does so through a closure that keeps state, for which Stet leaves out every claim about a
-// comparison's answers. So a user's release never has to prove the order again for their key, which
-// takes many minutes and may fail. The closure also hides their key from the proofs that are left.
+// Each call here hands its work to src/stable.stet or src/steps.stet, where its order is proved.
+// The user's key or comparison goes through a `ProofBarrier`, which is explained at the end.
 
 pub module
 
@@ -33,8 +31,8 @@ pub fn sort_by<T: Any, K: Ordered>(edit records: [T], key: fn(T) -> K) {
   tested claim keeps_ties(records, old records, (a, b) => not may_precede(key(b), key(a)))
   claim never allocates
 
-  var state = State {}
-  stable.sort_by(edit records, record => state.key_of(record, key))
+  var barrier = ProofBarrier {}
+  stable.sort_by(edit records, record => barrier.key_of(record, key))
 }
 
 // Sorts the records in place. `before(a, b)` returns true if `a` has to come before `b`, so compare
@@ -51,9 +49,13 @@ pub fn sort_with<T: Any>(edit records: [T], before: fn(T, T) -> Bool) {
 
   claim never allocates
 
-  var state = State {}
-  stable.sort_with(edit records, (a, b) => state.compare(a, b, before))
+  var barrier = ProofBarrier {}
+  stable.sort_with(edit records, (a, b) => barrier.compare(a, b, before))
 }
+
+// The next two types are declared here, though that makes src/steps.stet import this module in
+// turn. If they were aliases of types in src/, a user's library couldn't export them to most
+// languages.
 
 // The most comparisons that a step may make, and the most places that it may change.
 pub type Allowance = Int where it >= 100
@@ -117,8 +119,8 @@ pub fn Sorting.step_with<T: Any>(
   claim never allocates
 
   @meter.rescale(@sorter, records.size)
-  var state = State {}
-  @sorter.step(edit records, allowance, (a, b) => state.compare(a, b, before))
+  var barrier = ProofBarrier {}
+  @sorter.step(edit records, allowance, (a, b) => barrier.compare(a, b, before))
 }
 
 // Does all the work that `step` has left, at about the speed of `sort`. It counts as a step that
@@ -146,25 +148,32 @@ pub fn Sorting.finish_with<T: Any>(edit self, edit records: [T], before: fn(T, T
   claim never allocates
 
   @meter.rescale(@sorter, records.size)
-  var state = State {}
-  @sorter.finish(edit records, (a, b) => state.compare(a, b, before))
+  var barrier = ProofBarrier {}
+  @sorter.finish(edit records, (a, b) => barrier.compare(a, b, before))
 }
 
-// The state that those closures keep. It's empty, so editing it does nothing at run time.
-type State {}
+// Keeps a user's key or comparison out of the proofs in their release. Stet proves generic code
+// again for each closure that it's given, which for this sort takes many minutes and may fail. A
+// barrier is empty, so it costs nothing at run time, and it works by two tricks:
+//
+// 1. A closure that calls one of these methods edits the barrier. For a closure that edits
+//    anything, Stet leaves out every claim about its answers, and so the whole proof of the order.
+// 2. Each method has a claim, which says nothing of its result. A proof goes by a function's claims
+//    before it looks inside, so the proofs that are left never meet the user's arithmetic.
+//
+// test/release_claimed_records.sh and test/release_arithmetic.sh check that releases stay quick.
+type ProofBarrier {}
 
-// A proof goes by a function's claims, if it has any, before it looks inside. So the claims of
-// these two, which say nothing of their results, keep a user's arithmetic out of the sort's proofs.
-inline fn State.compare<T: Any>(edit self, a: T, b: T, before: fn(T, T) -> Bool) -> Bool {
-  claim identical(self, old self)
+inline fn ProofBarrier.compare<T: Any>(edit self, a: T, b: T, before: fn(T, T) -> Bool) -> Bool {
+  claim identical(self, old self)  // Keep this, for trick 2.
 
-  self = State {}
+  self = ProofBarrier {}  // Keep this, so that trick 1 doesn't rest on an unused `edit`.
   before(a, b)
 }
 
-inline fn State.key_of<T: Any, K>(edit self, record: T, key: fn(T) -> K) -> K {
-  claim identical(self, old self)
+inline fn ProofBarrier.key_of<T: Any, K>(edit self, record: T, key: fn(T) -> K) -> K {
+  claim identical(self, old self)  // Keep this, for trick 2.
 
-  self = State {}
+  self = ProofBarrier {}  // Keep this, so that trick 1 doesn't rest on an unused `edit`.
   key(record)
 }

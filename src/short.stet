@@ -13,7 +13,8 @@ pub const max_run = 4096
 // Up to about this many records, insertion is faster than clearing a Scratch and merging.
 pub const max_inserted = 32
 
-// Room for positions within a short run. One is made for each sort, and every step shares it.
+// Room for positions within a short run. The stages of a one-call sort share one, and so do
+// those of a finish. A step has none.
 pub data Scratch { places: [u16; max_run] = [0; max_run], spare: [u16; max_run] = [0; max_run] }
 
 pub fn sort<T: Any>(edit records: [T], edit scratch: Scratch, before: fn(T, T) -> Bool) {

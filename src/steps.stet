@@ -2,6 +2,9 @@
 //
 // It's a merge sort that keeps its recursion in a stack of tasks. It borrows no keys, so that all
 // it has to remember between steps is positions. Its progress is worked out in progress.stet.
+//
+// This and blocksort.stet import each other, since `Allowance` and `TooFewRecords` have to be
+// declared there. A user's library can't export a type from a private module to most languages.
 
 import ../blocksort { Allowance, TooFewRecords }
 import ./pieces

@@ -102,6 +102,8 @@ proof fn reversing(task: Task) {
   }
 }
 
+// The rest of this file is for the proof that the progress stays high, in proofs/progress.stet.
+
 // The most work that it takes to sort the last hundred of `size` records, and merge them in.
 pub spec fn work_for_a_few(size: Size) -> Int {
   3 + exact_sorting_work(100) + exact_merging_work(size)
