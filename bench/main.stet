@@ -53,6 +53,8 @@ fn main() -> u8 {
   compare("ascending", size, at => at)
   compare("descending", size, at => -at)
   compare("nearly sorted", size, at => if rng.chance(0.01) { rng.below(size) } else { at })
+  compare("descending ties", size, at => -at / 3)
+  compare("rounds of 300", size, at => at % 300)
   compare("sawtooth", size, at => at % 50_000)
   compare("one common key", size, at => if rng.chance(0.999) { size / 2 } else { size - at })
   compare("late keys", size, at => if at < size - 5000 { rng.below(3) } else { -at })
