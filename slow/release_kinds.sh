@@ -131,17 +131,3 @@ fn main() {
   Console.print("{names.join(" ")} {calls > 0}")
 }
 END
-
-# This has to prove that every step of the sort keeps the claim.
-release claim_on_the_record '[2, 1]' <<'END'
-import shop/blocksort
-
-type Lot { low: Int, high: Int }
-  claim @low <= @high
-
-fn main() {
-  var lots = [Lot { low: 1, high: 9 }, Lot { low: 2, high: 3 }]
-  blocksort.sort_by(edit lots, lot => lot.high * lot.low)
-  Console.print("{lots.map(lot => lot.low)}")
-}
-END

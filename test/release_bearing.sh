@@ -1,9 +1,9 @@
 #!/bin/sh
 # Records whose type has a claim can be released when they're sorted by bearing or by distance.
-# slow/release_arithmetic.sh passes a lower limit, in seconds.
+# slow/release_arithmetic.sh runs this with a lower limit.
 set -eu
 . test/lib/release.sh
-time_limit=${1:-150}
+time_limit=${time_limit:-150}
 
 release_depots() {
   release "$1" '[1, 10]' <<END

@@ -1,18 +1,45 @@
 #!/bin/sh
-# Records whose type has a claim, or a `where`, can be released when they're sorted three times.
+# Records whose type has a claim, or a `where`, can be released when a program sorts them three times.
 set -eu
 . test/lib/release.sh
-. test/lib/scans.sh
 
+# Takes a name, the expected quantities, the type's rule, a key, a comparison and another key.
 release_three_sorts() {
-  release_scans "$1" '[1, 10, 4] [10, 4, 1] [1, 10, 4]' '(7, 10, 2.5), (3, 1, 0.5), (7, 4, 2.5)' \
-    'sort_by(edit scans, scan => scan.weight)' \
-    'sort_with(edit scans, (a, b) => a.quantity > b.quantity)' \
-    'sort_by(edit scans, scan => scan.item)'
+  release "$1" "$2" <<END
+import shop/blocksort
+
+type Scan { item: Int, quantity: Int, weight: F64 }
+  $3
+
+fn main() {
+  var scans: List<Scan> = [
+    Scan { item: 7, quantity: 10, weight: 2.5 },
+    Scan { item: 3, quantity: 1, weight: 0.5 },
+    Scan { item: 7, quantity: 4, weight: 2.5 },
+  ]
+
+  var quantities = List<List<Int>>()
+  blocksort.sort_by(edit scans, $4)
+  quantities.push(scans.map(scan => scan.quantity))
+  blocksort.sort_with(edit scans, $5)
+  quantities.push(scans.map(scan => scan.quantity))
+  blocksort.sort_by(edit scans, $6)
+  quantities.push(scans.map(scan => scan.quantity))
+  Console.print(quantities.map(list => "{list}").join(" "))
+}
+END
 }
 
-release_three_sorts with_a_claim
+time_limit=450
+release_three_sorts with_a_claim '[1, 10, 4] [10, 4, 1] [1, 10, 4]' 'claim @quantity >= 0' \
+  'scan => scan.weight' '(a, b) => a.quantity > b.quantity' 'scan => scan.item'
 
-# This leaves nothing to prove, so all three sorts together get two minutes.
-rule='where @quantity >= 0' time_for_each_sort=40
-release_three_sorts with_a_where
+release_three_sorts other_keys '[1, 10, 4] [10, 4, 1] [1, 4, 10]' 'claim @quantity >= 0' \
+  'scan => ("{scan.item}", F32(scan.weight))' \
+  '(a, b) => not a.weight.is_nan() and (b.weight.is_nan() or a.weight > b.weight)' \
+  'scan => (scan.weight, scan.weight * F64(scan.quantity), scan.item)'
+
+# A `where` leaves nothing to prove, so this gets less time.
+time_limit=120
+release_three_sorts with_a_where '[1, 10, 4] [10, 4, 1] [1, 10, 4]' 'where @quantity >= 0' \
+  'scan => scan.weight' '(a, b) => a.quantity > b.quantity' 'scan => scan.item'

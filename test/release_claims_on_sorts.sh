@@ -3,6 +3,7 @@
 # closure that captures a variable, and a claim that needs one of ours. Neither may stop it.
 set -eu
 . test/lib/release.sh
+time_limit=240
 
 release captured_shelves '[1, 10]' <<'END'
 import shop/blocksort

@@ -2,6 +2,7 @@
 # Small programs that sort by their own comparisons can be released, and give the right answers.
 set -eu
 . test/lib/release.sh
+time_limit=240
 
 release product '[10, 4, 1]' <<'END'
 import shop/blocksort

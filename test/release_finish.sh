@@ -3,6 +3,7 @@
 # `must terminate`, and one whose own claim needs ours.
 set -eu
 . test/lib/release.sh
+time_limit=240
 
 release three_finishes '[13, 21, 32] [21, 32, 13] [32, 21, 13] 100 refused' <<'END'
 import shop/blocksort { Sorting }

@@ -2,6 +2,7 @@
 # Small programs that sort by ordinary keys can be released, and give the right answers.
 set -eu
 . test/lib/release.sh
+time_limit=240
 
 release weight '[1, 10, 4]' <<'END'
 import shop/blocksort

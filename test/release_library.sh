@@ -2,6 +2,7 @@
 # A library can use each of the package's types in what it exports, for each language.
 set -eu
 . test/lib/release.sh
+time_limit=240
 
 cat > "$outside/wand" <<'END'
 import shop/blocksort

@@ -3,6 +3,7 @@
 # loops ends.
 set -eu
 . test/lib/release.sh
+time_limit=240
 
 release weight '[1, 10, 4]' <<'END'
 must terminate

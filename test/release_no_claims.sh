@@ -3,6 +3,7 @@
 # So no proof can stop its release, whatever its records, keys and comparisons are.
 set -eu
 . test/lib/release.sh
+time_limit=240
 
 release three_calls '[13, 21, 32] [21, 32, 13] [32, 21, 13]' <<'END'
 import shop/blocksort

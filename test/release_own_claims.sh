@@ -3,6 +3,7 @@
 # Here the key holds a float, and could panic in two ways.
 set -eu
 . test/lib/release.sh
+time_limit=240
 
 release own_claims '[1, 4] 24' <<'END'
 import shop/blocksort

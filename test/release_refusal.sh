@@ -3,6 +3,7 @@
 # caller gets both counts.
 set -eu
 . test/lib/release.sh
+time_limit=240
 
 release_library is_refused python <<'END'
 import shop/blocksort

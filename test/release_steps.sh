@@ -3,6 +3,7 @@
 # `must terminate`, and one whose own claim needs ours.
 set -eu
 . test/lib/release.sh
+time_limit=240
 
 awk '/^## Sorting in steps/ { is_section = 1 } is_code && /^```/ { exit } is_code { print }
   is_section && /^```stet/ { is_code = 1 }' README.md > "$outside/program"

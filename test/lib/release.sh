@@ -1,12 +1,11 @@
 # For scripts that release programs as a user would. They run at the top of the package.
+#
+# Each script sets `time_limit`, which is how many seconds a release may take. Those in slow/ hold it
+# to a minute. Those in test/ leave room for the scripts that run beside them.
 
 package=$PWD
 outside=$(mktemp -d)
 trap 'rm -rf "$outside"' EXIT
-
-# How many seconds a release may take. This leaves room for the scripts that run beside it, and
-# the scripts in slow/ hold it to a minute.
-time_limit=240
 
 # Adding the package is slow, so each program gets a copy of this project.
 (
@@ -15,6 +14,13 @@ time_limit=240
   cd empty
   stet add "$package" shop/blocksort
 ) > "$outside/log" 2>&1 || { cat "$outside/log"; exit 1; }
+
+# Says what's wrong with the latest release, shows its source, and ends the script.
+fail() {
+  echo "$name: $1. This is its source:"
+  cat "$project/$file"
+  exit 1
+}
 
 # Saves standard input as the named file, and runs `stet release` with the remaining arguments. It has
 # a project of its own, and an empty cache, as on a machine that has never built it.
@@ -30,8 +36,7 @@ release_afresh() {
     > "$outside/log" 2>&1
   then
     cat "$outside/log"
-    echo "$name: it can't be released"
-    exit 1
+    fail "it can't be released"
   fi
 
   echo "$name: released in $(($(date +%s) - start)) s"
@@ -40,8 +45,7 @@ release_afresh() {
   # not for another key, and then that release goes on for minutes. This doesn't depend on the clock.
   if [ -d "$project/proofs/found" ]; then
     ls "$project/proofs/found"
-    echo "$name: those proofs took a long search, so give them a step"
-    exit 1
+    fail "those proofs took a long search, so give them a step"
   fi
 }
 
@@ -51,10 +55,7 @@ release() {
   release_afresh "$name" src/main.stet
 
   printed=$("$project/out/main")
-  if [ "$printed" != "$expected" ]; then
-    echo "$name: it printed $printed, and not $expected"
-    exit 1
-  fi
+  [ "$printed" = "$expected" ] || fail "it printed $printed, and not $expected"
 }
 
 languages='c js python rust go swift kotlin'
