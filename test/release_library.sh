@@ -31,3 +31,28 @@ for type in $(sed -nE 's/^pub (unique )?(type|data) ([A-Za-z0-9]+).*/\3/p' block
 done
 
 release_library wand $languages < "$outside/wand"
+
+# A caller in Python gets both counts of a refusal.
+release_library is_refused python <<'END'
+import shop/blocksort
+
+export fn dock(edit items: [Int]) fails blocksort.TooFewRecords {
+  var sorting = blocksort.Sorting()
+  sorting.finish(edit items)
+  sorting.finish(edit items[..2])
+}
+END
+
+cd "$outside/is_refused_python"
+python3 -m zipfile -e dist/*.whl .
+python3 - <<'END'
+from array import array
+from stet_dock import TooFewRecords, dock
+
+try:
+    dock(array("q", [3, 1, 2]))
+except TooFewRecords as refusal:
+    assert (refusal.given, refusal.needed) == (2, 3), refusal
+else:
+    raise SystemExit("the call wasn't refused")
+END

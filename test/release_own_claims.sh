@@ -1,10 +1,11 @@
 #!/bin/sh
-# A program with claims of its own proves just those, even where it sorts in a function that has one.
-# Here the key holds a float, and could panic in two ways.
+# A program with claims of its own can be released, even if they lead its proofs into the sort.
 set -eu
 . test/lib/release.sh
 time_limit=240
 
+# This proves just its own claims, though it sorts in a function that has one. Its key holds a float,
+# and could panic in two ways.
 release own_claims '[1, 4] 24' <<'END'
 import shop/blocksort
 
@@ -34,6 +35,56 @@ END
 
 if ! grep -q '^Proved  *2 claims' "$outside/log"; then
   cat "$outside/log"
-  echo "its release had to prove more than its own two claims"
-  exit 1
+  fail "its release had to prove more than its own two claims"
 fi
+
+# Here the key captures a variable, so the release goes into the package's claims.
+release captured_shelves '[1, 10]' <<'END'
+import shop/blocksort
+
+data Scan { item: Int, quantity: Int }
+
+fn first_two_picks(edit scans: [Scan], shelves: [Int]) -> List<Int> {
+  claim result.size <= 2
+
+  blocksort.sort_by(edit scans, scan => shelves[scan.item])
+  scans.first_items(2).map(scan => scan.quantity)
+}
+
+fn main() {
+  var scans = [(7, 10), (3, 1), (7, 4)].map(((item, quantity)) => Scan { item, quantity })
+  Console.print("{first_two_picks(edit scans, [5, 4, 3, 2, 1, 0, 9, 8])}")
+}
+END
+
+# This program's claim needs one of ours. Takes a name, and the body of the function that has the claim.
+release_no_float_is_lost() {
+  release "no_float_is_lost_$1" '[-1, 0.5, 2.5, NaN]' <<END
+import shop/blocksort { Sorting }
+
+data Scales { weights: List<F64>, sorting: Sorting }
+
+// Returns true if the weights are sorted.
+fn Scales.advance(edit self) -> Bool {
+  claim is_permutation(@weights, old @weights)
+$2
+}
+
+fn main() {
+  var scales = Scales { weights: [2.5, 0.0 / 0.0, -1.0, 0.5], sorting: Sorting() }
+  while not scales.advance() {}
+  Console.print("{scales.weights}")
+}
+END
+}
+
+release_no_float_is_lost in_one_call '
+  blocksort.sort(edit @weights)
+  true'
+
+release_no_float_is_lost in_steps '
+  @sorting.step(edit @weights, 100)'
+
+release_no_float_is_lost finished '
+  @sorting.finish(edit @weights)
+  true'

@@ -1,6 +1,6 @@
 #!/bin/sh
-# Releases programs with each kind of record, key and comparison, and with each way for a claim of
-# their own to reach into the sort. Run it at the top of the package, on a quiet machine.
+# Releases unusual records, keys and comparisons, where the records' type has no claim, and holds each to
+# a minute. Run it at the top of the package, on a quiet machine.
 set -eu
 . test/lib/release.sh
 time_limit=60
@@ -64,70 +64,24 @@ fn main() {
 }
 END
 
-release claim_in_the_key '[1, -2, 3]' <<'END'
-import shop/blocksort
+release odd_records_in_steps '[0, 1, 2] jam tea' <<'END'
+import shop/blocksort { Sorting }
 
-fn half(number: Int) -> Int {
-  proved require number % 2 == 0
+type Tree = leaf(F64) | node(List<Tree>)
+unique type Crate { contents: Tree, weights: Map<Text, F32>, grid: [F64; 40], bay: Int }
+data Label { name: Str }
 
-  number / 2
-}
-
-fn main() {
-  var numbers = [3, -2, 1]
-  blocksort.sort_by(edit numbers, number => half(2 * number) * number)
-  Console.print("{numbers}")
-}
-END
-
-release claim_on_the_caller '[1, 10, 4]' <<'END'
-must be proved
-must only panic explicitly
-
-import shop/blocksort
-
-data Scan { weight: F64, quantity: Int }
-
-fn sort_by_weight(edit scans: [Scan]) {
-  claim is_permutation(scans, old scans)
-
-  blocksort.sort_by(edit scans, scan => scan.weight)
-}
+claim every n: u8 { n * n >= n }
 
 fn main() {
-  var scans = [(2.5, 10), (0.5, 1), (2.5, 4)].map(((weight, quantity)) => Scan { weight, quantity })
-  sort_by_weight(edit scans)
-  Console.print("{scans.map(scan => scan.quantity)}")
-}
-END
-
-release lookup_must_terminate '[1, 10, 4]' <<'END'
-must terminate
-
-import shop/blocksort
-
-data Scan { item: Int, quantity: Int }
-
-fn main() {
-  shelves: List<Int> = [5, 4, 3, 2, 1, 0, 9, 8]
-  var scans = [(7, 10), (3, 1), (7, 4)].map(((item, quantity)) => Scan { item, quantity })
-  blocksort.sort_by(edit scans, scan => shelves[scan.item])
-  Console.print("{scans.map(scan => scan.quantity)}")
-}
-END
-
-release invalid_order_must_terminate 'jam Tea true' <<'END'
-must terminate
-
-import shop/blocksort
-
-fn main() {
-  var names: List<Text> = ["Tea", "jam"], calls = 0
-  blocksort.sort_with(edit names, (a, b) => {
-    calls += 1
-    a.lower_ascii() <= b.lower_ascii()
+  var crates = List.filled_by(3, at => {
+    Crate { contents: :leaf(1.0), weights: Map(), grid: [0.0; 40], bay: 2 - at }
   })
 
-  Console.print("{names.join(" ")} {calls > 0}")
+  var labels = [Label { name: "tea" }, Label { name: "jam" }]
+  var by_bay = Sorting(), by_name = Sorting()
+  while not by_bay.step_by(edit crates, 100, crate => crate.bay) {}
+  while not by_name.step_by(edit labels, 100, label => label.name) {}
+  Console.print("{crates.map(crate => crate.bay)} {labels[0].name} {labels[1].name}")
 }
 END
