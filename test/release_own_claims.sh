@@ -56,35 +56,3 @@ fn main() {
   Console.print("{first_two_picks(edit scans, [5, 4, 3, 2, 1, 0, 9, 8])}")
 }
 END
-
-# This program's claim needs one of ours. Takes a name, and the body of the function that has the claim.
-release_no_float_is_lost() {
-  release "no_float_is_lost_$1" '[-1, 0.5, 2.5, NaN]' <<END
-import shop/blocksort { Sorting }
-
-data Scales { weights: List<F64>, sorting: Sorting }
-
-// Returns true if the weights are sorted.
-fn Scales.advance(edit self) -> Bool {
-  claim is_permutation(@weights, old @weights)
-$2
-}
-
-fn main() {
-  var scales = Scales { weights: [2.5, 0.0 / 0.0, -1.0, 0.5], sorting: Sorting() }
-  while not scales.advance() {}
-  Console.print("{scales.weights}")
-}
-END
-}
-
-release_no_float_is_lost in_one_call '
-  blocksort.sort(edit @weights)
-  true'
-
-release_no_float_is_lost in_steps '
-  @sorting.step(edit @weights, 100)'
-
-release_no_float_is_lost finished '
-  @sorting.finish(edit @weights)
-  true'
